@@ -1,0 +1,88 @@
+// These tests run the real server on a simulated network, disk and clock.
+import tasks
+import server/access_test { Customer }
+import server/request_search
+import server/scenarios {
+  Reply, TestClient, anonymous, as_user, day, kill, start, stored_rows, wait,
+}
+
+fn with_server(scenario: fn()) { scenarios.run(main, scenario) }
+
+fn sign_up(name: Str) -> TestClient {
+  as_user(name).with_login(anonymous().post("/join", "name={name}&password={name}+password", :form))
+}
+
+fn log_in(name: Str) -> TestClient {
+  as_user(name)
+    .with_login(anonymous().post("/login", "name={name}&password={name}+password", :form))
+}
+
+data File { field: Text = "violin", name: Text = "a.raw", bytes: List<u8> = [1] }
+
+// The boundary is fixed, so that a retry is the same request.
+fn upload(client: TestClient, class: Str, files: [File]) -> Reply {
+  part = "--boundary\r\ncontent-disposition: form-data; name="
+  var body = concat(["{part}\"class\"\r\n\r\n{class}\r\n"])
+  for file in files {
+    body.extend("{part}\"{file.field}\"; filename=\"{file.name}\"\r\n\r\n")
+    body.extend(file.bytes)
+    body.extend("\r\n")
+  }
+
+  body.extend("--boundary--\r\n")
+  client.with_header("content-type", "multipart/form-data; boundary=boundary")
+    .call_with_bytes("POST", "/recordings", body)
+}
+
+test "an upload is saved once for each idempotency key, and survives a crash" with scenarios {
+  with_server(() => {
+    ann = sign_up("ann").with_header("idempotency-key", "k")
+    expect upload(ann, "", [File {}, File {}]).status() == 202
+
+    // The library doesn't keep the response to a form with files, so it only says that it's done.
+    expect upload(ann, "", [File {}, File {}]).text_at("error") == "already_done"
+
+    kill()
+    start([])
+    expect stored_rows("recordings").size == 2
+  })
+}
+
+test "a form that can't be used is refused whole" with scenarios {
+  with_server(() => {
+    ann = sign_up("ann")
+    expect upload(anonymous(), "", [File {}]).status() == 401
+    expect upload(ann, "", []).status() == 400
+    expect upload(ann, "c".repeat(101), [File {}]).status() == 400
+    expect upload(ann, "", [File {}, File { name: "n".repeat(256) }]).status() == 400
+    expect ann.post("/recordings", "\{}").status() == 415
+    expect stored_rows("recordings").is_empty()
+  })
+}
+
+// The next tests find each route by themselves.
+fn set_up_customer(name: Str) -> Customer {
+  (owner, spare) = (sign_up(name), log_in(name))
+  expect upload(owner, "{name}-strings", [File { name: "{name}.raw" }]).status() == 202
+  Customer { people: [owner], leavers: [(spare, spare.new_request("POST", "/logout", ""))] }
+}
+
+test "each route keeps customers apart" with scenarios {
+  set_time_limit(5m)
+  access_test.run(with_server, set_up_customer)
+}
+
+// This sends thousands of generated requests, and fails if one breaks a rule in state.stet, causes
+// a panic or gets a 500.
+test "no sequence of requests breaks a rule" (seed: request_search.Seed) with scenarios {
+  request_search.run(with_server, seed, set_up_customer)
+}
+
+test "an old session needs the password to delete the account" with scenarios {
+  with_server(() => {
+    ann = sign_up("ann")
+    wait(day)
+    expect ann.delete("/me").status() == 403
+    expect ann.call("DELETE", "/me", `{"password":"ann password"}`).status() == 204
+  })
+}
