@@ -1,0 +1,93 @@
+// A recording's autocorrelation, by the fast Fourier transform.
+import math { tau }
+
+// Returns how alike the recording is to itself at each lag below `lags`, from -1 to 1.
+//
+// Each sum of products is divided by the energies of the two stretches that it compares. So a tone
+// scores 1 at its period even if it's dying away, or if the recording is only two periods long.
+pub fn autocorrelate(samples: [i16], lags: Size) -> List<F64> {
+  require 1 <= lags <= samples.size
+
+  // A recorder's constant offset would otherwise be alike at every lag.
+  mean = F64(samples.sum(sample => Int(sample))) / F64(samples.size)
+  signal = samples.map(sample => F64(sample) - mean)
+
+  var curve = lagged_products(signal, lags)
+  var head = math.dot(signal, signal), tail = head
+  for lag in 0..lags {
+    curve[lag] = if head > 0.0 and tail > 0.0 { curve[lag] / (head * tail).sqrt() } else { 0.0 }
+    head -= signal[signal.size - 1 - lag].powi(2)
+    tail -= signal[lag].powi(2)
+  }
+
+  curve
+}
+
+data Complex { re: F64, im: F64 }
+
+fn Complex.plus(self, other: Complex) -> Complex {
+  Complex { re: @re + other.re, im: @im + other.im }
+}
+
+fn Complex.minus(self, other: Complex) -> Complex {
+  Complex { re: @re - other.re, im: @im - other.im }
+}
+
+fn Complex.conjugate(self) -> Complex { Complex { re: @re, im: -@im } }
+
+fn Complex.times(self, other: Complex) -> Complex {
+  Complex { re: @re * other.re - @im * other.im, im: @re * other.im + @im * other.re }
+}
+
+// Returns the sum of signal[i] * signal[i + lag] for each lag, which is the inverse transform of
+// the power spectrum.
+fn lagged_products(signal: [F64], lags: Size) -> List<F64> {
+  // The padding keeps the recording's end from wrapping around onto its start.
+  var size = 2
+  while size < signal.size + lags { size *= 2 }
+
+  var values = signal.map(re => Complex { re, im: 0.0 })
+  values.grow_to(size, Complex { re: 0.0, im: 0.0 })
+  roots = List.filled_by(size / 2, i => {
+    angle = -tau * F64(i) / F64(size)
+    Complex { re: angle.cos(), im: angle.sin() }
+  })
+
+  transform(edit values, roots)
+  for edit value in values { value = value.times(value.conjugate()) }
+  transform_back(edit values, roots)
+  values[..lags].map(value => value.re / F64(size))
+}
+
+// Leaves the spectrum in bit-reversed order. `transform_back` takes that order, so neither has to
+// shuffle it.
+fn transform(edit values: [Complex], roots: [Complex]) {
+  half = values.size / 2
+  stride = roots.size / half
+  for i in 0..half {
+    (a, b) = (values[i], values[half + i])
+    values[i] = a.plus(b)
+    values[half + i] = a.minus(b).times(roots[i * stride])
+  }
+
+  if half > 1 {
+    transform(edit values[..half], roots)
+    transform(edit values[half..], roots)
+  }
+}
+
+// Undoes `transform`, except that each value ends up multiplied by their number.
+fn transform_back(edit values: [Complex], roots: [Complex]) {
+  half = values.size / 2
+  if half > 1 {
+    transform_back(edit values[..half], roots)
+    transform_back(edit values[half..], roots)
+  }
+
+  stride = roots.size / half
+  for i in 0..half {
+    (a, b) = (values[i], values[half + i].times(roots[i * stride].conjugate()))
+    values[i] = a.plus(b)
+    values[half + i] = a.minus(b)
+  }
+}
