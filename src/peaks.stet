@@ -1,0 +1,116 @@
+// Finds the peaks of an autocorrelation, and chooses the one that's the string's period.
+import math { pi }
+
+// These are exact, so that the rule about octaves doesn't hang on how floats round.
+pub type Lag = Decimal(6) where 1 <= it <= 1_000_000  // in samples
+pub type Height = Decimal(6) where 0 <= it <= 1_000
+
+// Whatever repeats after one period also repeats after two, so a clean tone correlates as well at
+// each multiple of its period. A peak's height is its correlation times this for each octave of
+// lag, which makes the period itself the highest. See the first question in NOTES.md.
+const octave_weight = 0.93
+
+// Two peaks are within the ratio if the lower is at least this share of the higher. It has to be
+// above `octave_weight`, or every clean tone would be ambiguous.
+pub type Ratio = Decimal(3) where 0.94 <= it <= 1
+pub const default_ratio: Ratio = 0.95
+
+pub data Peak { lag: Lag, correlation: F64, height: Height }
+
+pub type Choice = clear(Peak) | ambiguous | no_peak
+
+// Takes the highest peak, unless one at half or twice its lag is within the ratio.
+pub fn choose(peaks: [Peak], ratio: Ratio) -> Choice {
+  claim (result is :no_peak) == peaks.is_empty()
+  claim if result is :clear(chosen) {
+    (any peak in peaks { identical(peak, chosen) }) and every other in peaks {
+      other.height <= chosen.height and not clash(chosen, other, ratio)
+    }
+  }
+
+  // Nothing else is called ambiguous.
+  claim if result is :ambiguous {
+    any top in peaks {
+      (every other in peaks { other.height <= top.height })
+        and any other in peaks { clash(top, other, ratio) }
+    }
+  }
+
+  best = peaks.max_by(peak => peak.height) else return :no_peak
+  has_rival = peaks.any(other => {
+    (is_twice(other.lag, best.lag) or is_twice(best.lag, other.lag))
+      and other.height.units * 1_000 >= best.height.units * ratio.units
+  })
+
+  if has_rival { :ambiguous } else { :clear(best) }
+}
+
+// Noise moves a peak a little, so this allows 5% either way.
+fn is_twice(long: Lag, short: Lag) -> Bool {
+  (long.units - 2 * short.units).abs() * 10 <= short.units
+}
+
+// One peak is at twice the other's lag, and each has at least `ratio` of the other's height.
+spec fn clash(a: Peak, b: Peak, ratio: Ratio) -> Bool {
+  (shorter, longer) = (min(a.lag.units, b.lag.units), max(a.lag.units, b.lag.units))
+  19 * shorter <= 10 * longer <= 21 * shorter
+    and 1_000 * a.height.units >= ratio.units * b.height.units
+    and 1_000 * b.height.units >= ratio.units * a.height.units
+}
+
+// Placing a peak between two lags reads this many on each side, so `find` doesn't search the last
+// of a curve.
+pub const reach = 16
+
+// Returns the top of each whole hill that rises above zero, apart from the one at lag 0. Taking one
+// from each hill passes over the ripples that noise leaves on it.
+pub fn find(curve: [F64]) -> List<Peak> {
+  var peaks = List<Peak>(), top: Int? = none
+  for lag in 1..curve.size - reach {
+    if curve[lag] <= 0.0 {
+      if top.take() is some(at) { peaks.push(peak_near(curve, at)) }
+    } else if top is some(at) {
+      if curve[lag] > curve[at] { top = lag }
+    } else if curve[lag - 1] <= 0.0 {
+      top = lag
+    }
+  }
+
+  peaks
+}
+
+// A high string's period is only a few dozen samples, so the nearest whole lag can be many cents
+// off, and well below the real top. This climbs the curve between the lags in ever smaller steps.
+fn peak_near(curve: [F64], top: Int) -> Peak {
+  var lag = F64(top), correlation = curve[top], step = 0.5
+  while step > 0.0001 {
+    for next in [lag - step, lag + step] {
+      value = interpolate(curve, next)
+      if value > correlation { (lag, correlation) = (next, value) }
+    }
+
+    step /= 2.0
+  }
+
+  height = correlation * octave_weight.pow(lag.log2())
+  Peak {
+    lag: Lag.units((lag * 1e6).round().to_int() else panic("a lag is finite")),
+    correlation,
+    height: Height.units((height * 1e6).round().to_int() else panic("a correlation is finite")),
+  }
+}
+
+// Returns the curve's value between its lags, by a windowed sinc.
+fn interpolate(curve: [F64], lag: F64) -> F64 {
+  below = lag.floor().to_int() else panic("a lag is finite")
+  var total = 0.0, weights = 0.0
+  for at in below - reach + 1..=below + reach {
+    angle = pi * (lag - F64(at))
+    sinc = if angle == 0.0 { 1.0 } else { angle.sin() / angle }
+    weight = sinc * (angle / F64(2 * reach)).cos().powi(4)
+    total += weight * curve[at.abs()]  // The curve is the same on both sides of lag 0.
+    weights += weight
+  }
+
+  total / weights
+}

@@ -1,0 +1,33 @@
+fn peak(lag: Lag, height: Height) -> Peak { Peak { lag, correlation: 1.0, height } }
+
+test "peaks an octave apart are ambiguous at the ratio, and clear just under it" {
+  best = peak(100, 0.5)
+  lag: Lag = each(50, 200, 190, 210)
+  expect choose([best, peak(lag, each(0.475, 0.5))], 0.95) is :ambiguous
+  expect choose([peak(lag, 0.474999), best], 0.95) == :clear(best)
+  expect choose([peak(lag, 0.475), best], 0.951) == :clear(best)
+}
+
+test "a close peak that isn't an octave away doesn't count" {
+  best = peak(100, 0.5)
+  expect choose([peak(each(150, 189.9, 210.1, 300), 0.499), best], 0.95) == :clear(best)
+}
+
+expect choose([], 0.95) is :no_peak
+
+test "a wave's peaks are found between its lags, and each octave is 7% lower" {
+  period = each(5.3, 12.5, 100.25, 2_000.7)
+  lags = (4.75 * period).to_int() else panic("it's finite")
+  peaks = find(List.filled_by(lags + reach, lag => (2.0 * pi * F64(lag) / period).cos()))
+  expect peaks.size == 4
+  for i, found in peaks {
+    expect (F64(found.lag.units) / 1e6 - period * F64(i + 1)).abs() < period * 1e-4
+    expect (found.correlation - 1.0).abs() < 1e-4
+  }
+
+  expect (F64(peaks[1].height.units) / F64(peaks[0].height.units) - 0.93).abs() < 1e-4
+}
+
+test "the hill at lag 0 and one that's cut off aren't peaks" {
+  expect find(List.filled_by(110 + reach, lag => (2.0 * pi * F64(lag) / 100.0).cos())).is_empty()
+}
