@@ -1,4 +1,6 @@
 // Recordings for the tests.
+import math { tau }
+import random
 
 pub fn file_of(rate: Int, samples: [i16]) -> List<u8> {
   var file = copy "STRG".bytes
@@ -6,3 +8,37 @@ pub fn file_of(rate: Int, samples: [i16]) -> List<u8> {
   for sample in samples { file.put_le16(u16.wrap(sample)) }
   file
 }
+
+// `harmonics` has each one's amplitude, from the fundamental up. `noise` is on the same scale, and
+// `decay` is how many times a second the tone falls by a factor of e.
+pub data Tone {
+  hertz: F64,
+  rate: Int = 8_000,
+  seconds: F64 = 0.1,
+  harmonics: List<F64> = [1.0, 0.5, 0.33, 0.25, 0.2, 0.17],
+  noise: F64 = 0.0,
+  decay: F64 = 0.0,
+  seed: Int = 1,
+}
+
+pub fn Tone.samples(self) -> List<i16> {
+  var rng = random.new(@seed), samples = List<i16>()
+  phases = @harmonics.map(_ => tau * rng.float())
+  count = (@seconds * F64(@rate)).ceil().to_int() else panic("it's finite")
+  for i in 0..count {
+    time = F64(i) / F64(@rate)
+    var level = 0.0
+    for k, amplitude in @harmonics {
+      // A recorder filters out what's too high for its rate.
+      hertz = @hertz * F64(k + 1)
+      if hertz < 0.45 * F64(@rate) { level += amplitude * (tau * hertz * time + phases[k]).sin() }
+    }
+
+    level = level * (-@decay * time).exp() + @noise * rng.normal()
+    samples.push(i16((4_000.0 * level).round().to_int_clamped(-32_768, 32_767)))
+  }
+
+  samples
+}
+
+pub fn Tone.file(self) -> List<u8> { file_of(@rate, @samples()) }

@@ -1,0 +1,117 @@
+import random
+import ./sounds { Tone }
+
+fn outcome_of(tone: Tone, tuning: Tuning) -> Outcome {
+  analyze(tone.file(), tuning, peaks.default_ratio)
+}
+
+fn hertz_of(note: tunings.Note, cents: Int = 0) -> F64 {
+  F64(note.hertz.units) / 1e4 * (2.0).pow(F64(cents) / 1_200.0)
+}
+
+fn expect_estimate(tone: Tone, tuning: Tuning, within_cents: F64) {
+  outcome = outcome_of(tone, tuning)
+  expect outcome is :measured(reading)
+    and (1_200.0 * (F64(reading.estimate.units) / 1e4 / tone.hertz).log2()).abs() <= within_cents
+}
+
+test "each string of each tuning is named, and its cents are right" {
+  (tuning, rate, cents) = (each(Tuning.all), each(8_000, 44_100), each(-70, 0, 13))
+  for note in tuning.notes {
+    outcome = outcome_of(Tone { hertz: hertz_of(note, cents), rate, seconds: 0.2 }, tuning)
+    expect outcome is :measured(reading)
+      and reading.note == note
+      and reading.report().cents.units == cents * 10
+  }
+}
+
+type Cents = Int where -1_150 <= it <= 3_600
+
+test "a clean tone is measured from an octave under the lowest string to far above the highest" (
+  tuning: Tuning,
+  cents: Cents,
+  seed: u8,
+) {
+  expect_estimate(Tone { hertz: hertz_of(tuning.lowest(), cents), seconds: 0.3, seed }, tuning, 0.2)
+}
+
+test "a string that dies away in hiss is measured to half a cent" {
+  (hertz, rate) = (each(81.9, 147.2, 331.0), each(8_000, 48_000, 192_000))
+  expect_estimate(Tone { hertz, rate, seconds: 0.5, noise: 0.05, decay: 3.0 }, :guitar, 0.5)
+}
+
+test "a violin's G isn't taken for the octave above, though its fundamental is weak" {
+  harmonics: List<F64> = [each(0.0, 0.1), 1.0, 0.5, 0.6, 0.3]
+  expect_estimate(Tone { hertz: 196.0, harmonics }, :violin, 0.1)
+}
+
+test "silence before and after the note makes no difference" {
+  silence = List<i16>.filled(4_000, 0)
+  samples = silence + Tone { hertz: 442.0, seconds: 0.5 }.samples() + silence
+  expect analyze(sounds.file_of(8_000, samples), :violin, 0.95) is :measured(reading)
+    and (reading.report().cents - 7.9).abs() <= 0.1
+}
+
+test "as the lower octave fades, the answer is the lower, then ambiguous, and then the upper" {
+  var answers = List<Text>()
+  for percent in reverse 0..60 {
+    tone = Tone { hertz: 110.0, harmonics: [F64(percent) / 100.0, 1.0] }
+    answers.push(match outcome_of(tone, :cello) {
+      :measured(reading) => "{reading.estimate.to_int(:half_even)} Hz"
+      :rejected(reason) => reason.name
+    })
+  }
+
+  answers.dedup()
+  expect answers == ["110 Hz", "ambiguous", "220 Hz"]
+}
+
+test "the ratio says how close the octaves may be" {
+  file = Tone { hertz: 110.0, harmonics: [0.23, 1.0] }.file()
+  expect analyze(file, :cello, 0.95) == :rejected(:ambiguous)
+  expect analyze(file, :cello, 0.98) is :measured(Reading { note: :g2, .. })
+}
+
+test "exactly two periods of the lowest note are measured, and a sample less is too short" {
+  (tuning, rate) = (each(Tuning.all), each(8_000, 44_100, 192_000))
+  lowest = hertz_of(tuning.notes[0])
+  tone = Tone { hertz: lowest * each(0.9, 1.0, 1.5), rate, seconds: 2.0 / lowest }
+  expect_estimate(tone, tuning, 3.0)
+
+  file = tone.file()
+  expect analyze(file[..file.size - 2], tuning, 0.95) == :rejected(:too_short)
+}
+
+test "a malformed file is rejected, with the reason" {
+  expect analyze("RIFF1234", :violin, 0.95) == :rejected(:bad_header)
+  expect analyze(sounds.file_of(0, []), :violin, 0.95) == :rejected(:bad_sample_rate)
+  expect analyze(Tone { hertz: 440.0 }.file() + [0], :violin, 0.95) == :rejected(:partial_sample)
+}
+
+test "silence, hiss and a tone far under the lowest string have no pitch" {
+  expect outcome_of(Tone { hertz: 440.0, harmonics: [] }, :violin) == :rejected(:no_pitch)
+  expect outcome_of(Tone { hertz: each(20.0, 60.0, 95.0) }, :violin) == :rejected(:no_pitch)
+  hiss = Tone {
+    hertz: 440.0,
+    harmonics: [],
+    noise: 1.0,
+    seconds: each(0.011, 0.1),
+    seed: each(0..10),
+  }
+
+  expect outcome_of(hiss, :violin) == :rejected(:no_pitch)
+}
+
+test "a click has no pitch, wherever it is" {
+  var samples = List<i16>.filled(100, 0)
+  samples[each(0..100)] = 32_767
+  expect analyze(sounds.file_of(8_000, samples), :violin, 0.95) == :rejected(:no_pitch)
+}
+
+test "any samples get an answer" (pattern: List<i16>, repeats: u8, padding: u8) {
+  var samples = List<i16>.filled(padding, 0)
+  for _ in 0..repeats { samples.extend(pattern) }
+  if analyze(sounds.file_of(8_000, samples), :violin, 0.95) is :measured(reading) {
+    expect 97 <= reading.report().estimate_hz <= 8_000
+  }
+}
