@@ -1,10 +1,19 @@
 // Who may do what: a member may do anything with their own recordings, and nothing with anyone
 // else's. Handlers look inside rows only through these functions.
-import server/private_rows { Reader }
+import error
+import server/http
+import server/private_rows { Private, Reader }
 import server/saved_state { Tx }
+import ./state { Recording, State }
 
 // Who is asking. The field is private, so that handlers can't read a row themselves.
 pub check Viewer { reader: Reader }
+
+pub fn viewer_for(caller: http.SignedIn<Text>) -> Viewer {
+  claim result.reader.owner == caller.id
+
+  Viewer { reader: private_rows.read_as(caller.id) }
+}
 
 // Who a change is for, which a handler can't set. Use this inside a change, so that a proof of the
 // rules knows it too.
@@ -19,3 +28,16 @@ pub fn Viewer.customer(self) -> Str { @reader.owner }
 
 // The key of one of those rows.
 pub fn Viewer.key(self, id: Str) -> (Text, Text) { (@customer(), id) }
+
+// Returns none if the viewer may not see this recording. Lists call this for each row.
+pub fn read_recording(viewer: Viewer, stored: Private<Recording>) -> Recording? {
+  claim if result is not none { stored.owner == viewer.reader.owner }
+
+  stored.read(viewer.reader)
+}
+
+// Someone else's recording gets 404, as if it didn't exist.
+pub fn recording(state: State, viewer: Viewer, id: Str) -> Recording {
+  stored = error.found(state.recordings.get(viewer.key(id)))
+  error.found(read_recording(viewer, stored))
+}

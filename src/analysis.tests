@@ -1,4 +1,3 @@
-import random
 import ./sounds { Tone }
 
 fn outcome_of(tone: Tone, tuning: Tuning) -> Outcome {

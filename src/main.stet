@@ -12,15 +12,17 @@ import server/private_rows
 import server/saved_state
 import ./access
 import ./accounts
+import ./recordings
 import ./state { database }
 import ./uploads
 
 // A saved recording can only be read for its owner. That takes this claim and those in access.stet.
 // It trusts sign-in, and doesn't hide keys, counts or what's in an index.
-claim never uses private_rows.read_as except [access.writer_for]
+claim never uses private_rows.read_as except [access.viewer_for, access.writer_for]
 
 fn add_routes(edit router: http.Router<Text>) {
   accounts.add_routes(edit router)
+  recordings.add_routes(edit router)
   uploads.add_routes(edit router)
   router.health("/healthz", () => true)
 }

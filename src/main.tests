@@ -5,6 +5,8 @@ import server/request_search
 import server/scenarios {
   Reply, TestClient, anonymous, as_user, day, kill, start, stored_rows, wait,
 }
+import server/two_worlds
+import ./sounds { Tone }
 
 fn with_server(scenario: fn()) { scenarios.run(main, scenario) }
 
@@ -17,7 +19,9 @@ fn log_in(name: Str) -> TestClient {
     .with_login(anonymous().post("/login", "name={name}&password={name}+password", :form))
 }
 
-data File { field: Text = "violin", name: Text = "a.raw", bytes: List<u8> = [1] }
+data File { field: Text = "violin", name: Text = "a.raw", bytes: List<u8> = tone(442.0) }
+
+fn tone(hertz: F64) -> List<u8> { Tone { hertz, seconds: 0.04 }.file() }
 
 // The boundary is fixed, so that a retry is the same request.
 fn upload(client: TestClient, class: Str, files: [File]) -> Reply {
@@ -55,12 +59,42 @@ test "a form that can't be used is refused whole" with scenarios {
     expect upload(ann, "", []).status() == 400
     expect upload(ann, "c".repeat(101), [File {}]).status() == 400
     expect upload(ann, "", [File {}, File { name: "n".repeat(256) }]).status() == 400
+    expect upload(ann, "", [File {}, File { field: "kazoo" }]).text_at("error") == "unknown_tuning"
     expect ann.post("/recordings", "\{}").status() == 415
     expect stored_rows("recordings").is_empty()
   })
 }
 
-// The next tests find each route by themselves.
+test "a file that's short or malformed is rejected at once, and the others are kept"
+    with scenarios {
+  with_server(() => {
+    files = [File { field: "bass" }, File { bytes: copy "RIFF....".bytes }, File {}]
+    reply = upload(sign_up("ann"), "", files)
+    expect reply.status() == 202
+    expect reply.text_at("recordings.0.status") == "rejected"
+    expect reply.text_at("recordings.0.reason") == "too_short"
+    expect reply.text_at("recordings.1.reason") == "bad_header"
+    expect reply.text_at("recordings.2.status") == "waiting"
+  })
+}
+
+test "recordings are listed in the order sent, in pages, and by class" with scenarios {
+  with_server(() => {
+    (ann, bo) = (sign_up("ann"), sign_up("bo"))
+    _ = upload(ann, "Year 5", [File { name: "c" }, File { name: "b" }])
+    id = upload(ann, "Year 50", [File { name: "a" }]).text_at("recordings.0.id")
+    _ = upload(bo, "Year 5", [File {}])
+
+    first = ann.get("/recordings?limit=2")
+    expect first.int_at("recordings.size") == 2 and first.text_at("recordings.0.name") == "c"
+    expect ann.get("/recordings?from={first.text_at("next")}").text_at("recordings.0.id") == id
+    expect ann.get("/recordings?class=Year+5").int_at("recordings.size") == 2
+    expect ann.get("/recordings/{id}").text_at("class") == "Year 50"
+    expect bo.get("/recordings/{id}").status() == 404
+  })
+}
+
+// The next three tests find each route by themselves.
 fn set_up_customer(name: Str) -> Customer {
   (owner, spare) = (sign_up(name), log_in(name))
   expect upload(owner, "{name}-strings", [File { name: "{name}.raw" }]).status() == 202
@@ -76,6 +110,17 @@ test "each route keeps customers apart" with scenarios {
 // a panic or gets a 500.
 test "no sequence of requests breaks a rule" (seed: request_search.Seed) with scenarios {
   request_search.run(with_server, seed, set_up_customer)
+}
+
+// This runs in two worlds, and Ann uploads in only one. Then Bo and a guest try every route, and
+// the test fails if they're sent anything different.
+test "nobody else can tell that Ann has uploaded a recording" with scenarios {
+  two_worlds.run(with_server, worlds => {
+    (ann, bo) = (set_up_customer("ann").people[0], set_up_customer("bo").people[0])
+    _ = worlds.secretly(owner: ann, outsiders: [bo, anonymous()], () => upload(ann, "bo-strings", [
+      File {},
+    ]))
+  })
 }
 
 test "an old session needs the password to delete the account" with scenarios {

@@ -3,15 +3,37 @@
 import server/private_rows { Private }
 import server/saved_state { Tx }
 import server/store
+import ./analysis { Outcome }
+import ./tunings { Tuning }
 
 pub type ClassName = Text where 1 <= it.size <= 100
 pub type FileName = Text where it.size <= 255
 
-// One string's recording. A shop's has no class.
-pub data Recording { name: FileName, class: ClassName?, uploaded_at: Moment }
+// One string's recording. A shop's has no class, and one that's waiting has no outcome.
+pub data Recording {
+  name: FileName,
+  class: ClassName?,
+  tuning: Tuning,
+  uploaded_at: Moment,
+  outcome: Outcome?,
+}
+
+pub data RecordingIndexes {
+  class: store.Index<(Text, Text)>,  // by owner and class
+}
+
+pub RecordingIndexes is store.Indexes<(Text, Text), Private<Recording>> {
+  fn add_keys(edit self, key: (Text, Text), stored: Private<Recording>) {
+    if stored.read_for_index(@class).class is some(class) { @class.add((key.0, class)) }
+  }
+}
 
 // A recording's key is its owner and its id. An owner is one account, such as a school or a shop.
-pub type State { pub recordings: store.Table<(Text, Text), Private<Recording>> = store.Table() }
+pub type State {
+  pub recordings: store.Table<(Text, Text), Private<Recording>, store.InMemory, RecordingIndexes> =
+    store.Table(),
+}
+
 pub State is store.Tables
 
 pub const database = saved_state.Database<State>.new()

@@ -13,7 +13,13 @@ fn is_allowed(user_id: Str, make_edit: fn(edit State)) -> Bool {
 }
 
 fn sample() -> Recording {
-  Recording { name: "a.raw", class: none, uploaded_at: Moment.epoch() }
+  Recording {
+    name: "a.raw",
+    class: none,
+    tuning: :violin,
+    uploaded_at: Moment.epoch(),
+    outcome: none,
+  }
 }
 
 fn add_recording(edit state: State, owner: Str, number: Int) {

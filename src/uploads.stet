@@ -1,4 +1,5 @@
-// The route that takes recordings, as a form with any number of files.
+// The route that takes recordings, as a form with any number of files. Each file's field is named
+// for its tuning, so that one form can hold a whole orchestra.
 import error
 import json { Json }
 import multipart
@@ -6,7 +7,10 @@ import server/http { Accepted, Reply, Request, Response, SignedIn }
 import server/private_rows { Private }
 import server/verbs { Verbs }
 import ./access
+import ./analysis { Outcome }
+import ./recordings { View }
 import ./state { ClassName, database, FileName, Recording }
+import ./tunings { Tuning }
 
 const max_upload_bytes = 64_000_000
 
@@ -16,8 +20,7 @@ pub fn add_routes(edit router: http.Router<Text>) {
   })
 }
 
-data Receipt is Json { id: Text, name: Text }
-data Uploaded is Json { recordings: List<Receipt> }
+data Uploaded is Json { recordings: List<View> }
 
 // A form's blank input means that there's no class.
 fn class_of(form: multipart.Form) -> ClassName? {
@@ -26,26 +29,38 @@ fn class_of(form: multipart.Form) -> ClassName? {
   error.check_field("class", ClassName.of(name), "must have at most 100 bytes")
 }
 
-fn name_of(file: multipart.UploadedFile) -> FileName {
-  FileName.of(file.header.client_file_name)
+// Fails at a mistake in the form. A mistake in the file only rejects that recording, so that one
+// pupil's doesn't cost a class its upload.
+fn recording_of(file: multipart.UploadedFile, class: ClassName?, now: Moment) -> Recording {
+  tuning = Tuning.from_name(file.header.field_name) else fail error.bad_request(
+    "A file's field must be named for a tuning, such as violin.",
+    code: "unknown_tuning",
+  )
+  name = FileName.of(file.header.client_file_name)
     else fail error.bad_request("A file's name must have at most 255 bytes.")
+
+  var recording = Recording { name, class, tuning, uploaded_at: now, outcome: none }
+  _ = analysis.screen(file.content, tuning) catch reason {
+    recording.outcome = Outcome.rejected(reason)
+  }
+
+  recording
 }
 
 fn upload(caller: SignedIn<Text>, request: Request, form: multipart.Form) -> Response {
   class = class_of(form)
   if form.files.is_empty() { fail error.bad_request("The form has no recordings.") }
-  names = form.files.map(file => name_of(file))
 
   database.write(request, caller, (state, tx) => {
     viewer = access.writer_for(tx)
-    var receipts = List<Receipt>()
-    for name in names {
+    var views = List<View>()
+    for file in form.files {
       id = tx.new_id()
-      recording = Recording { name, class, uploaded_at: tx.now }
+      recording = recording_of(file, class, tx.now)
+      views.push(recordings.view_of(id, recording))
       state.recordings.insert(viewer.key(id), Private(tx.user_id, recording))
-      receipts.push(Receipt { id, name })
     }
 
-    Accepted(Uploaded { recordings: receipts }).respond()
+    Accepted(Uploaded { recordings: views }).respond()
   })
 }

@@ -1,0 +1,90 @@
+// The routes that show a member's recordings, and what became of them.
+import json { Json }
+import server/http { Request, SignedIn }
+import server/verbs { Verbs }
+import ./access
+import ./state { ClassName, database, Recording }
+import ./tunings { Report }
+
+pub fn add_routes(edit router: http.Router<Text>) {
+  router.read("GET /recordings", list)
+  router.read("GET /recordings/:id", show)
+}
+
+// A recording as its owner sees it.
+pub data View {
+  id: Text,
+  name: Text,
+  class: Text?,
+  tuning: Text,
+  uploaded_at: Moment,
+  status: Text,
+  reading: Report?,
+  reason: Text?,
+}
+
+pub View is Json
+
+pub fn view_of(id: Str, recording: Recording) -> View {
+  // Only a measured recording shows a pitch, and it's the one that was saved.
+  claim (result.reading is not none) == (recording.outcome is some(:measured(_)))
+  claim if recording.outcome is some(:measured(saved)) and result.reading is some(shown) {
+    shown.estimate_hz == saved.estimate and shown.target_hz == saved.note.hertz
+  }
+
+  Recording { name, class, tuning, uploaded_at, outcome } = recording
+  waiting = View {
+    id,
+    name,
+    class,
+    tuning: tuning.name,
+    uploaded_at,
+    status: "waiting",
+    reading: none,
+    reason: none,
+  }
+
+  match outcome {
+    none => waiting
+    some(:measured(reading)) => View { ..waiting, status: "measured", reading: reading.report() }
+    some(:rejected(reason)) => View { ..waiting, status: "rejected", reason: reason.name }
+  }
+}
+
+type PageSize = Int where 1 <= it <= 1_000
+data Wanted is http.Query { class: ClassName?, from: Text = "", limit: PageSize = 100 }
+
+data Listing { recordings: List<View>, next: Text? }
+Listing is Json
+
+fn list(caller: SignedIn<Text>, request: Request, wanted: Wanted) -> Listing {
+  database.read(request, state => {
+    viewer = access.viewer_for(caller)
+    page = if wanted.class is some(class) {
+      state.recordings
+        .all_with_key(it => it.class, (viewer.customer(), class))
+        .page(
+          wanted.from,
+          wanted.limit,
+          ((_, id), stored) => view_of(id, try access.read_recording(viewer, stored)),
+        )
+    } else {
+      state.recordings.all()
+        .under(viewer.customer())
+        .page(
+          wanted.from,
+          wanted.limit,
+          ((_, id), stored) => view_of(id, try access.read_recording(viewer, stored)),
+        )
+    }
+
+    Listing { recordings: page.items, next: page.next }
+  })
+}
+
+fn show(caller: SignedIn<Text>, request: Request, id: Str) -> View {
+  database.read(
+    request,
+    state => view_of(id, access.recording(state, access.viewer_for(caller), id)),
+  )
+}
