@@ -3,8 +3,9 @@
 import error
 import server/http
 import server/private_rows { Private, Reader }
-import server/saved_state { Tx }
-import ./state { Recording, State }
+import server/saved_state { Operator, Tx }
+import ./state { Audio, Recording, State }
+import ./tunings { Tuning }
 
 // Who is asking. The field is private, so that handlers can't read a row themselves.
 pub check Viewer { reader: Reader }
@@ -40,4 +41,13 @@ pub fn read_recording(viewer: Viewer, stored: Private<Recording>) -> Recording? 
 pub fn recording(state: State, viewer: Viewer, id: Str) -> Recording {
   stored = error.found(state.recordings.get(viewer.key(id)))
   error.found(read_recording(viewer, stored))
+}
+
+// Returns what the analysis needs, or none if the recording is no longer waiting. This reads any
+// owner's, so it asks for the Operator, which no route has.
+pub fn to_analyze(state: State, _operator: Operator, key: (Text, Text)) -> (Tuning, Audio)? {
+  reader = private_rows.read_as(key.0)
+  audio = try state.audio.get(key)
+  stored = try state.recordings.get(key)
+  ((try stored.read(reader)).tuning, try audio.read(reader))
 }

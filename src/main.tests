@@ -3,12 +3,13 @@ import tasks
 import server/access_test { Customer }
 import server/request_search
 import server/scenarios {
-  Reply, TestClient, anonymous, as_user, day, kill, start, stored_rows, wait,
+  Reply, TestClient, anonymous, as_user, becomes_true, consistently, day, kill, set_disk_fault,
+  start, stored_rows, wait,
 }
 import server/two_worlds
 import ./sounds { Tone }
 
-fn with_server(scenario: fn()) { scenarios.run(main, scenario) }
+fn with_server(scenario: fn()) { scenarios.run(main, settings: ["WORKERS=2"], scenario) }
 
 fn sign_up(name: Str) -> TestClient {
   as_user(name).with_login(anonymous().post("/join", "name={name}&password={name}+password", :form))
@@ -19,7 +20,8 @@ fn log_in(name: Str) -> TestClient {
     .with_login(anonymous().post("/login", "name={name}&password={name}+password", :form))
 }
 
-data File { field: Text = "violin", name: Text = "a.raw", bytes: List<u8> = tone(442.0) }
+// By default, it's a violin's A that's eight cents sharp.
+data File { field: Text = "violin", name: Text = "a.raw", bytes: List<u8> = tone(442.038) }
 
 fn tone(hertz: F64) -> List<u8> { Tone { hertz, seconds: 0.04 }.file() }
 
@@ -48,7 +50,7 @@ test "an upload is saved once for each idempotency key, and survives a crash" wi
 
     kill()
     start([])
-    expect stored_rows("recordings").size == 2
+    expect ann.get("/recordings").int_at("recordings.size") == 2
   })
 }
 
@@ -61,7 +63,7 @@ test "a form that can't be used is refused whole" with scenarios {
     expect upload(ann, "", [File {}, File { name: "n".repeat(256) }]).status() == 400
     expect upload(ann, "", [File {}, File { field: "kazoo" }]).text_at("error") == "unknown_tuning"
     expect ann.post("/recordings", "\{}").status() == 415
-    expect stored_rows("recordings").is_empty()
+    expect ann.get("/recordings").int_at("recordings.size") == 0
   })
 }
 
@@ -91,6 +93,103 @@ test "recordings are listed in the order sent, in pages, and by class" with scen
     expect ann.get("/recordings?class=Year+5").int_at("recordings.size") == 2
     expect ann.get("/recordings/{id}").text_at("class") == "Year 50"
     expect bo.get("/recordings/{id}").status() == 404
+  })
+}
+
+fn count_with(client: TestClient, status: Str) -> Int {
+  client.get("/recordings").body.count("\"status\":\"{status}\"")
+}
+
+fn faint_lower_octave() -> List<u8> { Tone { hertz: 220.0, harmonics: [0.23, 1.0] }.file() }
+
+test "an upload returns before its readings appear" with scenarios {
+  with_server(() => {
+    ann = sign_up("ann")
+    files = [
+      File {},
+      File { field: "guitar", bytes: tone(109.0) },
+      File { bytes: faint_lower_octave() },
+    ]
+    expect upload(ann, "", files).body.count(`"status":"waiting"`) == 3
+    expect becomes_true(1s, () => count_with(ann, "waiting") == 0)
+
+    listed = ann.get("/recordings")
+    expect listed.text_at("recordings.0.reading.note") == "A4"
+    expect listed.json_at("recordings.0.reading.cents") == "8.0"
+    expect listed.text_at("recordings.1.reading.note") == "A2"
+    expect listed.json_at("recordings.1.reading.cents") == "-15.8"
+    expect listed.text_at("recordings.2.reason") == "ambiguous"
+    expect not listed.json_at("recordings.2").contains("reading")
+  })
+}
+
+test "AMBIGUITY_RATIO sets the ratio" with scenarios {
+  scenarios.run(main, settings: ["AMBIGUITY_RATIO=0.98"], () => {
+    ann = sign_up("ann")
+    _ = upload(ann, "", [File { bytes: faint_lower_octave() }])
+    expect becomes_true(1s, () => count_with(ann, "measured") == 1)
+  })
+}
+
+// Computing takes no simulated time, so a slow disk stands in for a slow analysis.
+test "an orchestra doesn't stall a luthier's check, even across a restart" with scenarios {
+  with_server(() => {
+    (school, luthier) = (sign_up("school"), sign_up("luthier"))
+    set_disk_fault(:slow(100ms))
+    expect upload(school, "Orchestra", List.filled(100, File {})).status() == 202
+    expect upload(luthier, "", [File {}]).status() == 202
+    if each(false, true) {
+      kill()
+      start([])
+    }
+
+    expect becomes_true(30s, () => count_with(luthier, "measured") == 1)
+    expect count_with(school, "waiting") >= 85
+    expect becomes_true(1m, () => count_with(school, "measured") == 100)
+  })
+}
+
+// This runs many times, each with a different fault: a crash, a power loss, a full disk or a failed
+// sync, at each write and sync in turn.
+test "whatever fails, each accepted recording gets its reading, and a retry doesn't add another"
+    with scenarios {
+  set_time_limit(5m)
+  with_server(() => {
+    ann = sign_up("ann")
+    replies = simulate(() => {
+      sent = tasks.map_index(2, i => upload_pair(ann, i))
+      wait(1s)
+      sent
+    })
+
+    saved = ann.get("/recordings")
+    for reply in replies {
+      if reply.end is :status(202) { expect saved.contains(reply.text_at("recordings.1.id")) }
+    }
+
+    for i in 0..2 {
+      retry = upload_pair(ann, i)
+      expect retry.status() == 202 or retry.text_at("error") == "already_done"
+    }
+
+    expect becomes_true(2m, () => count_with(ann, "waiting") == 0)
+    expect count_with(ann, "measured") == 4
+  })
+}
+
+fn upload_pair(client: TestClient, number: Int) -> Reply {
+  upload(client.with_header("idempotency-key", "key-{number}"), "", [File {}, File {}])
+}
+
+test "a reading that couldn't be saved is made again, with no restart" with scenarios {
+  with_server(() => {
+    ann = sign_up("ann")
+    set_disk_fault(:slow(100ms))
+    _ = upload(ann, "", List.filled(10, File {}))
+    set_disk_fault(:full)
+    expect consistently(5s, () => count_with(ann, "waiting") > 0)
+    set_disk_fault(:ok)
+    expect becomes_true(2m, () => count_with(ann, "measured") == 10)
   })
 }
 

@@ -12,8 +12,11 @@ const octave_weight = 0.93
 
 // Two peaks are within the ratio if the lower is at least this share of the higher. It has to be
 // above `octave_weight`, or every clean tone would be ambiguous.
-pub type Ratio = Decimal(3) where 0.94 <= it <= 1
+pub type Ratio = Thousandths where 0.94 <= it <= 1
+pub type Thousandths = Decimal(3)
 pub const default_ratio: Ratio = 0.95
+
+pub fn read_ratio(text: Str) -> Ratio? { Ratio.of(try Thousandths.read(text)) }
 
 pub data Peak { lag: Lag, correlation: F64, height: Height }
 

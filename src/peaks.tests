@@ -31,3 +31,8 @@ test "a wave's peaks are found between its lags, and each octave is 7% lower" {
 test "the hill at lag 0 and one that's cut off aren't peaks" {
   expect find(List.filled_by(110 + reach, lag => (2.0 * pi * F64(lag) / 100.0).cos())).is_empty()
 }
+
+test "a ratio is read only if clean tones would pass it" {
+  expect read_ratio("0.94") == 0.94 and read_ratio("1") == 1
+  expect read_ratio(each("0.939", "1.001", "0.9505", "high", "")) is none
+}

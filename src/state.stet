@@ -3,6 +3,7 @@
 import server/private_rows { Private }
 import server/saved_state { Tx }
 import server/store
+import ./access { Viewer }
 import ./analysis { Outcome }
 import ./tunings { Tuning }
 
@@ -18,13 +19,18 @@ pub data Recording {
   outcome: Outcome?,
 }
 
+// The file as it was uploaded. It's kept only while its recording is waiting.
+pub data Audio { bytes: List<u8> }
+
 pub data RecordingIndexes {
   class: store.Index<(Text, Text)>,  // by owner and class
+  waiting: store.Index<Text>,        // by id
 }
 
 pub RecordingIndexes is store.Indexes<(Text, Text), Private<Recording>> {
   fn add_keys(edit self, key: (Text, Text), stored: Private<Recording>) {
     if stored.read_for_index(@class).class is some(class) { @class.add((key.0, class)) }
+    if stored.read_for_index(@waiting).outcome is none { @waiting.add(key.1) }
   }
 }
 
@@ -32,16 +38,32 @@ pub RecordingIndexes is store.Indexes<(Text, Text), Private<Recording>> {
 pub type State {
   pub recordings: store.Table<(Text, Text), Private<Recording>, store.InMemory, RecordingIndexes> =
     store.Table(),
+  pub audio: store.Table<(Text, Text), Private<Audio>, store.OnDisk> = store.Table(),
 }
 
 pub State is store.Tables
 
 pub const database = saved_state.Database<State>.new()
 
+// Returns the keys of every owner's waiting recordings whose ids come after `id`, oldest first.
+pub fn State.waiting_after(self, id: Str, limit: Int) -> List<(Text, Text)> {
+  @recordings.all_by(it => it.waiting).after(id).limit(limit).keys()
+}
+
+// Does nothing if the recording has gone, or already has its outcome.
+pub fn State.record_outcome(edit self, viewer: Viewer, id: Str, outcome: Outcome) {
+  stored = @recordings.get(viewer.key(id)) else return
+  recording = access.read_recording(viewer, stored) else panic("a row is under its owner's key")
+  if recording.outcome is not none { return }
+  @recordings.put(viewer.key(id), Private(viewer.customer(), Recording { ..recording, outcome }))
+  @audio.remove(viewer.key(id))
+}
+
 // Deletes a removed member's recordings. The library calls it as that member.
 pub fn State.remove_member(edit self, edit tx: Tx, _member_id: Str) {
-  State { recordings: _ } = self  // A new table won't compile until it's listed here.
+  State { recordings: _, audio: _ } = self  // A new table won't compile until it's listed here.
   _ = @recordings.remove_range(:under(tx.user_id))
+  _ = @audio.remove_range(:under(tx.user_id))
 }
 
 pub State is saved_state.Stored {
@@ -49,14 +71,41 @@ pub State is saved_state.Stored {
 
   // This runs after every change. If a rule is broken, nothing is saved.
   fn rules(before: State, after: State, edit tx: Tx) {
-    State { recordings } = after  // A new table won't compile until it's listed here.
+    State { recordings, audio } = after  // A new table won't compile until it's listed here.
 
     only_own = recordings.all_changes(before.recordings, ((owner, _), _, _) => owner == tx.user_id)
+      and audio.all_changes(before.audio, ((owner, _), _, _) => owner == tx.user_id)
     tx.guard_rule("a member can change only their own recordings", only_own)
 
     // A row's owner decides who can read it.
-    true_owner =
-      recordings.all_new_values(before.recordings, row => row.owner, id => id == tx.user_id)
+    true_owner = recordings.all_new_values(
+      before.recordings,
+      row => row.owner,
+      id => id == tx.user_id,
+    ) and audio.all_new_values(before.audio, row => row.owner, id => id == tx.user_id)
     tx.guard_rule("a recording belongs to the member who uploaded it", true_owner)
+
+    viewer = access.writer_for(tx)
+    is_final = recordings.all_changes(before.recordings, (_, old_row, new_row) => {
+      old_row is none or new_row is none or is_waiting(viewer, old_row) or new_row == old_row
+    })
+
+    tx.guard_rule("a recording's outcome never changes", is_final)
+
+    has_audio = recordings.all_changes(
+      before.recordings,
+      (key, _, row) => is_waiting(viewer, row) == audio.has(key),
+    )
+      and audio.all_changes(
+        before.audio,
+        (key, _, row) => is_waiting(viewer, recordings.get(key)) == (row is not none),
+      )
+    tx.guard_rule("audio is kept for just as long as its recording is waiting", has_audio)
   }
+}
+
+fn is_waiting(viewer: Viewer, row: Private<Recording>?) -> Bool {
+  row is some(stored)
+    and access.read_recording(viewer, stored) is some(recording)
+    and recording.outcome is none
 }

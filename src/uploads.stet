@@ -9,7 +9,7 @@ import server/verbs { Verbs }
 import ./access
 import ./analysis { Outcome }
 import ./recordings { View }
-import ./state { ClassName, database, FileName, Recording }
+import ./state { Audio, ClassName, database, FileName, Recording }
 import ./tunings { Tuning }
 
 const max_upload_bytes = 64_000_000
@@ -58,6 +58,10 @@ fn upload(caller: SignedIn<Text>, request: Request, form: multipart.Form) -> Res
       id = tx.new_id()
       recording = recording_of(file, class, tx.now)
       views.push(recordings.view_of(id, recording))
+      if recording.outcome is none {
+        state.audio.insert(viewer.key(id), Private(tx.user_id, Audio { bytes: file.content }))
+      }
+
       state.recordings.insert(viewer.key(id), Private(tx.user_id, recording))
     }
 

@@ -1,0 +1,82 @@
+// Analyzes the waiting recordings in the background, with their owners taking turns.
+//
+// The store says what's waiting, and the queue in memory only decides whose turn it is. One task
+// feeds it from the store, so an upload has nothing to do after its save, and a restart needs no
+// recovery of its own.
+import cores
+import error
+import runtime
+import sha256
+import system
+import tasks
+import server/http
+import server/rules
+import server/saved_state { Operator }
+import server/store
+import server/work_queue
+import ./access
+import ./analysis
+import ./peaks { Ratio }
+import ./state { database }
+
+pub data Job { owner: Text, id: Text }
+
+pub locked port Analyses = work_queue.Queue<Job, ()>
+
+// It needs no limit of its own, since each job stands for a stored recording.
+pub fn new() -> work_queue.Queue<Job, ()> { work_queue.new(system.no_limit) }
+
+pub data Settings { workers: Int, ratio: Ratio }
+
+pub fn add_tasks(edit router: http.Router<Text>, settings: Settings) {
+  router.background(() => feed())
+  database.background(edit router, operator => {
+    tasks.each_index(settings.workers, _ => {
+      work_queue.worker(Analyses, job => run(job, operator, settings.ratio))
+    })
+  })
+}
+
+const retry_interval = 30s
+
+// Queues each waiting recording once, in the order of their ids, which is the order of their saves.
+fn feed() {
+  var last_queued = "", retry_at = Clock.monotonic() + retry_interval
+  while tasks.yield_now() {
+    // A job that failed, as on a bad disk, has left its recording waiting. So go around again, at a
+    // time when that won't queue a backlog twice.
+    if Clock.monotonic() >= retry_at and Analyses.waiting() == 0 {
+      (last_queued, retry_at) = ("", Clock.monotonic() + retry_interval)
+    }
+
+    for (owner, id) in database.state().waiting_after(last_queued, 100) {
+      runtime.set_tenant(tenant_of(owner))
+      work_queue.add(Analyses, Job { owner, id })
+      last_queued = id
+    }
+
+    news = database.watch(state => not state.waiting_after(last_queued, 1).is_empty())
+    _ = news.key.wait_until(retry_interval, () => news.is_due())
+  }
+}
+
+// The queue tells owners apart by a number, of which 0 means nobody.
+fn tenant_of(owner: Str) -> Int {
+  hash = sha256.sha256(owner).le64(0) else panic("a hash has 32 bytes")
+  Int(hash >> 2) + 1
+}
+
+// It's safe to run a job twice, since only a waiting recording takes an outcome.
+fn run(job: Job, operator: Operator, ratio: Ratio) {
+  key = (job.owner, job.id)
+  found = store.read_state(database.state(), state => access.to_analyze(state, operator, key))
+  (tuning, audio) = found else return
+  outcome = cores.compute(() => analysis.analyze(audio.bytes, tuning, ratio))
+    else fail error.unavailable("the analysis was canceled")
+
+  database.change(rules.no_caller(), (state, tx) => {
+    tx.act_for(operator, job.owner)
+    tx.allow_when_full()  // This frees the audio's space.
+    state.record_outcome(access.writer_for(tx), job.id, outcome)
+  })
+}
