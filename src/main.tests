@@ -6,6 +6,7 @@ import server/scenarios {
   Reply, TestClient, anonymous, as_user, becomes_true, consistently, day, kill, set_disk_fault,
   start, stored_rows, wait,
 }
+import server/scenarios_disk
 import server/two_worlds
 import ./sounds { Tone }
 
@@ -62,6 +63,7 @@ test "a form that can't be used is refused whole" with scenarios {
     expect upload(ann, "c".repeat(101), [File {}]).status() == 400
     expect upload(ann, "", [File {}, File { name: "n".repeat(256) }]).status() == 400
     expect upload(ann, "", [File {}, File { field: "kazoo" }]).text_at("error") == "unknown_tuning"
+    expect upload(ann, "", [File {}, File { bytes: List.filled(4_000_001, 0) }]).status() == 413
     expect ann.post("/recordings", "\{}").status() == 415
     expect ann.get("/recordings").int_at("recordings.size") == 0
   })
@@ -190,6 +192,34 @@ test "a reading that couldn't be saved is made again, with no restart" with scen
     expect consistently(5s, () => count_with(ann, "waiting") > 0)
     set_disk_fault(:ok)
     expect becomes_true(2m, () => count_with(ann, "measured") == 10)
+  })
+}
+
+test "when two requests delete a recording during its analysis, one succeeds and it stays gone"
+    with scenarios {
+  with_server(() => {
+    ann = sign_up("ann")
+    statuses = simulate(only: [], () => {
+      id = upload(ann, "", List.filled(6, File {})).text_at("recordings.5.id")
+      tasks.map_index(2, _ => ann.delete("/recordings/{id}").status())
+    })
+
+    expect statuses.has(204) and statuses.has(404)
+    wait(1s)
+    expect ann.get("/recordings").int_at("recordings.size") == 5
+      and count_with(ann, "measured") == 5
+  })
+}
+
+test "an account that leaves with a backlog takes its recordings with it" with scenarios {
+  with_server(() => {
+    school = sign_up("school")
+    set_disk_fault(:slow(100ms))
+    _ = upload(school, "", List.filled(50, File {}))
+    expect not scenarios_disk.disk_store_rows("audio").is_empty()
+    expect school.delete("/me").status() == 204
+    wait(10s)
+    expect scenarios_disk.disk_store_rows(each("audio", "recordings")).is_empty()
   })
 }
 

@@ -1,6 +1,6 @@
-// The routes that show a member's recordings, and what became of them.
+// The routes that show a member's recordings and what became of them, and that delete them.
 import json { Json }
-import server/http { Request, SignedIn }
+import server/http { Request, Response, SignedIn }
 import server/verbs { Verbs }
 import ./access
 import ./state { ClassName, database, Recording }
@@ -9,6 +9,7 @@ import ./tunings { Report }
 pub fn add_routes(edit router: http.Router<Text>) {
   router.read("GET /recordings", list)
   router.read("GET /recordings/:id", show)
+  router.write("DELETE /recordings/:id", delete)
 }
 
 // A recording as its owner sees it.
@@ -32,7 +33,7 @@ pub fn view_of(id: Str, recording: Recording) -> View {
     shown.estimate_hz == saved.estimate and shown.target_hz == saved.note.hertz
   }
 
-  Recording { name, class, tuning, uploaded_at, outcome } = recording
+  Recording { name, class, tuning, uploaded_at, outcome, .. } = recording
   waiting = View {
     id,
     name,
@@ -87,4 +88,13 @@ fn show(caller: SignedIn<Text>, request: Request, id: Str) -> View {
     request,
     state => view_of(id, access.recording(state, access.viewer_for(caller), id)),
   )
+}
+
+fn delete(caller: SignedIn<Text>, request: Request, id: Str) -> Response {
+  database.write(request, caller, (state, tx) => {
+    viewer = access.writer_for(tx)
+    _ = access.recording(state, viewer, id)  // This fails unless the viewer has such a recording.
+    state.remove_recording(viewer.key(id))
+    http.empty(204)
+  })
 }

@@ -7,6 +7,10 @@ import ./access { Viewer }
 import ./analysis { Outcome }
 import ./tunings { Tuning }
 
+// Each account's quotas.
+const max_recordings = 100_000
+const max_waiting_bytes = 1_000_000_000
+
 pub type ClassName = Text where 1 <= it.size <= 100
 pub type FileName = Text where it.size <= 255
 
@@ -15,6 +19,7 @@ pub data Recording {
   name: FileName,
   class: ClassName?,
   tuning: Tuning,
+  bytes: Size,
   uploaded_at: Moment,
   outcome: Outcome?,
 }
@@ -25,12 +30,16 @@ pub data Audio { bytes: List<u8> }
 pub data RecordingIndexes {
   class: store.Index<(Text, Text)>,  // by owner and class
   waiting: store.Index<Text>,        // by id
+  waiting_bytes: store.Index<Text>,  // by owner
 }
 
 pub RecordingIndexes is store.Indexes<(Text, Text), Private<Recording>> {
   fn add_keys(edit self, key: (Text, Text), stored: Private<Recording>) {
     if stored.read_for_index(@class).class is some(class) { @class.add((key.0, class)) }
-    if stored.read_for_index(@waiting).outcome is none { @waiting.add(key.1) }
+    if stored.read_for_index(@waiting).outcome is none {
+      @waiting.add(key.1)
+      @waiting_bytes.add_amount(key.0, stored.read_for_index(@waiting_bytes).bytes)
+    }
   }
 }
 
@@ -59,11 +68,18 @@ pub fn State.record_outcome(edit self, viewer: Viewer, id: Str, outcome: Outcome
   @audio.remove(viewer.key(id))
 }
 
-// Deletes a removed member's recordings. The library calls it as that member.
-pub fn State.remove_member(edit self, edit tx: Tx, _member_id: Str) {
+pub fn State.remove_recording(edit self, key: (Text, Text)) {
+  @recordings.remove(key)
+  @audio.remove(key)
+}
+
+// Deletes a batch of a removed member's recordings, and returns whether there may be more. The
+// library calls it as that member. The batch is small because each may have megabytes of audio.
+pub fn State.remove_member(edit self, edit tx: Tx, _member_id: Str) -> Bool {
   State { recordings: _, audio: _ } = self  // A new table won't compile until it's listed here.
-  _ = @recordings.remove_range(:under(tx.user_id))
-  _ = @audio.remove_range(:under(tx.user_id))
+  batch = @recordings.all().under(tx.user_id).limit(20).keys()
+  for key in batch { @remove_recording(key) }
+  not batch.is_empty()
 }
 
 pub State is saved_state.Stored {
@@ -101,6 +117,19 @@ pub State is saved_state.Stored {
         (key, _, row) => is_waiting(viewer, recordings.get(key)) == (row is not none),
       )
     tx.guard_rule("audio is kept for just as long as its recording is waiting", has_audio)
+
+    // A request may go over a quota. These have messages, so it gets 409 and that text.
+    tx.guard_rule(
+      "an account has at most 100,000 recordings",
+      recordings.count_under(tx.user_id) <= max_recordings,
+      message: "You have too many recordings. Delete some first.",
+    )
+
+    tx.guard_rule(
+      "an account has at most 1 GB waiting",
+      recordings.sum_by(it => it.waiting_bytes, tx.user_id) <= max_waiting_bytes,
+      message: "You have too much waiting to be analyzed. Try again when some is done.",
+    )
   }
 }
 

@@ -19,6 +19,7 @@ fn sample() -> Recording {
     name: "a.raw",
     class: none,
     tuning: :violin,
+    bytes: 1,
     uploaded_at: Moment.epoch(),
     outcome: none,
   }
@@ -29,19 +30,14 @@ fn add_recording(edit state: State, owner: Str, number: Int) {
   state.audio.put((owner, "{number}"), Private(owner, Audio { bytes: [1] }))
 }
 
-fn remove_recording(edit state: State, owner: Str, number: Int) {
-  state.recordings.remove((owner, "{number}"))
-  state.audio.remove((owner, "{number}"))
-}
-
 fn reject(edit state: State, number: Int, reason: analysis.Rejection) {
   viewer = access.writer_for(saved_state.fake_tx("ann", Moment.epoch()))
   state.record_outcome(viewer, "{number}", :rejected(reason))
 }
 
 test "a member can change only their own recordings" {
-  expect is_allowed("ann", state => remove_recording(edit state, "ann", 0))
-  expect not is_allowed("bo", state => remove_recording(edit state, "ann", 0))
+  expect is_allowed("ann", state => state.remove_recording(("ann", "0")))
+  expect not is_allowed("bo", state => state.remove_recording(("ann", "0")))
   expect not is_allowed("bo", state => add_recording(edit state, "ann", 1))
 }
 
@@ -69,10 +65,26 @@ test "audio is kept for just as long as its recording is waiting" {
   })))
 }
 
+test "an account has at most 100,000 recordings" {
+  done = Private("ann", Recording { ..sample(), outcome: Outcome.rejected(:too_short) })
+  total = each(100_000, 100_001)
+  allowed =
+    is_allowed("ann", state => for i in 2..total { state.recordings.put(("ann", "new {i}"), done) })
+  expect allowed == (total == 100_000)
+}
+
+test "an account has at most 1 GB waiting" {
+  bytes = each(1_000_000_000, 1_000_000_001)
+  larger = Private("ann", Recording { ..sample(), bytes })
+  expect is_allowed("ann", state => state.recordings.put(("ann", "0"), larger))
+    == (bytes == 1_000_000_000)
+}
+
 test "a removed member's recordings are deleted, and nobody else's are" {
   var state = State {}, tx = saved_state.fake_tx("ann", Moment.epoch())
-  for owner in ["ann", "bo"] { add_recording(edit state, owner, 0) }
-  state.remove_member(edit tx, "ann")
-  expect state.recordings.size() == 1 and state.recordings.has(("bo", "0"))
+  for i in 0..50 { add_recording(edit state, "ann", i) }
+  add_recording(edit state, "bo", 0)
+  while state.remove_member(edit tx, "ann") {}
+  expect state.recordings.all().keys() == [("bo", "0")]
   expect state.audio.all().keys() == [("bo", "0")]
 }

@@ -12,7 +12,11 @@ import ./recordings { View }
 import ./state { Audio, ClassName, database, FileName, Recording }
 import ./tunings { Tuning }
 
+// An upload is saved as one change, which may write 64 MiB.
 const max_upload_bytes = 64_000_000
+
+// This is 45 seconds at 44.1 kHz. It bounds how long one analysis can keep a worker from others.
+const max_file_bytes = 4_000_000
 
 pub fn add_routes(edit router: http.Router<Text>) {
   router.with(http.Options { max_body: max_upload_bytes }, group => {
@@ -38,8 +42,12 @@ fn recording_of(file: multipart.UploadedFile, class: ClassName?, now: Moment) ->
   )
   name = FileName.of(file.header.client_file_name)
     else fail error.bad_request("A file's name must have at most 255 bytes.")
+  bytes = file.content.size
+  if bytes > max_file_bytes {
+    fail error.new(413, "A recording must have at most 4,000,000 bytes.")
+  }
 
-  var recording = Recording { name, class, tuning, uploaded_at: now, outcome: none }
+  var recording = Recording { name, class, tuning, bytes, uploaded_at: now, outcome: none }
   _ = analysis.screen(file.content, tuning) catch reason {
     recording.outcome = Outcome.rejected(reason)
   }
