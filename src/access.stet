@@ -4,7 +4,7 @@ import error
 import server/http
 import server/private_rows { Private, Reader }
 import server/saved_state { Operator, Tx }
-import ./state { Audio, Recording, State }
+import ./state { Audio, ClassName, Recording, State }
 import ./tunings { Tuning }
 
 // Who is asking. The field is private, so that handlers can't read a row themselves.
@@ -29,6 +29,9 @@ pub fn Viewer.customer(self) -> Str { @reader.owner }
 
 // The key of one of those rows.
 pub fn Viewer.key(self, id: Str) -> (Text, Text) { (@customer(), id) }
+
+// The index key of those that are in a class, or with none, of them all.
+pub fn Viewer.class_key(self, class: ClassName?) -> (Text, Text) { (@customer(), class else "") }
 
 // Returns none if the viewer may not see this recording. Lists call this for each row.
 pub fn read_recording(viewer: Viewer, stored: Private<Recording>) -> Recording? {

@@ -16,6 +16,7 @@ import ./accounts
 import ./peaks
 import ./queue { Analyses }
 import ./recordings
+import ./sheet
 import ./state { database }
 import ./uploads
 
@@ -30,6 +31,7 @@ claim never uses private_rows.read_as except [
 fn add_routes(edit router: http.Router<Text>, analysis: queue.Settings) {
   accounts.add_routes(edit router)
   recordings.add_routes(edit router)
+  sheet.add_routes(edit router)
   uploads.add_routes(edit router)
   queue.add_tasks(edit router, analysis)
   router.health("/healthz", () => true)

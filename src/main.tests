@@ -1,4 +1,5 @@
 // These tests run the real server on a simulated network, disk and clock.
+import csv
 import tasks
 import server/access_test { Customer }
 import server/request_search
@@ -220,6 +221,59 @@ test "an account that leaves with a backlog takes its recordings with it" with s
     expect school.delete("/me").status() == 204
     wait(10s)
     expect scenarios_disk.disk_store_rows(each("audio", "recordings")).is_empty()
+  })
+}
+
+data SheetRow is csv.Csv {
+  class: Text,
+  name: Text,
+  status: Text,
+  note: Text,
+  target_hz: Text,
+  estimate_hz: Text,
+  cents: Text,
+  reason: Text,
+}
+
+test "a class's sheet has its readings and rejections, and nobody else's" with scenarios {
+  with_server(() => {
+    (ann, bo) = (sign_up("ann"), sign_up("bo"))
+    _ = upload(ann, "Year 5/6", [
+      File { field: "guitar", name: "Zoë, low A", bytes: tone(109.0) },
+      File { name: "=1+1", bytes: faint_lower_octave() },
+    ])
+
+    _ = upload(ann, "Year 7", [File {}])
+    _ = upload(bo, "Year 5/6", [File {}])
+    wait(1s)
+
+    reply = ann.get("/readings.csv?class=Year+5%2F6")
+    expect reply.header("content-type") == "text/csv; charset=utf-8"
+    expect csv.decode<SheetRow>(reply.body, ',') == [
+      SheetRow {
+        class: "Year 5/6",
+        name: "Zoë, low A",
+        status: "measured",
+        note: "A2",
+        target_hz: "110.0000",
+        estimate_hz: ann.get("/recordings").json_at("recordings.0.reading.estimate_hz"),
+        cents: "-15.8",
+        reason: "",
+      },
+      SheetRow {
+        class: "Year 5/6",
+        name: "'=1+1",
+        status: "rejected",
+        note: "",
+        target_hz: "",
+        estimate_hz: "",
+        cents: "",
+        reason: "ambiguous",
+      },
+    ]
+
+    expect csv.decode<SheetRow>(ann.get("/readings.csv").body, ',').size == 3
+    expect csv.decode<SheetRow>(ann.get("/readings.csv?class=Year").body, ',').is_empty()
   })
 }
 

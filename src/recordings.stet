@@ -61,23 +61,10 @@ Listing is Json
 fn list(caller: SignedIn<Text>, request: Request, wanted: Wanted) -> Listing {
   database.read(request, state => {
     viewer = access.viewer_for(caller)
-    page = if wanted.class is some(class) {
-      state.recordings
-        .all_with_key(it => it.class, (viewer.customer(), class))
-        .page(
-          wanted.from,
-          wanted.limit,
-          ((_, id), stored) => view_of(id, try access.read_recording(viewer, stored)),
-        )
-    } else {
-      state.recordings.all()
-        .under(viewer.customer())
-        .page(
-          wanted.from,
-          wanted.limit,
-          ((_, id), stored) => view_of(id, try access.read_recording(viewer, stored)),
-        )
-    }
+    rows = state.recordings.all_with_key(it => it.class, viewer.class_key(wanted.class))
+    page = rows.page(wanted.from, wanted.limit, ((_, id), stored) => {
+      view_of(id, try access.read_recording(viewer, stored))
+    })
 
     Listing { recordings: page.items, next: page.next }
   })

@@ -28,13 +28,14 @@ pub data Recording {
 pub data Audio { bytes: List<u8> }
 
 pub data RecordingIndexes {
-  class: store.Index<(Text, Text)>,  // by owner and class
+  class: store.Index<(Text, Text)>,  // by owner and class, where "" has all of the owner's
   waiting: store.Index<Text>,        // by id
   waiting_bytes: store.Index<Text>,  // by owner
 }
 
 pub RecordingIndexes is store.Indexes<(Text, Text), Private<Recording>> {
   fn add_keys(edit self, key: (Text, Text), stored: Private<Recording>) {
+    @class.add((key.0, ""))
     if stored.read_for_index(@class).class is some(class) { @class.add((key.0, class)) }
     if stored.read_for_index(@waiting).outcome is none {
       @waiting.add(key.1)
