@@ -62,6 +62,8 @@ fn lagged_products(signal: [F64], lags: Size) -> List<F64> {
 // Leaves the spectrum in bit-reversed order. `transform_back` takes that order, so neither has to
 // shuffle it.
 fn transform(edit values: [Complex], roots: [Complex]) {
+  claim terminates
+
   half = values.size / 2
   stride = roots.size / half
   for i in 0..half {
@@ -78,6 +80,8 @@ fn transform(edit values: [Complex], roots: [Complex]) {
 
 // Undoes `transform`, except that each value ends up multiplied by their number.
 fn transform_back(edit values: [Complex], roots: [Complex]) {
+  claim terminates
+
   half = values.size / 2
   if half > 1 {
     transform_back(edit values[..half], roots)
