@@ -19,9 +19,11 @@ const max_upload_bytes = 64_000_000
 const max_file_bytes = 4_000_000
 
 pub fn add_routes(edit router: http.Router<Text>) {
-  router.with(http.Options { max_body: max_upload_bytes }, group => {
-    group.write("POST /recordings", upload)
-  })
+  // The body is copied several times on its way to the disk.
+  router.with(
+    http.Options { max_body: max_upload_bytes, memory: 8 * max_upload_bytes, cpu: 2s },
+    group => { group.write("POST /recordings", upload) },
+  )
 }
 
 data Uploaded is Json { recordings: List<View> }
