@@ -26,3 +26,22 @@ the one that was chosen. If recorders already write another, it has to change.
 6. Once my upload is accepted, each recording in it gets its answer, even if the server restarts, and
    that answer never changes.
 7. Nobody else can see or change my recordings.
+
+## Other rules
+
+- A peak counts as being at twice another's lag if it's within 5% of that.
+- The whole recording is analyzed as one note, so a pitch that drifts is given as its average.
+- A pitch that's equally near two notes gets the lower.
+- A short or malformed file is rejected by itself, in the upload's response, and the form's other
+  files are kept. A mistake in the form, such as an unknown tuning, an oversized file or going over a
+  quota, refuses the whole form.
+- A recording's name is its file's, of up to 255 bytes. Uploading the same name again adds another.
+- A class is only a label of up to 100 bytes, matched exactly, within one account. One that has no
+  recordings gives an empty sheet.
+- A sheet has a row for each waiting or rejected recording too. A name that a spreadsheet would run
+  or convert has a ' before it.
+- Audio is deleted once its recording has an answer, so a new ratio applies only to later analyses.
+- An analysis that fails, as on a full disk, leaves its recording waiting. It's tried again within a
+  minute of the queue's emptying.
+- A repeat of an upload under the same `idempotency-key` gets 409 `already_done`, and saves nothing.
+- Anyone may sign up. Deleting an account deletes its recordings.
