@@ -73,6 +73,7 @@ fn transform(edit values: [Complex], roots: [Complex]) {
   }
 
   if half > 1 {
+    // allow(deep-input): each call halves the values.
     transform(edit values[..half], roots)
     transform(edit values[half..], roots)
   }
@@ -84,6 +85,7 @@ fn transform_back(edit values: [Complex], roots: [Complex]) {
 
   half = values.size / 2
   if half > 1 {
+    // allow(deep-input): each call halves the values.
     transform_back(edit values[..half], roots)
     transform_back(edit values[half..], roots)
   }
