@@ -4,10 +4,9 @@ import tasks
 import server/access_test { Customer }
 import server/request_search
 import server/scenarios {
-  Reply, TestClient, anonymous, as_user, becomes_true, consistently, day, kill, set_disk_fault,
-  start, stored_rows, wait,
+  Reply, TestClient, anonymous, as_user, becomes_true, consistently, count_files_containing, day,
+  kill, set_disk_fault, start, stored_rows, wait,
 }
-import server/scenarios_disk
 import server/two_worlds
 import ./sounds { Tone }
 
@@ -216,11 +215,16 @@ test "an account that leaves with a backlog takes its recordings with it" with s
   with_server(() => {
     school = sign_up("school")
     set_disk_fault(:slow(100ms))
-    _ = upload(school, "", List.filled(50, File {}))
-    expect not scenarios_disk.disk_store_rows("audio").is_empty()
+    file = File { name: "a pupil's name", bytes: concat([tone(440.0), "her sounds"]) }
+    _ = upload(school, "", List.filled(50, file))
+    traces = ["a pupil's name", "her sounds"]
+    expect traces.all(text => count_files_containing(text) > 0)
+
+    // The store erases removed rows from its files within a day.
     expect school.delete("/me").status() == 204
-    wait(10s)
-    expect scenarios_disk.disk_store_rows(each("audio", "recordings")).is_empty()
+    set_disk_fault(:ok)
+    wait(day * 2)
+    expect traces.all(text => count_files_containing(text) == 0)
   })
 }
 
