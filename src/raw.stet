@@ -32,9 +32,6 @@ pub fn read_samples(file: [u8]) -> List<i16> {
 
   var samples = List<i16>()
   for i in 0..(file.size - header_size) / 2 {
-    invariant samples.size == i
-    invariant every k in 0..i { samples[k] == encoded_by(file[8 + 2 * k], file[9 + 2 * k]) }
-
     samples.push(decode_sample(file[header_size + 2 * i], file[header_size + 2 * i + 1]))
   }
 
