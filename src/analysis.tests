@@ -1,3 +1,4 @@
+import random
 import ./sounds { Tone }
 
 fn outcome_of(tone: Tone, tuning: Tuning) -> Outcome {
@@ -105,6 +106,24 @@ test "a click has no pitch, wherever it is" {
   var samples = List<i16>.filled(100, 0)
   samples[each(0..100)] = 32_767
   expect analyze(sounds.file_of(8_000, samples), :violin, 0.95) == :rejected(:no_pitch)
+}
+
+// Its samples add up to 1, so the silence around it has almost no energy once the mean is removed.
+fn crackle_between_silences(seed: Int) -> List<u8> {
+  var rng = random.new(seed), samples = List<i16>.filled(2_999, 0)
+  samples.push(1)
+  for _ in 0..1_000 {
+    level = i16(rng.between(-32_767, 32_767))
+    samples.extend([level, -level])
+  }
+
+  samples.grow_to(8_000, 0)
+  sounds.file_of(192_000, samples)
+}
+
+// With this seed, rounding once made a correlation of four million, and the analysis panicked.
+test "a loud crackle between silences has no pitch" {
+  expect analyze(crackle_between_silences(7_184), :guitar, 0.95) == :rejected(:no_pitch)
 }
 
 test "any samples get an answer" (pattern: List<i16>, repeats: u8, padding: u8) {

@@ -1,21 +1,28 @@
 // A recording's autocorrelation, by the fast Fourier transform.
 import math { tau }
 
-// Returns how alike the recording is to itself at each lag below `lags`, from -1 to 1.
+pub type Correlation = F64 where -1.0 <= it <= 1.0
+
+// Returns how alike the recording is to itself at each lag below `lags`.
 //
 // Each sum of products is divided by the energies of the two stretches that it compares. So a tone
 // scores 1 at its period even if it's dying away, or if the recording is only two periods long.
-pub fn autocorrelate(samples: [i16], lags: Size) -> List<F64> {
+pub fn autocorrelate(samples: [i16], lags: Size) -> List<Correlation> {
   require 1 <= lags <= samples.size
+  claim result.size == lags
 
   // A recorder's constant offset would otherwise be alike at every lag.
   mean = F64(samples.sum(sample => Int(sample))) / F64(samples.size)
   signal = samples.map(sample => F64(sample) - mean)
 
-  var curve = lagged_products(signal, lags)
+  products = lagged_products(signal, lags)
+  var curve = List<Correlation>()
   var head = math.dot(signal, signal), tail = head
   for lag in 0..lags {
-    curve[lag] = if head > 0.0 and tail > 0.0 { curve[lag] / (head * tail).sqrt() } else { 0.0 }
+    // If both stretches are silent and what's between them is loud, this divides one rounding error
+    // by another, and could be anything.
+    quotient = if head > 0.0 and tail > 0.0 { products[lag] / (head * tail).sqrt() } else { 0.0 }
+    curve.push(quotient.clamp(-1.0, 1.0))
     head -= signal[signal.size - 1 - lag].powi(2)
     tail -= signal[lag].powi(2)
   }

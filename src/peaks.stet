@@ -1,5 +1,6 @@
 // Finds the peaks of an autocorrelation, and chooses the one that's the string's period.
 import math { pi }
+import ./correlation { Correlation }
 
 // These are exact, so that the rule about octaves doesn't hang on how floats round.
 pub type Lag = Decimal(6) where 1 <= it <= 1_000_000  // in samples
@@ -67,9 +68,9 @@ pub const reach = 16
 
 // Returns the top of each whole hill that rises above zero, apart from the one at lag 0. Taking one
 // from each hill passes over the ripples that noise leaves on it.
-pub fn find(curve: [F64]) -> List<Peak> {
+pub fn find(curve: [Correlation]) -> List<Peak> {
   var peaks = List<Peak>(), top: Int? = none
-  for lag in 1..curve.size - reach {
+  for lag in 2..curve.size - reach {  // Nothing can repeat in under two samples.
     if curve[lag] <= 0.0 {
       if top.take() is some(at) { peaks.push(peak_near(curve, at)) }
     } else if top is some(at) {
@@ -84,8 +85,8 @@ pub fn find(curve: [F64]) -> List<Peak> {
 
 // A high string's period is only a few dozen samples, so the nearest whole lag can be many cents
 // off, and well below the real top. This climbs the curve between the lags in ever smaller steps.
-fn peak_near(curve: [F64], top: Int) -> Peak {
-  var lag = F64(top), correlation = curve[top], step = 0.5
+fn peak_near(curve: [Correlation], top: Int) -> Peak {
+  var lag = F64(top), correlation: F64 = curve[top], step = 0.5
   while step > 0.0001 {
     for next in [lag - step, lag + step] {
       value = interpolate(curve, next)
@@ -104,7 +105,7 @@ fn peak_near(curve: [F64], top: Int) -> Peak {
 }
 
 // Returns the curve's value between its lags, by a windowed sinc.
-fn interpolate(curve: [F64], lag: F64) -> F64 {
+fn interpolate(curve: [Correlation], lag: F64) -> F64 {
   below = lag.floor().to_int() else panic("a lag is finite")
   var total = 0.0, weights = 0.0
   for at in below - reach + 1..=below + reach {

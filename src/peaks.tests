@@ -36,3 +36,14 @@ test "a ratio is read only if clean tones would pass it" {
   expect read_ratio("0.94") == 0.94 and read_ratio("1") == 1
   expect read_ratio(each("0.939", "1.001", "0.9505", "high", "")) is none
 }
+
+test "any curve has its peaks found without a panic" (pattern: List<Correlation>, repeats: u8) {
+  var curve = List<Correlation>()
+  for _ in 0..repeats % 8 { curve.extend(pattern) }
+  curve.grow_by(reach + 1, 0.0)
+  expect find(curve).all(found => found.correlation > 0.0)
+}
+
+test "a hill at lag 1 isn't a peak" {
+  expect find([0.0, 0.3, -0.8] + List<Correlation>.filled(reach + 1, 0.0)).is_empty()
+}
