@@ -30,6 +30,8 @@ the one that was chosen. If recorders already write another, it has to change.
 ## Other rules
 
 - A peak counts as being at twice another's lag if it's within 5% of that.
+- A recording may be too short to show the whole peak at twice the chosen lag. It's then taken to
+  repeat perfectly there, so a clean tone is measured and a hissy one is ambiguous.
 - The whole recording is analyzed as one note, so a pitch that drifts is given as its average.
 - A pitch that's equally near two notes gets the lower.
 - A short or malformed file is rejected by itself, in the upload's response, and the form's other

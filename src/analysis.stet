@@ -69,13 +69,15 @@ pub fn analyze(file: [u8], tuning: Tuning, ratio: Ratio) -> Outcome {
   // A string may be an octave flat, and the hill at twice that period ends before five of the
   // note's. Any two stretches look alike if they're short, so a quarter always has to overlap.
   lags = min(periods(5, tuning, header.rate), samples.size * 3 / 4)
-  found = peaks.find(correlation.autocorrelate(samples, lags + peaks.reach))
+  curve = correlation.autocorrelate(samples, lags + peaks.reach)
+  found = peaks.find(curve)
   if found.all(peak => peak.correlation < min_correlation) { return :rejected(:no_pitch) }
 
   match peaks.choose(found, ratio) {
-    :clear(peak) if could_be_a_string(peak, tuning, header.rate) =>
-      :measured(tuning.reading_of(frequency(peak, found, header.rate)))
-    :clear(_) | :no_peak => :rejected(:no_pitch)
+    :clear(peak) if not could_be_a_string(peak, tuning, header.rate) => :rejected(:no_pitch)
+    :clear(peak) if peaks.is_in_doubt(peak, curve, ratio) => :rejected(:ambiguous)
+    :clear(peak) => :measured(tuning.reading_of(frequency(peak, found, header.rate)))
+    :no_peak => :rejected(:no_pitch)
     :ambiguous => :rejected(:ambiguous)
   }
 }

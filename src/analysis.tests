@@ -66,6 +66,38 @@ test "as the lower octave fades, the answer is the lower, then ambiguous, and th
   expect answers == ["110 Hz", "ambiguous", "220 Hz"]
 }
 
+// Its peaks are at 0.97 of each other. Under 788 samples, the second's hill may not fit in the
+// curve.
+test "an ambiguous tone is ambiguous however short its recording is" {
+  tone = Tone {
+    hertz: 97.9989,
+    rate: 44_100,
+    seconds: 0.02,
+    harmonics: [0.23, 1.0],
+    seed: each(1, 2),
+  }
+
+  samples = tone.samples()
+  for count in 451..=samples.size {
+    expect analyze(sounds.file_of(44_100, samples[..count]), :violin, 0.95) == :rejected(:ambiguous)
+  }
+}
+
+// The search has to go past four periods of the lowest note to tell these two apart.
+test "a string that's nearly an octave flat is measured in hiss, unless it has a lower octave" {
+  tuning = each(Tuning.all)
+  hertz = hertz_of(tuning.lowest(), -1_190)
+  expect_estimate(Tone { hertz, seconds: 1.0, noise: 0.2 }, tuning, 3.0)
+  expect outcome_of(Tone { hertz: hertz / 2.0, seconds: 1.0, harmonics: [0.15, 1.0] }, tuning)
+    == :rejected(:ambiguous)
+}
+
+test "a hissy recording is measured only if it's long enough to rule out the lower octave" {
+  tone = Tone { hertz: 196.0, rate: 44_100, noise: 0.2 }
+  expect outcome_of(Tone { ..tone, seconds: 0.011 }, :violin) == :rejected(:ambiguous)
+  expect_estimate(Tone { ..tone, seconds: 0.03 }, :violin, 10.0)
+}
+
 test "the ratio says how close the octaves may be" {
   file = Tone { hertz: 110.0, harmonics: [0.23, 1.0] }.file()
   expect analyze(file, :cello, 0.95) == :rejected(:ambiguous)
@@ -79,6 +111,7 @@ test "exactly two periods of the lowest note are measured, and a sample less is 
   expect_estimate(tone, tuning, 3.0)
 
   file = tone.file()
+  expect analyze(file, tuning, 0.94) is :measured(_)
   expect analyze(file[..file.size - 2], tuning, 0.95) == :rejected(:too_short)
 }
 

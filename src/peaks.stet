@@ -62,6 +62,29 @@ spec fn clash(a: Peak, b: Peak, ratio: Ratio) -> Bool {
     and 1_000 * b.height.units >= ratio.units * a.height.units
 }
 
+// `choose` only sees the top of each whole hill, and a short recording's curve may end before the
+// hill at twice the chosen lag does. So this looks for a rival in the curve itself, and takes the
+// recording to repeat perfectly wherever it wasn't searched. A clean tone passes even then.
+pub fn is_in_doubt(chosen: Peak, curve: [Correlation], ratio: Ratio) -> Bool {
+  last = chosen.lag.units * 21 / 10_000_000
+  if not is_searched_to(curve, last) and is_rival(1.0, chosen, ratio) { return true }
+  for lag in chosen.lag.units / 1_000_000..min(last + 1, curve.size) {
+    if is_rival(curve[lag], chosen, ratio) { return true }
+  }
+
+  false
+}
+
+// Says whether every hill up to this lag is whole, so that `find` has its top.
+fn is_searched_to(curve: [Correlation], lag: Size) -> Bool {
+  lag < curve.size - reach and curve[lag..curve.size - reach].any(value => value <= 0.0)
+}
+
+// Says whether a peak with this correlation, at twice the chosen lag, would be within the ratio.
+fn is_rival(correlation: F64, chosen: Peak, ratio: Ratio) -> Bool {
+  correlation * octave_weight >= chosen.correlation * F64(ratio.units) / 1_000.0
+}
+
 // Placing a peak between two lags reads this many on each side, so `find` doesn't search the last
 // of a curve.
 pub const reach = 16

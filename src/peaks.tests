@@ -32,6 +32,31 @@ test "the hill at lag 0 and one that's cut off aren't peaks" {
   expect find(List.filled_by(110 + reach, lag => (2.0 * pi * F64(lag) / 100.0).cos())).is_empty()
 }
 
+// `find` searches `lags` of it, and it's zero apart from these (lag, correlation) pairs.
+fn curve_with(lags: Size, points: [(Int, Correlation)]) -> List<Correlation> {
+  var curve = List<Correlation>.filled(lags + reach, 0.0)
+  for (lag, value) in points { curve[lag] = value }
+  curve
+}
+
+// At 0.95, a correlation of 0.9 is rivaled by one of 0.9194 an octave down.
+const middling = Peak { lag: 100, correlation: 0.9, height: 0.5 }
+
+test "a rival anywhere near twice the chosen lag puts it in doubt" {
+  lag = each(190, 200, 210)
+  expect is_in_doubt(middling, curve_with(300, [(lag, 0.92)]), 0.95)
+  expect not is_in_doubt(middling, curve_with(300, [(lag, 0.919)]), 0.95)
+  expect not is_in_doubt(middling, curve_with(300, [(lag, 0.92)]), 0.951)
+  expect not is_in_doubt(middling, curve_with(300, [(211, 1.0)]), 0.95)
+}
+
+test "only a peak that nothing could rival is clear of a hill that wasn't searched" {
+  expect not is_in_doubt(middling, curve_with(211, []), 0.95)
+  curve = each(curve_with(150, []), curve_with(210, []), curve_with(211, [(210, 0.1)]))
+  expect is_in_doubt(Peak { ..middling, correlation: 0.978 }, curve, 0.95)
+  expect not is_in_doubt(Peak { ..middling, correlation: 0.98 }, curve, 0.95)
+}
+
 test "a ratio is read only if clean tones would pass it" {
   expect read_ratio("0.94") == 0.94 and read_ratio("1") == 1
   expect read_ratio(each("0.939", "1.001", "0.9505", "high", "")) is none
