@@ -11,6 +11,13 @@ peak gives the pitch, and the rule compares it with the peaks at half and at twi
 tone's are at 0.93 of each other and pass the default ratio of 0.95. A tone whose lower octave is
 faint, but there, does not. Is that what was meant?
 
+**Should a strong third or higher harmonic be ambiguous too?** SPEC.md only names the octave, and by
+that rule alone a guitar's low E can be reported as an in-tune B, which is its third harmonic. So a
+longer lag that a string could have now counts as a rival, just as if it were an octave down. The
+price is that mains hum looks the same as a weak fundamental. Hum at 5% of the string's amplitude
+made no difference on synthesized strings, but at 15%, 39% of them were refused where 19% had been
+refused or misread. Refusing seemed safer than naming the wrong string.
+
 **What is the header?** SPEC.md only says that it's short and gives the sample rate. README.md has
 the one that was chosen. If recorders already write another, it has to change.
 
@@ -30,8 +37,10 @@ the one that was chosen. If recorders already write another, it has to change.
 ## Other rules
 
 - A peak counts as being at twice another's lag if it's within 5% of that.
-- A recording may be too short to show the whole peak at twice the chosen lag. It's then taken to
-  repeat perfectly there, so a clean tone is measured and a hissy one is ambiguous.
+- A reading is also ambiguous if the correlation, less 7%, is within the ratio of the chosen peak's
+  at any longer lag, up to twice the chosen one or two periods of the tuning's lowest note.
+- A recording may be too short to search that far. It's then taken to repeat perfectly there, so a
+  clean tone is measured and a hissy one is ambiguous.
 - The whole recording is analyzed as one note, so a pitch that drifts is given as its average.
 - A pitch that's equally near two notes gets the lower.
 - A short or malformed file is rejected by itself, in the upload's response, and the form's other

@@ -73,17 +73,18 @@ pub fn analyze(file: [u8], tuning: Tuning, ratio: Ratio) -> Outcome {
   found = peaks.find(curve)
   if found.all(peak => peak.correlation < min_correlation) { return :rejected(:no_pitch) }
 
+  longest = periods(2, tuning, header.rate)
   match peaks.choose(found, ratio) {
-    :clear(peak) if not could_be_a_string(peak, tuning, header.rate) => :rejected(:no_pitch)
-    :clear(peak) if peaks.is_in_doubt(peak, curve, ratio) => :rejected(:ambiguous)
+    :clear(peak) if not could_be_a_string(peak, longest) => :rejected(:no_pitch)
+    :clear(peak) if peaks.is_in_doubt(peak, found, curve, longest, ratio) => :rejected(:ambiguous)
     :clear(peak) => :measured(tuning.reading_of(frequency(peak, found, header.rate)))
     :no_peak => :rejected(:no_pitch)
     :ambiguous => :rejected(:ambiguous)
   }
 }
 
-fn could_be_a_string(peak: Peak, tuning: Tuning, rate: SampleRate) -> Bool {
-  peak.correlation >= min_correlation and peak.lag.to_int(:down) <= periods(2, tuning, rate)
+fn could_be_a_string(peak: Peak, longest: Int) -> Bool {
+  peak.correlation >= min_correlation and peak.lag.to_int(:down) <= longest
 }
 
 // Hiss moves every peak by about as much, which for a low string can be several cents of one

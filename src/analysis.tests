@@ -1,8 +1,16 @@
+import math { tau }
 import random
 import ./sounds { Tone }
 
 fn outcome_of(tone: Tone, tuning: Tuning) -> Outcome {
   analyze(tone.file(), tuning, peaks.default_ratio)
+}
+
+fn answer_for(tone: Tone, tuning: Tuning) -> Text {
+  match outcome_of(tone, tuning) {
+    :measured(reading) => "{reading.estimate.to_int(:half_even)} Hz"
+    :rejected(reason) => reason.name
+  }
 }
 
 fn hertz_of(note: tunings.Note, cents: Int = 0) -> F64 {
@@ -45,6 +53,84 @@ test "a violin's G isn't taken for the octave above, though its fundamental is w
   expect_estimate(Tone { hertz: 196.0, harmonics }, :violin, 0.1)
 }
 
+test "a guitar's E isn't taken for the B that's its strong third harmonic" {
+  tone = Tone { hertz: 82.4069, rate: each(8_000, 44_100), harmonics: [0.15, 0.15, 1.0, 0.1] }
+  expect outcome_of(tone, :guitar) == :rejected(:ambiguous)
+}
+
+test "as the fundamental fades under a harmonic, there's doubt between the two answers" {
+  number = each(3, 4, 5, 6)
+  var answers = List<Text>()
+  for percent in reverse 0..=100 by 4 {
+    var harmonics = List.filled(number, 0.0)
+    (harmonics[0], harmonics[number - 1]) = (F64(percent) / 100.0, 1.0)
+    answers.push(answer_for(Tone { hertz: 110.0, harmonics }, :guitar))
+  }
+
+  answers.dedup()
+  expect answers == ["110 Hz", "ambiguous", "{110 * number} Hz"]
+}
+
+// A string within a quarter tone of one of the tuning's notes. It has twelve harmonics, the kth at
+// 1/k with a spread of 8 dB.
+fn drawn_string(tuning: Tuning, seed: Int) -> Tone {
+  var rng = random.new(seed)
+  hertz = hertz_of(tuning.notes[rng.below(tuning.notes.size)], rng.between(-50, 50))
+  levels = List.filled_by(12, k => (10.0).pow(8.0 * rng.normal() / 20.0) / F64(k + 1))
+  loudness = math.dot(levels, levels).sqrt()
+  Tone { hertz, rate: 22_050, harmonics: levels.map(level => level / loudness), seed }
+}
+
+// How alike the tone is to itself after this share of its period. It's worked out from the
+// amplitudes, so it has nothing in common with the analysis.
+fn likeness(tone: Tone, share: F64) -> F64 {
+  var total = 0.0
+  for k, level in tone.harmonics { total += level * level * (tau * F64(k + 1) * share).cos() }
+  total / math.dot(tone.harmonics, tone.harmonics)
+}
+
+fn nearly_repeats_early(tone: Tone) -> Bool {
+  curve = List.filled_by(301, i => likeness(tone, F64(i) / 600.0))
+  any i in 1..=300 { curve[i] >= 0.75 and curve[i] > curve[i - 1] }
+}
+
+type Verdict = right | refused | at_harmonic
+
+// Only a tone that nearly repeats within its period may be refused, and only one that all but does
+// may be read at a harmonic.
+fn expect_fair_outcome(tone: Tone, tuning: Tuning) -> Verdict {
+  outcome = outcome_of(tone, tuning)
+  :measured(reading) = outcome else {
+    expect outcome == :rejected(:ambiguous) and nearly_repeats_early(tone)
+    return :refused
+  }
+
+  times = F64(reading.estimate.units) / 1e4 / tone.hertz
+  if (1_200.0 * times.log2()).abs() <= 0.5 { return :right }
+  expect times > 1.9 and likeness(tone, 1.0 / times) >= 0.97
+  :at_harmonic
+}
+
+// README.md gives these counts.
+test "of 3,000 strings of many timbres, nearly all are measured, and hardly any at a harmonic" {
+  set_time_limit(120s)
+  verdicts = List.filled_by(3_000, seed => {
+    tuning = Tuning.all[seed % Tuning.all.size]
+    expect_fair_outcome(drawn_string(tuning, seed), tuning)
+  })
+
+  expect verdicts.count(it => it is :right) >= 2_925
+  expect verdicts.count(it => it is :at_harmonic) <= 4
+}
+
+test "a string that nearly repeats between two of its harmonics' periods is refused" {
+  expect expect_fair_outcome(drawn_string(:guitar_drop_d, 15_983), :guitar_drop_d) is :refused
+}
+
+test "a string of any timbre gets a fair outcome" (tuning: Tuning, seed: Int) {
+  _ = expect_fair_outcome(drawn_string(tuning, seed), tuning)
+}
+
 test "silence before and after the note makes no difference" {
   silence = List<i16>.filled(4_000, 0)
   samples = silence + Tone { hertz: 442.0, seconds: 0.5 }.samples() + silence
@@ -56,10 +142,7 @@ test "as the lower octave fades, the answer is the lower, then ambiguous, and th
   var answers = List<Text>()
   for percent in reverse 0..60 {
     tone = Tone { hertz: 110.0, harmonics: [F64(percent) / 100.0, 1.0] }
-    answers.push(match outcome_of(tone, :cello) {
-      :measured(reading) => "{reading.estimate.to_int(:half_even)} Hz"
-      :rejected(reason) => reason.name
-    })
+    answers.push(answer_for(tone, :cello))
   }
 
   answers.dedup()

@@ -62,17 +62,30 @@ spec fn clash(a: Peak, b: Peak, ratio: Ratio) -> Bool {
     and 1_000 * b.height.units >= ratio.units * a.height.units
 }
 
-// `choose` only sees the top of each whole hill, and a short recording's curve may end before the
-// hill at twice the chosen lag does. So this looks for a rival in the curve itself, and takes the
-// recording to repeat perfectly wherever it wasn't searched. A clean tone passes even then.
-pub fn is_in_doubt(chosen: Peak, curve: [Correlation], ratio: Ratio) -> Bool {
-  last = chosen.lag.units * 21 / 10_000_000
+// Says whether the string's period may really be longer than the chosen lag, which `choose` can
+// miss in two ways. A strong third or higher harmonic has the highest peak, and no rival an octave
+// away. And a short recording's curve may end before the rival's hill does.
+//
+// So this looks at every lag up to twice the chosen one, or to the `longest` that a string could
+// have. It takes the recording to repeat perfectly wherever it wasn't searched, and a clean tone
+// passes even then.
+pub fn is_in_doubt(
+  chosen: Peak,
+  found: [Peak],
+  curve: [Correlation],
+  longest: Size,
+  ratio: Ratio,
+) -> Bool {
+  last = max(chosen.lag.units * 21 / 10_000_000, longest)
   if not is_searched_to(curve, last) and is_rival(1.0, chosen, ratio) { return true }
   for lag in chosen.lag.units / 1_000_000..min(last + 1, curve.size) {
     if is_rival(curve[lag], chosen, ratio) { return true }
   }
 
-  false
+  // A narrow peak can be well above the whole lags on each side of it.
+  found.any(
+    peak => peak.lag.units / 1_000_000 <= last and is_rival(peak.correlation, chosen, ratio)
+  )
 }
 
 // Says whether every hill up to this lag is whole, so that `find` has its top.

@@ -44,17 +44,30 @@ const middling = Peak { lag: 100, correlation: 0.9, height: 0.5 }
 
 test "a rival anywhere near twice the chosen lag puts it in doubt" {
   lag = each(190, 200, 210)
-  expect is_in_doubt(middling, curve_with(300, [(lag, 0.92)]), 0.95)
-  expect not is_in_doubt(middling, curve_with(300, [(lag, 0.919)]), 0.95)
-  expect not is_in_doubt(middling, curve_with(300, [(lag, 0.92)]), 0.951)
-  expect not is_in_doubt(middling, curve_with(300, [(211, 1.0)]), 0.95)
+  expect is_in_doubt(middling, [], curve_with(300, [(lag, 0.92)]), 0, 0.95)
+  expect not is_in_doubt(middling, [], curve_with(300, [(lag, 0.919)]), 0, 0.95)
+  expect not is_in_doubt(middling, [], curve_with(300, [(lag, 0.92)]), 0, 0.951)
+  expect not is_in_doubt(middling, [], curve_with(300, [(211, 1.0)]), 0, 0.95)
 }
 
 test "only a peak that nothing could rival is clear of a hill that wasn't searched" {
-  expect not is_in_doubt(middling, curve_with(211, []), 0.95)
+  expect not is_in_doubt(middling, [], curve_with(211, []), 0, 0.95)
   curve = each(curve_with(150, []), curve_with(210, []), curve_with(211, [(210, 0.1)]))
-  expect is_in_doubt(Peak { ..middling, correlation: 0.978 }, curve, 0.95)
-  expect not is_in_doubt(Peak { ..middling, correlation: 0.98 }, curve, 0.95)
+  expect is_in_doubt(Peak { ..middling, correlation: 0.978 }, [], curve, 0, 0.95)
+  expect not is_in_doubt(Peak { ..middling, correlation: 0.98 }, [], curve, 0, 0.95)
+}
+
+test "a rival at any lag that a string could have puts it in doubt" {
+  expect is_in_doubt(middling, [], curve_with(600, [(each(150, 300, 400), 0.92)]), 400, 0.95)
+  expect not is_in_doubt(middling, [], curve_with(600, [(401, 1.0)]), 400, 0.95)
+  expect is_in_doubt(middling, [], curve_with(400, []), 400, 0.95)
+}
+
+test "a narrow peak is a rival, though the whole lags beside it aren't" {
+  curve = curve_with(600, [(300, 0.8), (301, 0.8)])
+  narrow = Peak { lag: 300.5, correlation: 0.92, height: 0.4 }
+  expect is_in_doubt(middling, [narrow], curve, 400, 0.95)
+  expect not is_in_doubt(middling, [narrow], curve, 299, 0.95)
 }
 
 test "a ratio is read only if clean tones would pass it" {
