@@ -78,14 +78,12 @@ pub fn is_in_doubt(
 ) -> Bool {
   last = max(chosen.lag.units * 21 / 10_000_000, longest)
   if not is_searched_to(curve, last) and is_rival(1.0, chosen, ratio) { return true }
-  for lag in chosen.lag.units / 1_000_000..min(last + 1, curve.size) {
+  for lag in chosen.lag.to_int(:down)..min(last + 1, curve.size) {
     if is_rival(curve[lag], chosen, ratio) { return true }
   }
 
   // A narrow peak can be well above the whole lags on each side of it.
-  found.any(
-    peak => peak.lag.units / 1_000_000 <= last and is_rival(peak.correlation, chosen, ratio)
-  )
+  found.any(peak => peak.lag.to_int(:down) <= last and is_rival(peak.correlation, chosen, ratio))
 }
 
 // Says whether every hill up to this lag is whole, so that `find` has its top.
@@ -102,50 +100,152 @@ fn is_rival(correlation: F64, chosen: Peak, ratio: Ratio) -> Bool {
 // of a curve.
 pub const reach = 16
 
-// Returns the top of each whole hill that rises above zero, apart from the one at lag 0. Taking one
+// Returns a peak for each whole hill that rises above zero, apart from the one at lag 0. Taking one
 // from each hill passes over the ripples that noise leaves on it.
 pub fn find(curve: [Correlation]) -> List<Peak> {
-  var peaks = List<Peak>(), top: Int? = none
+  claim are_peaks_of(result, curve)
+
+  hill_tops(curve).map(top => peak_near(curve, top))
+}
+
+// Each peak is at the top of a whole hill, and each whole hill has its peak.
+pub spec fn are_peaks_of(peaks: [Peak], curve: [Correlation]) -> Bool {
+  (every peak in peaks {
+    any top in 0..curve.size { is_hill_top(curve, top) and is_peak_near(peak, curve, top) }
+  })
+    and every from in 0..curve.size {
+      every to in 0..curve.size {
+        if is_hill(curve, from, to) {
+          any peak in peaks {
+            any top in from + 1..to {
+              is_top(curve, from, top, to) and is_peak_near(peak, curve, top)
+            }
+          }
+        }
+      }
+    }
+}
+
+// The curve is above zero between these two lags and not at them, all where it's searched.
+spec fn is_hill(curve: [Correlation], from: Int, to: Int) -> Bool {
+  1 <= from
+    and from + 1 < to < curve.size - reach
+    and curve[from] <= 0.0
+    and curve[to] <= 0.0
+    and every lag in from + 1..to { curve[lag] > 0.0 }
+}
+
+spec fn is_top(curve: [Correlation], from: Int, top: Int, to: Int) -> Bool {
+  0 <= from < top < to <= curve.size and every lag in from + 1..to { curve[lag] <= curve[top] }
+}
+
+spec fn is_hill_top(curve: [Correlation], top: Int) -> Bool {
+  any from in 0..top {
+    any to in top..curve.size { is_hill(curve, from, to) and is_top(curve, from, top, to) }
+  }
+}
+
+// The peak is a point on the curve, within a sample of `top` and no lower. Its height is its
+// correlation less 7% for each octave of lag.
+spec fn is_peak_near(peak: Peak, curve: [Correlation], top: Int) -> Bool {
+  0 <= top < curve.size
+    and (peak.lag.units - top * 1_000_000).abs() < 1_000_000
+    and if peak.lag.units == top * 1_000_000 and peak.correlation == curve[top] {
+      true
+    } else {
+      peak.correlation > curve[top] and peak.correlation == interpolate(curve, peak.lag)
+    }
+    and some(peak.height.units)
+      == (peak.correlation * (0.93).pow((F64(peak.lag.units) / 1e6).log2()) * 1e6).round().to_int()
+}
+
+fn hill_tops(curve: [Correlation]) -> List<Int> {
+  claim every top in result { is_hill_top(curve, top) }
+  claim every from in 0..curve.size {
+    every to in 0..curve.size {
+      if is_hill(curve, from, to) {
+        any top in result { is_top(curve, from, top, to) }
+      }
+    }
+  }
+
+  var tops = List<Int>(), top: Int? = none
+  spec var start = 0
   for lag in 2..curve.size - reach {  // Nothing can repeat in under two samples.
+    invariant every earlier in tops { is_hill_top(curve, earlier) }
+    invariant every from in 0..curve.size {
+      every to in 0..lag {
+        if is_hill(curve, from, to) {
+          any earlier in tops { is_top(curve, from, earlier, to) }
+        }
+      }
+    }
+
+    // Either it's on a hill that began at `start`, or it's in a dip or still on the first hill.
+    invariant if top is some(at) {
+      1 <= start
+        and is_top(curve, start, at, lag)
+        and curve[start] <= 0.0
+        and every k in start + 1..lag { curve[k] > 0.0 }
+    } else {
+      lag > curve.size or curve[lag - 1] <= 0.0 or every k in 1..lag { curve[k] > 0.0 }
+    }
+
     if curve[lag] <= 0.0 {
-      if top.take() is some(at) { peaks.push(peak_near(curve, at)) }
+      if top.take() is some(at) {
+        prove is_hill(curve, start, lag) and is_top(curve, start, at, lag)
+        prove every from in 0..lag {
+          if is_hill(curve, from, lag) { from == start }
+        }
+
+        tops.push(at)
+      }
     } else if top is some(at) {
       if curve[lag] > curve[at] { top = lag }
     } else if curve[lag - 1] <= 0.0 {
       top = lag
+      spec start = lag - 1
     }
   }
 
-  peaks
+  tops
 }
 
 // A high string's period is only a few dozen samples, so the nearest whole lag can be many cents
 // off, and well below the real top. This climbs the curve between the lags in ever smaller steps.
 fn peak_near(curve: [Correlation], top: Int) -> Peak {
-  var lag = F64(top), correlation: F64 = curve[top], step = 0.5
-  while step > 0.0001 {
-    for next in [lag - step, lag + step] {
+  claim is_peak_near(result, curve, top)
+
+  var lag = Lag.units(top * 1_000_000), correlation: F64 = curve[top], step = 500_000
+  while step > 100 {
+    invariant step >= 0 and (lag.units - top * 1_000_000).abs() + 2 * step <= 1_000_000 and step > 0
+    invariant (lag.units == top * 1_000_000 and correlation == curve[top])
+      or (correlation > curve[top] and correlation == interpolate(curve, lag))
+
+    for next in [Lag.units(lag.units - step), Lag.units(lag.units + step)] {
       value = interpolate(curve, next)
       if value > correlation { (lag, correlation) = (next, value) }
     }
 
-    step /= 2.0
+    step /= 2
   }
 
-  height = correlation * octave_weight.pow(lag.log2())
+  height = correlation * octave_weight.pow(in_samples(lag).log2())
   Peak {
-    lag: Lag.units((lag * 1e6).round().to_int() else panic("a lag is finite")),
+    lag,
     correlation,
     height: Height.units((height * 1e6).round().to_int() else panic("a correlation is finite")),
   }
 }
 
+fn in_samples(lag: Lag) -> F64 { F64(lag.units) / 1e6 }
+
 // Returns the curve's value between its lags, by a windowed sinc.
-fn interpolate(curve: [Correlation], lag: F64) -> F64 {
-  below = lag.floor().to_int() else panic("a lag is finite")
+fn interpolate(curve: [Correlation], lag: Lag) -> F64 {
+  below = lag.to_int(:down)
   var total = 0.0, weights = 0.0
   for at in below - reach + 1..=below + reach {
-    angle = pi * (lag - F64(at))
+    angle = pi * (in_samples(lag) - F64(at))
     sinc = if angle == 0.0 { 1.0 } else { angle.sin() / angle }
     weight = sinc * (angle / F64(2 * reach)).cos().powi(4)
     total += weight * curve[at.abs()]  // The curve is the same on both sides of lag 0.
