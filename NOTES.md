@@ -42,6 +42,8 @@ the one that was chosen. If recorders already write another, it has to change.
 - A recording may be too short to search that far. It's then taken to repeat perfectly there, so a
   clean tone is measured and a hissy one is ambiguous.
 - The whole recording is analyzed as one note, so a pitch that drifts is given as its average.
+- The estimate is timed over several periods if it can be, but stays within about 3% of the chosen
+  peak's pitch.
 - A pitch that's equally near two notes gets the lower.
 - A short or malformed file is rejected by itself, in the upload's response, and the form's other
   files are kept. A mistake in the form, such as an unknown tuning, an oversized file or going over a

@@ -1,5 +1,5 @@
 // From an uploaded file to its reading, or the reason why it has none.
-import ./correlation
+import ./correlation { Correlation }
 import ./peaks { Peak, Ratio }
 import ./raw { Header, SampleRate }
 import ./tunings { Hertz, Reading, Tuning }
@@ -55,13 +55,18 @@ pub fn analyze(file: [u8], tuning: Tuning, ratio: Ratio) -> Outcome {
     result == :rejected(:too_short) and correlation.autocorrelate never called
   }
 
-  claim before correlation.autocorrelate(samples, _) { raw.are_samples_of(samples, file) }
   claim if result is :measured(reading) {
-    peaks.choose(ratio: ratio) returned :clear(_)
-      and tuning.is_nearest(reading.note, reading.estimate)
+    raw.is_well_formed(file) and tuning.is_nearest(reading.note, reading.estimate)
   }
 
-  claim if peaks.choose returned :ambiguous { result is :rejected(_) }
+  // Any other file gets the answer that its own curve gives.
+  claim before correlation.autocorrelate(samples, _) { raw.are_samples_of(samples, file) }
+  claim if raw.is_well_formed(file) and has_two_periods(file, tuning) {
+    any correlation.autocorrelate(_, _) returned curve {
+      is_long_enough(curve.size - peaks.reach, file, tuning)
+        and result == outcome_of_curve(curve, raw.stated_rate(file), tuning, ratio)
+    }
+  }
 
   header = screen(file, tuning) catch reason { return :rejected(reason) }
   samples = raw.read_samples(file)
@@ -70,14 +75,66 @@ pub fn analyze(file: [u8], tuning: Tuning, ratio: Ratio) -> Outcome {
   // note's. Any two stretches look alike if they're short, so a quarter always has to overlap.
   lags = min(periods(5, tuning, header.rate), samples.size * 3 / 4)
   curve = correlation.autocorrelate(samples, lags + peaks.reach)
+  outcome_of_curve(curve, header.rate, tuning, ratio)
+}
+
+// The search covers five periods of each of the tuning's notes, or three quarters of the file.
+spec fn is_long_enough(lags: Int, file: [u8], tuning: Tuning) -> Bool {
+  lags >= (file.size - 8) / 2 * 3 / 4 or every note in tuning.notes {
+    lags * note.hertz.units >= 5 * 10_000 * raw.stated_rate(file)
+  }
+}
+
+fn outcome_of_curve(
+  curve: [Correlation],
+  rate: SampleRate,
+  tuning: Tuning,
+  ratio: Ratio,
+) -> Outcome {
+  spec tops = peaks.find(curve)
+  spec two_periods = (2 * 10_000 * rate).ceil_div(tuning.lowest().hertz.units)
+
+  // A reading comes from the curve's highest peak, and only if that has no rival.
+  claim if result is :measured(reading) {
+    peaks.choose(tops, ratio) is :clear(chosen)
+      and peaks.is_unrivaled(chosen, tops, curve, two_periods, ratio)
+      and is_timed_from(reading.estimate, chosen, tops, rate)
+      and tuning.is_nearest(reading.note, reading.estimate)
+  }
+
+  // Whatever peaks were found, the recording can't repeat that well an octave under a reading.
+  claim if result is :measured(_) and peaks.choose(tops, ratio) is :clear(chosen) {
+    every lag: Size {
+      if 19 * chosen.lag.units <= 10_000_000 * lag <= 21 * chosen.lag.units {
+        not peaks.could_rival(if lag < curve.size { curve[lag] } else { 1.0 }, chosen, ratio)
+      }
+    }
+  }
+
+  // A strong peak is only refused for a rival, or for being over an octave too low.
+  claim match peaks.choose(tops, ratio) {
+    :clear(chosen) => if chosen.correlation >= 0.7 and chosen.lag.units / 1_000_000 <= two_periods {
+      result is :measured(_)
+        or (result == :rejected(:ambiguous)
+          and not peaks.is_unrivaled(chosen, tops, curve, two_periods, ratio))
+    } else {
+      result == :rejected(:no_pitch)
+    }
+    :ambiguous => result == :rejected(
+      if every peak in tops { peak.correlation < 0.7 } { :no_pitch } else { :ambiguous }
+    )
+    :no_peak => result == :rejected(:no_pitch)
+  }
+
   found = peaks.find(curve)
   if found.all(peak => peak.correlation < min_correlation) { return :rejected(:no_pitch) }
 
-  longest = periods(2, tuning, header.rate)
+  longest = periods(2, tuning, rate)
+  prove longest == two_periods
   match peaks.choose(found, ratio) {
     :clear(peak) if not could_be_a_string(peak, longest) => :rejected(:no_pitch)
     :clear(peak) if peaks.is_in_doubt(peak, found, curve, longest, ratio) => :rejected(:ambiguous)
-    :clear(peak) => :measured(tuning.reading_of(frequency(peak, found, header.rate)))
+    :clear(peak) => :measured(tuning.reading_of(frequency(peak, found, rate)))
     :no_peak => :rejected(:no_pitch)
     :ambiguous => :rejected(:ambiguous)
   }
@@ -90,16 +147,43 @@ fn could_be_a_string(peak: Peak, longest: Int) -> Bool {
 // Hiss moves every peak by about as much, which for a low string can be several cents of one
 // period. So this times as many periods as it can, by following the peaks at the first's multiples.
 fn frequency(first: Peak, found: [Peak], rate: SampleRate) -> Hertz {
+  claim is_timed_from(result, first, found, rate)
+
   var cycles = 1, span = first.lag.units
   for peak in found {
+    invariant cycles >= 1
+      and 100 * (span - cycles * first.lag.units).abs() <= 3 * cycles * first.lag.units
+    invariant span == first.lag.units or any timed in found { timed.lag.units == span }
+
     in_periods = F64(peak.lag.units) * F64(cycles) / F64(span)
     whole = in_periods.round().to_int() else panic("a lag is at least one sample")
     is_multiple = whole > cycles and (in_periods - F64(whole)).abs() <= 0.03
-    if is_multiple and peak.correlation >= 0.9 * first.correlation {
+
+    // Each step is small, but many of them mustn't add up to another note.
+    expected = whole * first.lag.units
+    has_strayed = (peak.lag.units - expected).abs() * 100 > 3 * expected
+    if is_multiple and not has_strayed and peak.correlation >= 0.9 * first.correlation {
       (cycles, span) = (whole, peak.lag.units)
     }
   }
 
-  tunings.ExactHertz.from_ratio(cycles * rate * 1_000_000, span, :half_even)
+  estimate: Hertz = tunings.ExactHertz.from_ratio(cycles * rate * 1_000_000, span, :half_even)
     else panic("a lag is at least one sample")
+  prove is_timing(estimate, cycles, span, first, rate)
+  estimate
+}
+
+// The estimate times the chosen peak, or one that's within 3% of a whole number of its lags.
+spec fn is_timed_from(estimate: Hertz, chosen: Peak, found: [Peak], rate: Int) -> Bool {
+  any cycles: Int {
+    is_timing(estimate, cycles, chosen.lag.units, chosen, rate)
+      or any timed in found { is_timing(estimate, cycles, timed.lag.units, chosen, rate) }
+  }
+}
+
+// To its four places, the estimate has this many cycles in `span` millionths of a sample.
+spec fn is_timing(estimate: Hertz, cycles: Int, span: Int, chosen: Peak, rate: Int) -> Bool {
+  cycles >= 1
+    and 97 * cycles * chosen.lag.units <= 100 * span <= 103 * cycles * chosen.lag.units
+    and 2 * (estimate.units * span - cycles * rate * 10_000_000_000).abs() <= span
 }

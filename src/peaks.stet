@@ -55,7 +55,7 @@ fn is_twice(long: Lag, short: Lag) -> Bool {
 }
 
 // One peak is at twice the other's lag, and each has at least `ratio` of the other's height.
-spec fn clash(a: Peak, b: Peak, ratio: Ratio) -> Bool {
+pub spec fn clash(a: Peak, b: Peak, ratio: Ratio) -> Bool {
   (shorter, longer) = (min(a.lag.units, b.lag.units), max(a.lag.units, b.lag.units))
   19 * shorter <= 10 * longer <= 21 * shorter
     and 1_000 * a.height.units >= ratio.units * b.height.units
@@ -76,6 +76,8 @@ pub fn is_in_doubt(
   longest: Size,
   ratio: Ratio,
 ) -> Bool {
+  claim result == not is_unrivaled(chosen, found, curve, longest, ratio)
+
   last = max(chosen.lag.units * 21 / 10_000_000, longest)
   if not is_searched_to(curve, last) and is_rival(1.0, chosen, ratio) { return true }
   for lag in chosen.lag.to_int(:down)..min(last + 1, curve.size) {
@@ -94,6 +96,30 @@ fn is_searched_to(curve: [Correlation], lag: Size) -> Bool {
 // Says whether a peak with this correlation, at twice the chosen lag, would be within the ratio.
 fn is_rival(correlation: F64, chosen: Peak, ratio: Ratio) -> Bool {
   correlation * octave_weight >= chosen.correlation * F64(ratio.units) / 1_000.0
+}
+
+// Nothing could rival the chosen peak, up to 5% past twice its lag or up to `longest`: no point of
+// the curve, no peak, and if the whole hills stop short of that, not even a perfect repeat.
+pub spec fn is_unrivaled(
+  chosen: Peak,
+  found: [Peak],
+  curve: [Correlation],
+  longest: Int,
+  ratio: Ratio,
+) -> Bool {
+  first = chosen.lag.units / 1_000_000
+  last = max(21 * chosen.lag.units / 10_000_000, longest)
+  (every lag in first..curve.size { lag > last or not could_rival(curve[lag], chosen, ratio) })
+    and (every peak in found {
+      peak.lag.units / 1_000_000 > last or not could_rival(peak.correlation, chosen, ratio)
+    })
+    and (not could_rival(1.0, chosen, ratio)
+      or any dip in last..curve.size - reach { curve[dip] <= 0.0 })
+}
+
+// Less 7%, this correlation is at least `ratio` of the chosen peak's.
+pub spec fn could_rival(correlation: F64, chosen: Peak, ratio: Ratio) -> Bool {
+  correlation * 0.93 >= chosen.correlation * F64(ratio.units) / 1_000.0
 }
 
 // Placing a peak between two lags reads this many on each side, so `find` doesn't search the last
