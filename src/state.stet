@@ -92,7 +92,8 @@ pub State is saved_state.Stored {
 
     only_own = recordings.all_changes(before.recordings, ((owner, _), _, _) => owner == tx.user_id)
       and audio.all_changes(before.audio, ((owner, _), _, _) => owner == tx.user_id)
-    tx.guard_rule("a member can change only their own recordings", only_own)
+    kept_only_own = tx.keeps_rule("a member can change only their own recordings", only_own)
+    proved require kept_only_own
 
     // A row's owner decides who can read it.
     true_owner = recordings.all_new_values(
@@ -100,14 +101,16 @@ pub State is saved_state.Stored {
       row => row.owner,
       id => id == tx.user_id,
     ) and audio.all_new_values(before.audio, row => row.owner, id => id == tx.user_id)
-    tx.guard_rule("a recording belongs to the member who uploaded it", true_owner)
+    kept_true_owner = tx.keeps_rule("a recording belongs to the member who uploaded it", true_owner)
+    proved require kept_true_owner
 
     viewer = access.writer_for(tx)
     is_final = recordings.all_changes(before.recordings, (_, old_row, new_row) => {
       old_row is none or new_row is none or is_waiting(viewer, old_row) or new_row == old_row
     })
 
-    tx.guard_rule("a recording's outcome never changes", is_final)
+    kept_is_final = tx.keeps_rule("a recording's outcome never changes", is_final)
+    proved require kept_is_final
 
     has_audio = recordings.all_changes(
       before.recordings,
@@ -118,6 +121,11 @@ pub State is saved_state.Stored {
         (key, _, row) => is_waiting(viewer, recordings.get(key)) == (row is not none),
       )
     tx.guard_rule("audio is kept for just as long as its recording is waiting", has_audio)
+
+    // An upload only keeps that rule if no audio was already under its new id.
+    if not tx.skips_proof {
+      proved require if before.has_no_stray_audio() { has_audio and after.has_no_stray_audio() }
+    }
 
     // A request may go over a quota. These have messages, so it gets 409 and that text.
     tx.guard_rule(
@@ -139,3 +147,9 @@ fn is_waiting(viewer: Viewer, row: Private<Recording>?) -> Bool {
     and access.read_recording(viewer, stored) is some(recording)
     and recording.outcome is none
 }
+
+pub spec fn State.has_no_stray_audio(self) -> Bool {
+  every key: (Text, Text) { @audio.row(key) is none or @recordings.row(key) is not none }
+}
+
+pub proof fn a_new_server_has_no_stray_audio() { claim State {}.has_no_stray_audio() }

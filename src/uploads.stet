@@ -64,7 +64,10 @@ fn upload(caller: SignedIn<Text>, request: Request, form: multipart.Form) -> Res
   database.write(request, caller, (state, tx) => {
     viewer = access.writer_for(tx)
     var views = List<View>()
+    spec was_tidy = state.has_no_stray_audio()
     for file in form.files {
+      invariant if was_tidy { state.has_no_stray_audio() }
+
       id = tx.new_id()
       recording = recording_of(file, class, tx.now)
       views.push(recordings.view_of(id, recording))
