@@ -49,6 +49,11 @@ pub fn recording(state: State, viewer: Viewer, id: Str) -> Recording {
 // Returns what the analysis needs, or none if the recording is no longer waiting. This reads any
 // owner's, so it asks for the Operator, which no route has.
 pub fn to_analyze(state: State, _operator: Operator, key: (Text, Text)) -> (Tuning, Audio)? {
+  claim if result is some((tuning, sound)) {
+    state.recordings.row(key)?.read(private_rows.read_as(key.0))?.tuning == tuning
+      and state.audio.row(key)?.read(private_rows.read_as(key.0)) == sound
+  }
+
   reader = private_rows.read_as(key.0)
   audio = try state.audio.get(key)
   stored = try state.recordings.get(key)

@@ -39,7 +39,7 @@ pub fn screen(file: [u8], tuning: Tuning) -> Header {
 }
 
 // The file lasts at least two periods of each of the tuning's notes. A hertz is 10,000 units.
-spec fn has_two_periods(file: [u8], tuning: Tuning) -> Bool {
+pub spec fn has_two_periods(file: [u8], tuning: Tuning) -> Bool {
   every note in tuning.notes {
     (file.size - 8) / 2 * note.hertz.units >= 2 * 10_000 * raw.stated_rate(file)
   }

@@ -281,6 +281,31 @@ test "a class's sheet has its readings and rejections, and nobody else's" with s
   })
 }
 
+// Each recording has a pitch of its own, so an answer that went to the wrong one would show.
+test "when accounts upload at once, each recording shows its own cents, in JSON and in the sheet"
+    with scenarios {
+  with_server(() => {
+    clients = [sign_up("ann"), sign_up("bo"), sign_up("cy")]
+    cents = [[-0.4, 0.0, 31.7], [0.4, -100.0, 9.9], [-12.3, 250.5, -1.0]]
+    statuses = simulate(only: [], () => tasks.map_index(3, i => {
+      files = cents[i].map(off => File { bytes: tone(440.0 * (2.0).pow(off / 1_200.0)) })
+      upload(clients[i], "", files).status()
+    }))
+
+    expect statuses == [202, 202, 202]
+    wait(1s)
+    for i, client in clients {
+      listed = client.get("/recordings")
+      rows = csv.decode<SheetRow>(client.get("/readings.csv").body, ',')
+      expect rows.map(row => row.cents) == cents[i].map(off => off.to_fixed(1))
+      for at, row in rows {
+        expect listed.json_at("recordings.{at}.reading")
+          == "\{\"note\":\"A4\",\"target_hz\":440.0000,\"estimate_hz\":{row.estimate_hz},\"cents\":{row.cents}}"
+      }
+    }
+  })
+}
+
 // The next three tests find each route by themselves.
 fn set_up_customer(name: Str) -> Customer {
   (owner, spare) = (sign_up(name), log_in(name))

@@ -17,7 +17,7 @@ import server/work_queue
 import ./access
 import ./analysis
 import ./peaks { Ratio }
-import ./state { database }
+import ./state { database, State }
 
 pub data Job { owner: Text, id: Text }
 
@@ -68,6 +68,19 @@ fn tenant_of(owner: Str) -> Int {
 
 // It's safe to run a job twice, since only a waiting recording takes an outcome.
 fn run(job: Job, operator: Operator, ratio: Ratio) {
+  // What's saved is the analysis of this recording's own audio, at the configured ratio.
+  claim before State.record_outcome(_, _, id, outcome) {
+    id == job.id and any access.to_analyze(_, _, read_key) returned some((its_tuning, its_audio)) {
+      read_key == (job.owner, job.id)
+        and any analysis.analyze(file, used_tuning, used_ratio) returned answer {
+          file == its_audio.bytes
+            and used_tuning == its_tuning
+            and used_ratio == ratio
+            and answer == outcome
+        }
+    }
+  }
+
   key = (job.owner, job.id)
   found = store.read_state(database.state(), state => access.to_analyze(state, operator, key))
   (tuning, audio) = found else return

@@ -30,7 +30,9 @@ pub fn view_of(id: Str, recording: Recording) -> View {
   // Only a measured recording shows a pitch, and it's the one that was saved.
   claim (result.reading is not none) == (recording.outcome is some(:measured(_)))
   claim if recording.outcome is some(:measured(saved)) and result.reading is some(shown) {
-    shown.estimate_hz == saved.estimate and shown.target_hz == saved.note.hertz
+    shown.estimate_hz == saved.estimate
+      and shown.target_hz == saved.note.hertz
+      and shown.note == saved.note.label
   }
 
   Recording { name, class, tuning, uploaded_at, outcome, .. } = recording

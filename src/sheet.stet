@@ -35,6 +35,19 @@ fn download(caller: SignedIn<Text>, request: Request, wanted: Wanted) -> Respons
 }
 
 fn cells_of(view: View) -> List<Text> {
+  // Each figure is the reading's own, under its heading. A row with no reading has none.
+  claim result.size == header.size
+  claim every column in 0..header.size {
+    match view.reading {
+      some(shown) => (header[column] != "note" or result[column] == shown.note)
+        and (header[column] != "target_hz" or result[column] == "{shown.target_hz}")
+        and (header[column] != "estimate_hz" or result[column] == "{shown.estimate_hz}")
+        and (header[column] != "cents" or result[column] == "{shown.cents}")
+      none => header[column] is not ("note" | "target_hz" | "estimate_hz" | "cents")
+        or result[column] == ""
+    }
+  }
+
   about: List<Text> = [
     view.class else "",
     view.name,

@@ -8,6 +8,7 @@ import server/private_rows { Private }
 import server/verbs { Verbs }
 import ./access
 import ./analysis { Outcome }
+import ./raw
 import ./recordings { View }
 import ./state { Audio, ClassName, database, FileName, Recording }
 import ./tunings { Tuning }
@@ -38,6 +39,21 @@ fn class_of(form: multipart.Form) -> ClassName? {
 // Fails at a mistake in the form. A mistake in the file only rejects that recording, so that one
 // pupil's doesn't cost a class its upload.
 fn recording_of(file: multipart.UploadedFile, class: ClassName?, now: Moment) -> Recording {
+  claim if succeeds { Tuning.from_name(file.header.field_name) == result.tuning }
+
+  // Only a file that's fit to analyze waits, and a short one is rejected here and now.
+  claim if succeeds and raw.is_well_formed(file.content) {
+    if analysis.has_two_periods(file.content, result.tuning) {
+      result.outcome is none
+    } else {
+      result.outcome is some(:rejected(:too_short))
+    }
+  }
+
+  claim if succeeds and not raw.is_well_formed(file.content) {
+    result.outcome is some(:rejected(_))
+  }
+
   tuning = Tuning.from_name(file.header.field_name) else fail error.bad_request(
     "A file's field must be named for a tuning, such as violin.",
     code: "unknown_tuning",
