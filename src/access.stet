@@ -35,13 +35,15 @@ pub fn Viewer.class_key(self, class: ClassName?) -> (Text, Text) { (@customer(),
 
 // Returns none if the viewer may not see this recording. Lists call this for each row.
 pub fn read_recording(viewer: Viewer, stored: Private<Recording>) -> Recording? {
-  claim if result is not none { stored.owner == viewer.reader.owner }
+  claim (result is not none) == (stored.owner == viewer.reader.owner)
 
   stored.read(viewer.reader)
 }
 
 // Someone else's recording gets 404, as if it didn't exist.
 pub fn recording(state: State, viewer: Viewer, id: Str) -> Recording {
+  claim succeeds == (state.recordings.row((viewer.reader.owner, id))?.owner == viewer.reader.owner)
+
   stored = error.found(state.recordings.get(viewer.key(id)))
   error.found(read_recording(viewer, stored))
 }

@@ -14,6 +14,7 @@ import server/saved_state_disk
 import ./access
 import ./accounts
 import ./peaks
+import ./privacy
 import ./queue { Analyses }
 import ./recordings
 import ./sheet
