@@ -60,6 +60,25 @@ pub fn State.waiting_after(self, id: Str, limit: Int) -> List<(Text, Text)> {
   @recordings.all_by(it => it.waiting).after(id).limit(limit).keys()
 }
 
+// Adds a recording under a new id, with its file if it's waiting.
+pub fn State.save_upload(
+  edit self,
+  viewer: Viewer,
+  id: Str,
+  take recording: Recording,
+  file: [u8],
+) {
+  claim @keeps_audio_since(old self, viewer)
+
+  if recording.outcome is none {
+    @audio.insert(viewer.key(id), Private(viewer.customer(), Audio { bytes: file }))
+  } else if @audio.has(viewer.key(id)) {
+    panic("a new id has no audio")
+  }
+
+  @recordings.insert(viewer.key(id), Private(viewer.customer(), recording))
+}
+
 // Does nothing if the recording has gone, or already has its outcome.
 pub fn State.record_outcome(edit self, viewer: Viewer, id: Str, outcome: Outcome) {
   stored = @recordings.get(viewer.key(id)) else return
@@ -120,12 +139,9 @@ pub State is saved_state.Stored {
         before.audio,
         (key, _, row) => is_waiting(viewer, recordings.get(key)) == (row is not none),
       )
-    tx.guard_rule("audio is kept for just as long as its recording is waiting", has_audio)
-
-    // An upload only keeps that rule if no audio was already under its new id.
-    if not tx.skips_proof {
-      proved require if before.has_no_stray_audio() { has_audio and after.has_no_stray_audio() }
-    }
+    kept_has_audio =
+      tx.keeps_rule("audio is kept for just as long as its recording is waiting", has_audio)
+    proved require kept_has_audio
 
     // A request may go over a quota. These have messages, so it gets 409 and that text.
     tx.guard_rule(
@@ -148,8 +164,11 @@ fn is_waiting(viewer: Viewer, row: Private<Recording>?) -> Bool {
     and recording.outcome is none
 }
 
-pub spec fn State.has_no_stray_audio(self) -> Bool {
-  every key: (Text, Text) { @audio.row(key) is none or @recordings.row(key) is not none }
+// Each recording is as it was, or else it has audio just if it's waiting.
+pub spec fn State.keeps_audio_since(self, before: State, viewer: Viewer) -> Bool {
+  every key: (Text, Text) {
+    (identical(@recordings.row(key), before.recordings.row(key))
+        and identical(@audio.row(key), before.audio.row(key)))
+      or is_waiting(viewer, @recordings.row(key)) == (@audio.row(key) is not none)
+  }
 }
-
-pub proof fn a_new_server_has_no_stray_audio() { claim State {}.has_no_stray_audio() }

@@ -4,13 +4,12 @@ import error
 import json { Json }
 import multipart
 import server/http { Accepted, Reply, Request, Response, SignedIn }
-import server/private_rows { Private }
 import server/verbs { Verbs }
 import ./access
 import ./analysis { Outcome }
 import ./raw
 import ./recordings { View }
-import ./state { Audio, ClassName, database, FileName, Recording }
+import ./state { ClassName, database, FileName, Recording }
 import ./tunings { Tuning }
 
 // An upload is saved as one change, which may write 64 MiB.
@@ -80,18 +79,14 @@ fn upload(caller: SignedIn<Text>, request: Request, form: multipart.Form) -> Res
   database.write(request, caller, (state, tx) => {
     viewer = access.writer_for(tx)
     var views = List<View>()
-    spec was_tidy = state.has_no_stray_audio()
+    spec before = state
     for file in form.files {
-      invariant if was_tidy { state.has_no_stray_audio() }
+      invariant state.keeps_audio_since(before, viewer)
 
       id = tx.new_id()
       recording = recording_of(file, class, tx.now)
       views.push(recordings.view_of(id, recording))
-      if recording.outcome is none {
-        state.audio.insert(viewer.key(id), Private(tx.user_id, Audio { bytes: file.content }))
-      }
-
-      state.recordings.insert(viewer.key(id), Private(tx.user_id, recording))
+      state.save_upload(viewer, id, recording, file.content)
     }
 
     Accepted(Uploaded { recordings: views }).respond()
