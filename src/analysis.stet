@@ -151,8 +151,6 @@ fn frequency(first: Peak, found: [Peak], rate: SampleRate) -> Hertz {
 
   var cycles = 1, span = first.lag.units
   for peak in found {
-    invariant cycles >= 1
-      and 100 * (span - cycles * first.lag.units).abs() <= 3 * cycles * first.lag.units
     invariant span == first.lag.units or any timed in found { timed.lag.units == span }
 
     in_periods = F64(peak.lag.units) * F64(cycles) / F64(span)

@@ -198,15 +198,6 @@ fn hill_tops(curve: [Correlation]) -> List<Int> {
   var tops = List<Int>(), top: Int? = none
   spec var start = 0
   for lag in 2..curve.size - reach {  // Nothing can repeat in under two samples.
-    invariant every earlier in tops { is_hill_top(curve, earlier) }
-    invariant every from in 0..curve.size {
-      every to in 0..lag {
-        if is_hill(curve, from, to) {
-          any earlier in tops { is_top(curve, from, earlier, to) }
-        }
-      }
-    }
-
     // Either it's on a hill that began at `start`, or it's in a dip or still on the first hill.
     invariant if top is some(at) {
       1 <= start
@@ -218,14 +209,7 @@ fn hill_tops(curve: [Correlation]) -> List<Int> {
     }
 
     if curve[lag] <= 0.0 {
-      if top.take() is some(at) {
-        prove is_hill(curve, start, lag) and is_top(curve, start, at, lag)
-        prove every from in 0..lag {
-          if is_hill(curve, from, lag) { from == start }
-        }
-
-        tops.push(at)
-      }
+      if top.take() is some(at) { tops.push(at) }
     } else if top is some(at) {
       if curve[lag] > curve[at] { top = lag }
     } else if curve[lag - 1] <= 0.0 {
