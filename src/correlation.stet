@@ -16,15 +16,28 @@ pub fn autocorrelate(samples: [i16], lags: Size) -> List<Correlation> {
   signal = samples.map(sample => F64(sample) - mean)
 
   products = lagged_products(signal, lags)
-  var curve = List<Correlation>()
-  var head = math.dot(signal, signal), tail = head
-  for lag in 0..lags {
-    // If both stretches are silent and what's between them is loud, this divides one rounding error
-    // by another, and could be anything.
-    quotient = if head > 0.0 and tail > 0.0 { products[lag] / (head * tail).sqrt() } else { 0.0 }
-    curve.push(quotient.clamp(-1.0, 1.0))
-    head -= signal[signal.size - 1 - lag].powi(2)
-    tail -= signal[lag].powi(2)
+  energy = math.dot(signal, signal)
+  var curve = List<Correlation>.filled(lags, 0.0)
+
+  // This starts from the shortest stretches, since taking a loud sample's energy away from a total
+  // would lose the quiet ones'.
+  (early, late) = (signal[..signal.size - lags], signal[lags..])
+  var head = math.dot(early, early), tail = math.dot(late, late)
+  for lag in reverse 0..lags {
+    head += signal[signal.size - 1 - lag].powi(2)
+    tail += signal[lag].powi(2)
+    scale = (head * tail).sqrt()
+    if scale == 0.0 { continue }
+
+    // The transform's rounding would swamp two quiet stretches with a loud one between them.
+    is_swamped = 2 * lag > signal.size and scale < 1e-8 * energy
+    product = if is_swamped {
+      math.dot(signal[..signal.size - lag], signal[lag..])
+    } else {
+      products[lag]
+    }
+
+    curve[lag] = (product / scale).clamp(-1.0, 1.0)
   }
 
   curve

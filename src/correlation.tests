@@ -35,6 +35,21 @@ test "it matches the definition on each side of a power of two" {
   expect_plain_answers(samples, 100)
 }
 
+// The first sample is very near the mean, so its energy was lost in the rounding of the total.
+test "it matches the definition on a quiet stretch beside a loud one" {
+  samples: List<i16> = [
+    15, 15, 28, 16, 28, 16, 16, 28, 16, 28, 26, 30, 15, 24, 16, 28, 7, 0, 0, 28, 32_766, 21, 7, 11,
+    10, 28, 7, 10, -32_763, 0, 8, 1, 6,
+  ]
+  expect_plain_answers(samples, samples.size)
+}
+
+test "it matches the definition on two quiet stretches with a loud one between them" {
+  silence = List<i16>.filled(each(15, 400), 0)
+  samples = silence + [1, 32_767, -32_767] + silence
+  expect_plain_answers(samples, samples.size)
+}
+
 test "silence is like nothing, whatever its offset" {
   level: i16 = each(0, -32_768, 7)
   expect autocorrelate(List.filled(100, level), 50).all(value => value == 0.0)
