@@ -131,6 +131,21 @@ test "a string of any timbre gets a fair outcome" (tuning: Tuning, seed: Int) {
   _ = expect_fair_outcome(drawn_string(tuning, seed), tuning)
 }
 
+// The answers for this tone as a rumble grows from nothing to twice its loudest harmonic.
+fn answers_in_rumble(tone: Tone, tuning: Tuning) -> Set<Text> {
+  Set.of(List.filled_by(101, i => answer_for(Tone { ..tone, rumble: F64(i) / 50.0 }, tuning)))
+}
+
+test "a violin's A isn't taken for the octave below as a rumble grows" {
+  expect answers_in_rumble(Tone { hertz: 440.0, seconds: 0.5 }, :violin)
+    == Set.of(["440 Hz", "ambiguous", "no_pitch"])
+}
+
+test "a rumble doesn't get an ambiguous tone measured" {
+  expect answers_in_rumble(Tone { hertz: 220.0, seconds: 0.5, harmonics: [0.23, 1.0] }, :violin)
+    == Set.of(["ambiguous", "no_pitch"])
+}
+
 test "silence before and after the note makes no difference" {
   silence = List<i16>.filled(4_000, 0)
   samples = silence + Tone { hertz: 442.0, seconds: 0.5 }.samples() + silence

@@ -9,14 +9,16 @@ pub fn file_of(rate: Int, samples: [i16]) -> List<u8> {
   file
 }
 
-// `harmonics` has each one's amplitude, from the fundamental up. `noise` is on the same scale, and
-// `decay` is how many times a second the tone falls by a factor of e.
+// `harmonics` has each one's amplitude, from the fundamental up. `noise` and `rumble` are on the
+// same scale, and `decay` is how many times a second the tone falls by a factor of e.
 pub data Tone {
   hertz: F64,
   rate: Int = 8_000,
   seconds: F64 = 0.1,
   harmonics: List<F64> = [1.0, 0.5, 0.33, 0.25, 0.2, 0.17],
   noise: F64 = 0.0,
+  rumble: F64 = 0.0,
+  rumble_hertz: F64 = 8.0,
   decay: F64 = 0.0,
   seed: Int = 1,
 }
@@ -35,6 +37,7 @@ pub fn Tone.samples(self) -> List<i16> {
     }
 
     level = level * (-@decay * time).exp() + @noise * rng.normal()
+    level += @rumble * (tau * @rumble_hertz * time).sin()
     samples.push(i16((4_000.0 * level).round().to_int_clamped(-32_768, 32_767)))
   }
 
