@@ -146,6 +146,39 @@ test "a rumble doesn't get an ambiguous tone measured" {
     == Set.of(["ambiguous", "no_pitch"])
 }
 
+// The rumble is from a fiftieth to a fifth of the lowest note, and up to half again as loud as the
+// string, which may be dull or bright.
+fn drawn_in_rumble(tuning: Tuning, seed: Int) -> Tone {
+  var rng = random.new(~seed), tone = drawn_string(tuning, seed)
+  tilt = 2.0 * rng.float() - 1.0
+  levels = List.filled_by(tone.harmonics.size, k => tone.harmonics[k] * F64(k + 1).pow(tilt))
+  loudness = math.dot(levels, levels).sqrt()
+  Tone {
+    ..tone,
+    rate: rng.choice([8_000, 22_050]) else panic("there are two"),
+    harmonics: levels.map(level => level / loudness),
+    rumble: 1.5 * rng.float(),
+    rumble_hertz: hertz_of(tuning.lowest()) * (0.02 + 0.18 * rng.float()),
+  }
+}
+
+// A string makes no sound under its fundamental, so a reading there is never right.
+test "of 1,500 strings in a rumble, none is read under its pitch, and half are still measured" {
+  set_time_limit(120s)
+  var too_low = 0, right = 0
+  for seed in 0..1_500 {
+    tuning = Tuning.all[seed % Tuning.all.size]
+    tone = drawn_in_rumble(tuning, seed)
+    :measured(reading) = outcome_of(tone, tuning) else continue
+    cents = 1_200.0 * (F64(reading.estimate.units) / 1e4 / tone.hertz).log2()
+    if cents < -50.0 { too_low += 1 }
+    if cents.abs() <= 5.0 { right += 1 }
+  }
+
+  expect too_low == 0
+  expect right >= 750
+}
+
 test "silence before and after the note makes no difference" {
   silence = List<i16>.filled(4_000, 0)
   samples = silence + Tone { hertz: 442.0, seconds: 0.5 }.samples() + silence
