@@ -41,6 +41,9 @@ the one that was chosen. If recorders already write another, it has to change.
   at any longer lag, up to twice the chosen one or two periods of the tuning's lowest note.
 - A recording may be too short to search that far. It's then taken to repeat perfectly there, so a
   clean tone is measured and a hissy one is ambiguous.
+- A rumble can hide peaks, by keeping the correlation above zero between them. So a reading is also
+  ambiguous if a peak that stands above 0.4 is an octave away and within the ratio, or is higher than
+  the chosen one and has 93% of its correlation.
 - The whole recording is analyzed as one note, so a pitch that drifts is given as its average.
 - The estimate is timed over several periods if it can be, but stays within about 3% of the chosen
   peak's pitch.

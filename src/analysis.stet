@@ -92,12 +92,14 @@ fn outcome_of_curve(
   ratio: Ratio,
 ) -> Outcome {
   spec tops = peaks.find(curve)
+  spec lifted_tops = peaks.find(curve, 0.4)
   spec two_periods = (2 * 10_000 * rate).ceil_div(tuning.lowest().hertz.units)
 
   // A reading comes from the curve's highest peak, and only if that has no rival.
   claim if result is :measured(reading) {
     peaks.choose(tops, ratio) is :clear(chosen)
       and peaks.is_unrivaled(chosen, tops, curve, two_periods, ratio)
+      and peaks.stands_out(chosen, lifted_tops, ratio)
       and is_timed_from(reading.estimate, chosen, tops, rate)
       and tuning.is_nearest(reading.note, reading.estimate)
   }
@@ -116,7 +118,8 @@ fn outcome_of_curve(
     :clear(chosen) => if chosen.correlation >= 0.7 and chosen.lag.units / 1_000_000 <= two_periods {
       result is :measured(_)
         or (result == :rejected(:ambiguous)
-          and not peaks.is_unrivaled(chosen, tops, curve, two_periods, ratio))
+          and not (peaks.is_unrivaled(chosen, tops, curve, two_periods, ratio)
+            and peaks.stands_out(chosen, lifted_tops, ratio)))
     } else {
       result == :rejected(:no_pitch)
     }
@@ -134,6 +137,7 @@ fn outcome_of_curve(
   match peaks.choose(found, ratio) {
     :clear(peak) if not could_be_a_string(peak, longest) => :rejected(:no_pitch)
     :clear(peak) if peaks.is_in_doubt(peak, found, curve, longest, ratio) => :rejected(:ambiguous)
+    :clear(peak) if peaks.has_hidden_rival(peak, curve, ratio) => :rejected(:ambiguous)
     :clear(peak) => :measured(tuning.reading_of(frequency(peak, found, rate)))
     :no_peak => :rejected(:no_pitch)
     :ambiguous => :rejected(:ambiguous)
@@ -141,6 +145,8 @@ fn outcome_of_curve(
 }
 
 fn could_be_a_string(peak: Peak, longest: Int) -> Bool {
+  claim result == (peak.correlation >= 0.7 and peak.lag.units / 1_000_000 <= longest)
+
   peak.correlation >= min_correlation and peak.lag.to_int(:down) <= longest
 }
 

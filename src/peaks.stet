@@ -41,12 +41,12 @@ pub fn choose(peaks: [Peak], ratio: Ratio) -> Choice {
   }
 
   best = peaks.max_by(peak => peak.height) else return :no_peak
-  has_rival = peaks.any(other => {
-    (is_twice(other.lag, best.lag) or is_twice(best.lag, other.lag))
-      and other.height.units * 1_000 >= best.height.units * ratio.units
-  })
+  if peaks.any(other => is_octave_rival(other, best, ratio)) { :ambiguous } else { :clear(best) }
+}
 
-  if has_rival { :ambiguous } else { :clear(best) }
+fn is_octave_rival(other: Peak, best: Peak, ratio: Ratio) -> Bool {
+  (is_twice(other.lag, best.lag) or is_twice(best.lag, other.lag))
+    and other.height.units * 1_000 >= best.height.units * ratio.units
 }
 
 // Noise moves a peak a little, so this allows 5% either way.
@@ -56,10 +56,40 @@ fn is_twice(long: Lag, short: Lag) -> Bool {
 
 // One peak is at twice the other's lag, and each has at least `ratio` of the other's height.
 pub spec fn clash(a: Peak, b: Peak, ratio: Ratio) -> Bool {
-  (shorter, longer) = (min(a.lag.units, b.lag.units), max(a.lag.units, b.lag.units))
-  19 * shorter <= 10 * longer <= 21 * shorter
+  are_an_octave_apart(a, b)
     and 1_000 * a.height.units >= ratio.units * b.height.units
     and 1_000 * b.height.units >= ratio.units * a.height.units
+}
+
+spec fn are_an_octave_apart(a: Peak, b: Peak) -> Bool {
+  (shorter, longer) = (min(a.lag.units, b.lag.units), max(a.lag.units, b.lag.units))
+  19 * shorter <= 10 * longer <= 21 * shorter
+}
+
+// A rumble lifts the start of the curve. If the dips there stay above zero, the string's own peak
+// is part of the hill at lag 0, and one at a multiple of its period is chosen. That one needs a
+// correlation of 0.7, so the dips before it can be only about 0.3 higher than its own.
+const lifted_floor = 0.4
+
+// Says whether the chosen peak has a rival among those that a rumble could have hidden. A strong
+// high harmonic leaves a peak there too, which may be higher, but doesn't correlate nearly as well.
+pub fn has_hidden_rival(chosen: Peak, curve: [Correlation], ratio: Ratio) -> Bool {
+  claim result == not stands_out(chosen, find(curve, 0.4), ratio)
+
+  find(curve, lifted_floor).any(other => {
+    is_octave_rival(other, chosen, ratio)
+      or (other.height > chosen.height and other.correlation >= chosen.correlation * octave_weight)
+  })
+}
+
+// No peak that's an octave away has `ratio` of the chosen one's height, and none that's higher has
+// 93% of its correlation.
+pub spec fn stands_out(chosen: Peak, peaks: [Peak], ratio: Ratio) -> Bool {
+  every other in peaks {
+    (if are_an_octave_apart(chosen, other) {
+      1_000 * other.height.units < ratio.units * chosen.height.units
+    }) and not (other.height > chosen.height and other.correlation >= chosen.correlation * 0.93)
+  }
 }
 
 // Says whether the string's period may really be longer than the chosen lag, which `choose` can
@@ -126,22 +156,24 @@ pub spec fn could_rival(correlation: F64, chosen: Peak, ratio: Ratio) -> Bool {
 // of a curve.
 pub const reach = 16
 
-// Returns a peak for each whole hill that rises above zero, apart from the one at lag 0. Taking one
-// from each hill passes over the ripples that noise leaves on it.
-pub fn find(curve: [Correlation]) -> List<Peak> {
-  claim are_peaks_of(result, curve)
+// Returns a peak for each whole hill that rises above the floor, apart from the one at lag 0.
+// Taking one from each hill passes over the ripples that noise leaves on it.
+pub fn find(curve: [Correlation], floor: Correlation = 0.0) -> List<Peak> {
+  claim are_peaks_of(result, curve, floor)
 
-  hill_tops(curve).map(top => peak_near(curve, top))
+  hill_tops(curve, floor).map(top => peak_near(curve, top))
 }
 
 // Each peak is at the top of a whole hill, and each whole hill has its peak.
-pub spec fn are_peaks_of(peaks: [Peak], curve: [Correlation]) -> Bool {
+pub spec fn are_peaks_of(peaks: [Peak], curve: [Correlation], floor: F64) -> Bool {
   (every peak in peaks {
-    any top in 0..curve.size { is_hill_top(curve, top) and is_peak_near(peak, curve, top) }
+    any top in 0..curve.size {
+      is_hill_top(curve, floor, top) and is_peak_near(peak, curve, top)
+    }
   })
     and every from in 0..curve.size {
       every to in 0..curve.size {
-        if is_hill(curve, from, to) {
+        if is_hill(curve, floor, from, to) {
           any peak in peaks {
             any top in from + 1..to {
               is_top(curve, from, top, to) and is_peak_near(peak, curve, top)
@@ -152,22 +184,24 @@ pub spec fn are_peaks_of(peaks: [Peak], curve: [Correlation]) -> Bool {
     }
 }
 
-// The curve is above zero between these two lags and not at them, all where it's searched.
-spec fn is_hill(curve: [Correlation], from: Int, to: Int) -> Bool {
+// The curve is above the floor between these two lags and not at them, all where it's searched.
+spec fn is_hill(curve: [Correlation], floor: F64, from: Int, to: Int) -> Bool {
   1 <= from
     and from + 1 < to < curve.size - reach
-    and curve[from] <= 0.0
-    and curve[to] <= 0.0
-    and every lag in from + 1..to { curve[lag] > 0.0 }
+    and curve[from] <= floor
+    and curve[to] <= floor
+    and every lag in from + 1..to { curve[lag] > floor }
 }
 
 spec fn is_top(curve: [Correlation], from: Int, top: Int, to: Int) -> Bool {
   0 <= from < top < to <= curve.size and every lag in from + 1..to { curve[lag] <= curve[top] }
 }
 
-spec fn is_hill_top(curve: [Correlation], top: Int) -> Bool {
+spec fn is_hill_top(curve: [Correlation], floor: F64, top: Int) -> Bool {
   any from in 0..top {
-    any to in top..curve.size { is_hill(curve, from, to) and is_top(curve, from, top, to) }
+    any to in top..curve.size {
+      is_hill(curve, floor, from, to) and is_top(curve, from, top, to)
+    }
   }
 }
 
@@ -185,11 +219,11 @@ spec fn is_peak_near(peak: Peak, curve: [Correlation], top: Int) -> Bool {
       == (peak.correlation * (0.93).pow((F64(peak.lag.units) / 1e6).log2()) * 1e6).round().to_int()
 }
 
-fn hill_tops(curve: [Correlation]) -> List<Int> {
-  claim every top in result { is_hill_top(curve, top) }
+fn hill_tops(curve: [Correlation], floor: Correlation) -> List<Int> {
+  claim every top in result { is_hill_top(curve, floor, top) }
   claim every from in 0..curve.size {
     every to in 0..curve.size {
-      if is_hill(curve, from, to) {
+      if is_hill(curve, floor, from, to) {
         any top in result { is_top(curve, from, top, to) }
       }
     }
@@ -202,17 +236,17 @@ fn hill_tops(curve: [Correlation]) -> List<Int> {
     invariant if top is some(at) {
       1 <= start
         and is_top(curve, start, at, lag)
-        and curve[start] <= 0.0
-        and every k in start + 1..lag { curve[k] > 0.0 }
+        and curve[start] <= floor
+        and every k in start + 1..lag { curve[k] > floor }
     } else {
-      lag > curve.size or curve[lag - 1] <= 0.0 or every k in 1..lag { curve[k] > 0.0 }
+      lag > curve.size or curve[lag - 1] <= floor or every k in 1..lag { curve[k] > floor }
     }
 
-    if curve[lag] <= 0.0 {
+    if curve[lag] <= floor {
       if top.take() is some(at) { tops.push(at) }
     } else if top is some(at) {
       if curve[lag] > curve[at] { top = lag }
-    } else if curve[lag - 1] <= 0.0 {
+    } else if curve[lag - 1] <= floor {
       top = lag
       spec start = lag - 1
     }

@@ -70,6 +70,18 @@ test "a narrow peak is a rival, though the whole lags beside it aren't" {
   expect not is_in_doubt(middling, [narrow], curve, 299, 0.95)
 }
 
+test "a peak on the hill at lag 0 is a rival, if the curve dips to 0.4 on each side of it" {
+  var curve = curve_with(300, [])
+  for lag in 0..90 { curve[lag] = 0.4 }
+  curve[each(25, 33, 50)] = 0.9
+  expect find(curve).is_empty() and has_hidden_rival(middling, curve, 0.95)
+}
+
+test "a high harmonic's peak is no rival, unless it correlates nearly as well" {
+  expect not has_hidden_rival(middling, curve_with(300, [(9, 0.83)]), 0.95)
+  expect has_hidden_rival(middling, curve_with(300, [(9, 0.84)]), 0.95)
+}
+
 test "a ratio is read only if clean tones would pass it" {
   expect read_ratio("0.94") == 0.94 and read_ratio("1") == 1
   expect read_ratio(each("0.939", "1.001", "0.9505", "high", "")) is none
