@@ -3,6 +3,7 @@
 
 It writes the raw format and works out the cents by itself, as a check on the server's own.
 """
+import concurrent.futures
 import csv
 import http.client
 import io
@@ -11,14 +12,15 @@ import math
 import os
 import struct
 import subprocess
+import tempfile
 import time
 
 MAX_FILE_BYTES = 4_000_000
 
 
-def start():
+def start(**settings):
     server = subprocess.Popen([os.environ["PROGRAM"]], stdout=subprocess.PIPE,
-                              env={**os.environ, "WORKERS": "1"})
+                              env={**os.environ, "WORKERS": "1", "STET_MEMORY": "2G", **settings})
     assert server.stdout.readline(), "the server didn't start"
     return server
 
@@ -49,9 +51,12 @@ def recording(hertz, rate, size):
     return (b"STRG" + struct.pack("<I", rate) + second * (size // len(second) + 1))[:size]
 
 
-def upload(token, tuning, files):
+def form(tuning, files):
     head = f'--cut-here\r\ncontent-disposition: form-data; name="{tuning}"; filename="a.raw"\r\n\r\n'
-    body = b"".join(head.encode() + file + b"\r\n" for file in files) + b"--cut-here--\r\n"
+    return b"".join(head.encode() + file + b"\r\n" for file in files) + b"--cut-here--\r\n"
+
+
+def upload(token, body):
     call(token, "POST", "/recordings", body, "multipart/form-data; boundary=cut-here")
 
 
@@ -79,16 +84,40 @@ def check(rows, count, note, hertz):
         assert row["cents"] == f"{1200 * math.log2(estimate / target):.1f}", row
 
 
+# Nearly 64 MB, in the files that take longest to analyze.
+longest = recording(41, 192_000, MAX_FILE_BYTES)
+largest_form = form("bass", [longest] * 15 + [longest[:3_990_000]])
+single_check = form("guitar", [recording(111, 44_100, 88_208)])
+
+
+def check_in_crowd():
+    """A school sends ten forms at once. It counts forms, since times depend on the machine."""
+    with tempfile.TemporaryDirectory(dir=".") as data, concurrent.futures.ThreadPoolExecutor(10) as pool:
+        server = start(DATA=data)
+        try:
+            school, luthier = join("school"), join("luthier")
+            sent = [pool.submit(upload, school, largest_form) for _ in range(10)]
+            next(concurrent.futures.as_completed(sent))
+
+            before = sum(each.done() for each in sent)
+            upload(luthier, single_check)
+            ahead = sum(each.done() for each in sent) - before
+            assert ahead <= 2, f"the luthier's upload waited for {ahead} forms"
+            for each in sent:
+                each.result()
+        finally:
+            server.kill()
+            server.wait()
+
+
+check_in_crowd()
+
 server = start()
 try:
     school, luthier = join("school"), join("luthier")
-    longest = recording(41, 192_000, MAX_FILE_BYTES)
-    single_check = recording(111, 44_100, 88_208)
-
-    # Nearly 64 MB, in the files that take longest to analyze.
-    upload(school, "bass", [longest] * 15 + [longest[:3_990_000]])
+    upload(school, largest_form)
     before = waiting(school)
-    upload(luthier, "guitar", [single_check])
+    upload(luthier, single_check)
     check(finished_sheet(luthier), 1, "A2", 111)
     assert waiting(school) >= max(before - 6, 1), "the luthier waited for the orchestra"
 
@@ -99,7 +128,7 @@ try:
     check(finished_sheet(school), 16, "E1", 41)
 
     # Nearly 64 MB again, in as many files as a form may have.
-    upload(school, "violin", [recording(442, 16_000, 63_800)] * 1_000)
+    upload(school, form("violin", [recording(442, 16_000, 63_800)] * 1_000))
     check(finished_sheet(school)[16:], 1_000, "A4", 442)
 finally:
     server.kill()
