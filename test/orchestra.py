@@ -3,7 +3,6 @@
 
 It writes the raw format and works out the cents by itself, as a check on the server's own.
 """
-import concurrent.futures
 import csv
 import http.client
 import io
@@ -14,6 +13,7 @@ import struct
 import subprocess
 import tempfile
 import time
+from concurrent.futures import ThreadPoolExecutor, as_completed
 
 MAX_FILE_BYTES = 4_000_000
 
@@ -90,27 +90,43 @@ largest_form = form("bass", [longest] * 15 + [longest[:3_990_000]])
 single_check = form("guitar", [recording(111, 44_100, 88_208)])
 
 
-def check_in_crowd():
-    """A school sends ten forms at once. It counts forms, since times depend on the machine."""
-    with tempfile.TemporaryDirectory(dir=".") as data, concurrent.futures.ThreadPoolExecutor(10) as pool:
+def check_in_crowd(school_count):
+    """Schools send twelve forms at once, and a luthier checks strings until they're all accepted.
+
+    Each wait is counted in the forms that went ahead, since its time depends on the machine.
+    """
+    with tempfile.TemporaryDirectory(dir=".") as data, ThreadPoolExecutor(12) as pool:
         server = start(DATA=data)
         try:
-            school, luthier = join("school"), join("luthier")
-            sent = [pool.submit(upload, school, largest_form) for _ in range(10)]
-            next(concurrent.futures.as_completed(sent))
+            schools, luthier = [join(f"school{i}") for i in range(school_count)], join("luthier")
+            sent = [pool.submit(upload, schools[i % school_count], largest_form) for i in range(12)]
+            next(as_completed(sent))
 
-            before = sum(each.done() for each in sent)
-            upload(luthier, single_check)
-            ahead = sum(each.done() for each in sent) - before
-            assert ahead <= 2, f"the luthier's upload waited for {ahead} forms"
-            for each in sent:
-                each.result()
+            def accepted():
+                return sum(each.done() and not each.exception() for each in sent)
+
+            checks = 0
+            while not all(each.done() for each in sent):
+                before = accepted()
+                upload(luthier, single_check)
+                to_upload = accepted() - before
+                checks += 1
+                check(finished_sheet(luthier), checks, "A2", 111)
+                to_read = accepted() - before
+
+                # A form can be saved after each analysis, and the queue gives a turn to the oldest
+                # job between each two accounts' turns.
+                assert to_upload <= 3 and to_read <= 3 + 2 * school_count, (
+                    f"the upload waited for {to_upload} forms, and its reading for {to_read}")
+
+            assert accepted() == 12, [each.exception() for each in sent]
         finally:
             server.kill()
             server.wait()
 
 
-check_in_crowd()
+check_in_crowd(1)
+check_in_crowd(3)
 
 server = start()
 try:
