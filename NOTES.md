@@ -51,6 +51,8 @@ the one that was chosen. If recorders already write another, it has to change.
 - A short or malformed file is rejected by itself, in the upload's response, and the form's other
   files are kept. A mistake in the form, such as an unknown tuning, an oversized file or going over a
   quota, refuses the whole form.
+- An account's forms are saved one at a time, and accounts take turns. A form that has arrived and
+  waited 25 seconds for its turn gets 503 `busy`, and can be sent again.
 - A recording's name is its file's, of up to 255 bytes. Uploading the same name again adds another.
 - A class is only a label of up to 100 bytes, matched exactly, within one account. One that has no
   recordings gives an empty sheet.

@@ -151,6 +151,20 @@ test "an orchestra doesn't stall a luthier's check, even across a restart" with 
   })
 }
 
+test "a form that doesn't get its turn in time is refused, and isn't saved" with scenarios {
+  with_server(() => {
+    school = sign_up("school")
+    set_disk_fault(:slow(1s))
+    replies = tasks.map_index(40, _ => upload(school, "", [File {}]))
+    set_disk_fault(:ok)
+
+    refused = replies.filter(reply => reply.status() != 202)
+    expect not refused.is_empty() and refused.all(reply => reply.status() == 503)
+    expect refused[0].text_at("error") == "busy"
+    expect school.get("/recordings").int_at("recordings.size") == 40 - refused.size
+  })
+}
+
 // This runs many times, each with a different fault: a crash, a power loss, a full disk or a failed
 // sync, at each write and sync in turn.
 test "whatever fails, each accepted recording gets its reading, and a retry doesn't add another"

@@ -4,6 +4,7 @@ import error
 import json { Json }
 import multipart
 import server/http { Accepted, Reply, Request, Response, SignedIn }
+import server/slots
 import server/verbs { Verbs }
 import ./access
 import ./analysis { Outcome }
@@ -72,7 +73,29 @@ fn recording_of(file: multipart.UploadedFile, class: ClassName?, now: Moment) ->
   recording
 }
 
-fn upload(caller: SignedIn<Text>, request: Request, form: multipart.Form) -> Response {
+// The store saves changes in the order that they come, and the largest form takes it most of a
+// second. So forms take turns here first, with one at a time from each account. There's room for a
+// luthier's beside the largest, but not for two of those, which could run out of memory.
+const max_saving_bytes = max_upload_bytes * 3 / 2
+
+// The whole body has arrived by now, so a slow client can't hold a turn.
+fn upload(
+  caller: SignedIn<Text>,
+  request: Request,
+  body: http.Body,
+  form: http.Later<multipart.Form>,
+) -> Response {
+  slots.run_when_free_by_size(
+    "uploads",
+    body.bytes.size,
+    max_saving_bytes,
+    25s,
+    max_per_tenant: 1,
+    () => save(caller, request, form.read()),
+  ) else fail error.unavailable("an upload didn't get its turn", code: "busy")
+}
+
+fn save(caller: SignedIn<Text>, request: Request, form: multipart.Form) -> Response {
   class = class_of(form)
   if form.files.is_empty() { fail error.bad_request("The form has no recordings.") }
 

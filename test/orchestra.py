@@ -3,6 +3,7 @@
 
 It writes the raw format and works out the cents by itself, as a check on the server's own.
 """
+import contextlib
 import csv
 import http.client
 import io
@@ -16,6 +17,7 @@ import time
 from concurrent.futures import ThreadPoolExecutor, as_completed
 
 MAX_FILE_BYTES = 4_000_000
+FORM_TYPE = "multipart/form-data; boundary=cut-here"
 
 
 def start(**settings):
@@ -25,11 +27,15 @@ def start(**settings):
     return server
 
 
+def connect():
+    return http.client.HTTPConnection("127.0.0.1", int(os.environ["PORT"]), timeout=60)
+
+
 def call(token, method, path, body=None, content_type="application/json"):
     headers = {"content-type": content_type} if body else {}
     if token:
         headers["authorization"] = f"Bearer {token}"
-    connection = http.client.HTTPConnection("127.0.0.1", int(os.environ["PORT"]), timeout=60)
+    connection = connect()
     connection.request(method, path, body, headers)
     reply = connection.getresponse()
     text = reply.read().decode("utf-8-sig")
@@ -57,7 +63,7 @@ def form(tuning, files):
 
 
 def upload(token, body):
-    call(token, "POST", "/recordings", body, "multipart/form-data; boundary=cut-here")
+    call(token, "POST", "/recordings", body, FORM_TYPE)
 
 
 def sheet(token):
@@ -131,7 +137,16 @@ check_in_crowd(3)
 server = start()
 try:
     school, luthier = join("school"), join("luthier")
-    upload(school, largest_form)
+
+    # A form that's still arriving doesn't hold the account's turn.
+    with contextlib.closing(connect()) as slow:
+        slow.request("POST", "/recordings", largest_form[:1_000_000], {
+            "authorization": f"Bearer {school}",
+            "content-type": FORM_TYPE,
+            "content-length": len(largest_form),
+        })
+        upload(school, largest_form)
+
     before = waiting(school)
     upload(luthier, single_check)
     check(finished_sheet(luthier), 1, "A2", 111)
