@@ -209,25 +209,28 @@ test "a reading that couldn't be saved is made again, with no restart" with scen
   })
 }
 
-// The school's recordings take over two minutes, and the luthier's have to be done long before.
-fn expect_done_during_orchestra(luthier: TestClient, school: TestClient) {
-  set_disk_fault(:slow(3s))
-
-  // After a full disk, the store takes a moment to accept writes again.
-  expect becomes_true(20s, () => upload(school, "", List.filled(100, File {})).status() == 202)
-  expect becomes_true(90s, () => count_with(luthier, "waiting") == 0)
-  expect count_with(school, "waiting") >= 50
-}
-
-test "a reading that couldn't be saved doesn't wait for an orchestra that came later"
+// The orchestra takes minutes, so the queue is never empty while the luthier waits.
+test "after any outage, a luthier's check doesn't wait for an orchestra that came later"
     with scenarios {
+  set_time_limit(120s)
   with_server(() => {
     (school, luthier) = (sign_up("school"), sign_up("luthier"))
     set_disk_fault(:slow(100ms))
-    _ = upload(luthier, "", List.filled(4, File {}))
+    _ = upload(luthier, "", List.filled(each(4, 6), File {}))
     set_disk_fault(:full)
-    expect consistently(5s, () => count_with(luthier, "waiting") > 0)
-    expect_done_during_orchestra(luthier, school)
+    wait(each(1s, 5s, 29s, 31s, 10m))
+    expect count_with(luthier, "waiting") > 0
+
+    // After a full disk, the store takes a moment to accept writes again.
+    set_disk_fault(:slow(3s))
+    expect becomes_true(20s, () => upload(school, "", List.filled(100, File {})).status() == 202)
+    if each(false, true) {
+      kill()
+      start([])
+    }
+
+    expect becomes_true(90s, () => count_with(luthier, "waiting") == 0)
+    expect count_with(school, "waiting") >= 50
   })
 }
 
