@@ -59,7 +59,7 @@ the one that was chosen. If recorders already write another, it has to change.
 - A sheet has a row for each waiting or rejected recording too. A name that a spreadsheet would run
   or convert has a ' before it.
 - Audio is deleted once its recording has an answer, so a new ratio applies only to later analyses.
-- An analysis that fails, as on a full disk, leaves its recording waiting. It's tried again within a
-  minute of the queue's emptying.
+- An analysis that fails, as on a full disk, leaves its recording waiting. Within a minute it's
+  queued again, behind only its own account's recordings.
 - A repeat of an upload under the same `idempotency-key` gets 409 `already_done`, and saves nothing.
 - Anyone may sign up. Deleting an account deletes its recordings.

@@ -16,7 +16,7 @@ import ./access
 import ./accounts
 import ./peaks
 import ./privacy
-import ./queue { Analyses }
+import ./queue { Analyses, Queued }
 import ./recordings
 import ./sheet
 import ./state { database }
@@ -71,7 +71,8 @@ fn main() {
   http_config.validate(host)
   with slots.Slots = slots.SlotTable.new(),
       saved_state.Store = saved_state_disk.open(database),
-      Analyses = queue.new() {
+      Analyses = queue.new(),
+      Queued = queue.QueuedIds {} {
     // Up to four cores serve requests. They share what's provided above, and each has its own
     // copy of anything that's created inside this call.
     cores.each(config.core_count(port), _ => {

@@ -226,7 +226,9 @@ test "after any outage, a luthier's check doesn't wait for an orchestra that cam
     expect becomes_true(20s, () => upload(school, "", List.filled(100, File {})).status() == 202)
     if each(false, true) {
       kill()
+      set_disk_fault(:ok)  // It couldn't start in time on a disk that slow.
       start([])
+      set_disk_fault(:slow(3s))
     }
 
     expect becomes_true(90s, () => count_with(luthier, "waiting") == 0)

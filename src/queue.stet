@@ -26,36 +26,55 @@ pub locked port Analyses = work_queue.Queue<Job, ()>
 // It needs no limit of its own, since each job stands for a stored recording.
 pub fn new() -> work_queue.Queue<Job, ()> { work_queue.new(system.no_limit) }
 
+// The recordings whose jobs haven't started, so that none is in the queue twice.
+pub data QueuedIds { ids: Set<Text> = Set() }
+
+pub locked port Queued = QueuedIds { add, remove, clear }
+
+// Returns false if it's there already.
+fn QueuedIds.add(edit self, id: Str) -> Bool { @ids.add(id) }
+
+fn QueuedIds.remove(edit self, id: Str) { @ids.swap_remove(id) }
+
+fn QueuedIds.clear(edit self) { @ids = Set() }
+
 pub data Settings { workers: Int, ratio: Ratio }
 
 pub fn add_tasks(edit router: http.Router<Text>, settings: Settings) {
   router.background(() => feed())
   database.background(edit router, operator => {
     tasks.each_index(settings.workers, _ => {
-      work_queue.worker(Analyses, job => run(job, operator, settings.ratio))
+      work_queue.worker(Analyses, job => {
+        Queued.remove(job.id)
+        run(job, operator, settings.ratio)
+      })
     })
   })
 }
 
 const retry_interval = 30s
+const batch_size = 100
 
-// Queues each waiting recording once, in the order of their ids, which is the order of their saves.
+// Queues the waiting recordings in the order of their ids, which is the order of their saves.
 fn feed() {
-  var last_queued = "", retry_at = Clock.monotonic() + retry_interval
+  var last_seen = "", retry_at = Clock.monotonic() + retry_interval
   while tasks.yield_now() {
-    // A job that failed, as on a bad disk, has left its recording waiting. So go around again, at a
-    // time when that won't queue a backlog twice.
-    if Clock.monotonic() >= retry_at and Analyses.waiting() == 0 {
-      (last_queued, retry_at) = ("", Clock.monotonic() + retry_interval)
-    }
-
-    for (owner, id) in database.state().waiting_after(last_queued, 100) {
+    batch = database.state().waiting_after(last_seen, batch_size)
+    for (owner, id) in batch {
       runtime.set_tenant(tenant_of(owner))
-      work_queue.add(Analyses, Job { owner, id })
-      last_queued = id
+      if Queued.add(id) { work_queue.add(Analyses, Job { owner, id }) }
+      last_seen = id
     }
 
-    news = database.watch(state => not state.waiting_after(last_queued, 1).is_empty())
+    // A job that failed, as on a bad disk, has left its recording waiting. So go around again.
+    if batch.size < batch_size and Clock.monotonic() >= retry_at {
+      (last_seen, retry_at) = ("", Clock.monotonic() + retry_interval)
+
+      // A job that was lost before it started, as for lack of memory, has left its id behind.
+      if Analyses.waiting() == 0 { Queued.clear() }
+    }
+
+    news = database.watch(state => not state.waiting_after(last_seen, 1).is_empty())
     _ = news.key.wait_until(retry_interval, () => news.is_due())
   }
 }
