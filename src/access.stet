@@ -40,6 +40,10 @@ pub fn read_recording(viewer: Viewer, stored: Private<Recording>) -> Recording? 
   stored.read(viewer.reader)
 }
 
+pub spec fn holds_file(viewer: Viewer, stored: Private<Audio>, file: [u8]) -> Bool {
+  stored.read(viewer.reader) is some(audio) and audio.bytes == file
+}
+
 // Someone else's recording gets 404, as if it didn't exist.
 pub fn recording(state: State, viewer: Viewer, id: Str) -> Recording {
   claim succeeds == (state.recordings.row((viewer.reader.owner, id))?.owner == viewer.reader.owner)

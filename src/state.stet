@@ -69,6 +69,10 @@ pub fn State.save_upload(
   file: [u8],
 ) {
   claim @keeps_audio_since(old self, viewer)
+  claim @seen_by(viewer, id) == old recording
+  claim if (old recording).outcome is none {
+    @audio.row(viewer.key(id)) is some(stored) and access.holds_file(viewer, stored, file)
+  }
 
   if recording.outcome is none {
     @audio.insert(viewer.key(id), Private(viewer.customer(), Audio { bytes: file }))
@@ -81,6 +85,10 @@ pub fn State.save_upload(
 
 // Does nothing if the recording has gone, or already has its outcome.
 pub fn State.record_outcome(edit self, viewer: Viewer, id: Str, outcome: Outcome) {
+  claim if (old self).seen_by(viewer, id) is some(waiting) and waiting.outcome is none {
+    @seen_by(viewer, id) == Recording { ..waiting, outcome }
+  }
+
   stored = @recordings.get(viewer.key(id)) else return
   recording = access.read_recording(viewer, stored) else panic("a row is under its owner's key")
   if recording.outcome is not none { return }
@@ -162,6 +170,10 @@ fn is_waiting(viewer: Viewer, row: Private<Recording>?) -> Bool {
   row is some(stored)
     and access.read_recording(viewer, stored) is some(recording)
     and recording.outcome is none
+}
+
+spec fn State.seen_by(self, viewer: Viewer, id: Str) -> Recording? {
+  access.read_recording(viewer, try @recordings.row(viewer.key(id)))
 }
 
 // Each recording is as it was, or else it has audio just if it's waiting.

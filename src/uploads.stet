@@ -10,7 +10,7 @@ import ./access
 import ./analysis { Outcome }
 import ./raw
 import ./recordings { View }
-import ./state { ClassName, database, FileName, Recording }
+import ./state { ClassName, database, FileName, Recording, State }
 import ./tunings { Tuning }
 
 // An upload is saved as one change, which may write 64 MiB.
@@ -96,6 +96,13 @@ fn upload(
 }
 
 fn save(caller: SignedIn<Text>, request: Request, form: multipart.Form) -> Response {
+  // Each recording is saved as it was screened, with its own file.
+  claim before State.save_upload(_, _, _, saved, audio) {
+    any recording_of(its_file, _, _) returned screened {
+      screened == saved and audio == its_file.content
+    }
+  }
+
   class = class_of(form)
   if form.files.is_empty() { fail error.bad_request("The form has no recordings.") }
 
