@@ -18,6 +18,25 @@ price is that mains hum looks the same as a weak fundamental. Hum at 5% of the s
 made no difference on synthesized strings, but at 15%, 39% of them were refused where 19% had been
 refused or misread. Refusing seemed safer than naming the wrong string.
 
+**Should a reading that's far from every string be refused?** SPEC.md names the nearest note,
+however far that is, so anything down to an octave under the lowest string is reported. But mains
+hum is in that range for a cello, a bass or a guitar. Hum alone reads as a guitar's E2, 865 cents
+flat, and an in-tune A2 with hum at 40% of its fundamental reads as E2, 699 cents flat. With hum at
+30% of the string's amplitude, a fifth of synthesized strings were read under their pitch, and at
+15% none were. Refusing what's more than a few semitones under the lowest string would stop most of
+that, but a new string couldn't be measured until it was nearly up to pitch.
+
+**Is a stiff string's pitch its fundamental?** A steel string's harmonics are a little sharp, and
+autocorrelation follows them. Synthesized guitar strings with an inharmonicity of 0.0001 read about
+3 cents above their fundamental, and one in twenty reads 8 or more. A bench that compares this with
+a strobe tuner would see that. Filtering out the higher harmonics would shrink it, at some cost for
+strings with a weak fundamental.
+
+**Should anyone be able to sign up?** SPEC.md doesn't say, so they can. Each account has quotas, but
+the server has none for them all. With 2 GB of memory, 28 accounts that each store 100,000 rejected
+files fill it, and then everyone's uploads get 507 until some are deleted. On the open internet it
+would need invitations, or a way for an operator to remove an account.
+
 **What is the header?** SPEC.md only says that it's short and gives the sample rate. README.md has
 the one that was chosen. If recorders already write another, it has to change.
 
@@ -53,6 +72,8 @@ the one that was chosen. If recorders already write another, it has to change.
   quota, refuses the whole form.
 - An account's forms are saved one at a time, and accounts take turns. A form that has arrived and
   waited 25 seconds for its turn gets 503 `busy`, and can be sent again.
+- Of a form's text fields, only `class` is read. Any other is ignored, even one that's named for a
+  tuning.
 - A recording's name is its file's, of up to 255 bytes. Uploading the same name again adds another.
 - A class is only a label of up to 100 bytes, matched exactly, within one account. One that has no
   recordings gives an empty sheet.
