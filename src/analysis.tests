@@ -281,6 +281,20 @@ test "silence, hiss and a tone far under the lowest string have no pitch" {
   expect outcome_of(hiss, :violin) == :rejected(:no_pitch)
 }
 
+test "two clicks that are just over an octave under the lowest string have no pitch" {
+  var samples = List<i16>.filled(166, 0)
+  (samples[5], samples[88]) = (1, 1)
+  expect analyze(sounds.file_of(8_000, samples), :violin, 0.95) == :rejected(:no_pitch)
+}
+
+test "the range ends exactly an octave under the lowest string" {
+  (tuning, rate) = (each(Tuning.all), each(8_000, 44_100))
+  tone = Tone { hertz: hertz_of(tuning.lowest(), -1_199), rate, seconds: 0.5 }
+  expect_estimate(tone, tuning, 0.2)
+  expect outcome_of(Tone { ..tone, hertz: hertz_of(tuning.lowest(), -1_201) }, tuning)
+    == :rejected(:no_pitch)
+}
+
 test "a click has no pitch, wherever it is" {
   var samples = List<i16>.filled(100, 0)
   samples[each(0..100)] = 32_767
