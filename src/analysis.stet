@@ -104,6 +104,11 @@ fn outcome_of_curve(
       and tuning.is_nearest(reading.note, reading.estimate)
   }
 
+  // No reading is more than an octave under the lowest note.
+  claim if result is :measured(reading) {
+    2 * reading.estimate.units >= tuning.lowest().hertz.units
+  }
+
   // Whatever peaks were found, the recording can't repeat that well an octave under a reading.
   claim if result is :measured(_) and peaks.choose(tops, ratio) is :clear(chosen) {
     every lag: Size {
