@@ -122,6 +122,8 @@ fn outcome_of_curve(
   claim match peaks.choose(tops, ratio) {
     :clear(chosen) => if chosen.correlation >= 0.7 and chosen.lag.units / 1_000_000 <= two_periods {
       result is :measured(_)
+        or (result == :rejected(:no_pitch)
+          and 2 * frequency(chosen, tops, rate).units < tuning.lowest().hertz.units)
         or (result == :rejected(:ambiguous)
           and not (peaks.is_unrivaled(chosen, tops, curve, two_periods, ratio)
             and peaks.stands_out(chosen, lifted_tops, ratio)))
@@ -143,10 +145,16 @@ fn outcome_of_curve(
     :clear(peak) if not could_be_a_string(peak, longest) => :rejected(:no_pitch)
     :clear(peak) if peaks.is_in_doubt(peak, found, curve, longest, ratio) => :rejected(:ambiguous)
     :clear(peak) if peaks.has_hidden_rival(peak, curve, ratio) => :rejected(:ambiguous)
-    :clear(peak) => :measured(tuning.reading_of(frequency(peak, found, rate)))
+    :clear(peak) => outcome_of_estimate(frequency(peak, found, rate), tuning)
     :no_peak => :rejected(:no_pitch)
     :ambiguous => :rejected(:ambiguous)
   }
+}
+
+// A peak's lag only shows roughly whether it's too low, so the estimate settles that.
+fn outcome_of_estimate(estimate: Hertz, tuning: Tuning) -> Outcome {
+  if 2 * estimate.units < tuning.lowest().hertz.units { return :rejected(:no_pitch) }
+  :measured(tuning.reading_of(estimate))
 }
 
 fn could_be_a_string(peak: Peak, longest: Int) -> Bool {
