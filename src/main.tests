@@ -322,6 +322,28 @@ test "a class's sheet has its readings and rejections, and nobody else's" with s
   })
 }
 
+test "an in-tune string with hum or another string under it isn't called a fifth flat"
+    with scenarios {
+  with_server(() => {
+    ann = sign_up("ann")
+    _ = upload(ann, "", [
+      File { field: "guitar", bytes: sounds.sines([(110.0, 6_000.0), (50.0, 2_400.0)]) },
+      File { field: "violin", bytes: sounds.sines([(440.0, 6_000.0), (293.6648, 3_000.0)]) },
+    ])
+
+    expect becomes_true(1s, () => count_with(ann, "waiting") == 0)
+    listed = ann.get("/recordings")
+    rows = csv.decode<SheetRow>(ann.get("/readings.csv").body, ',')
+    expect rows.size == 2
+    for at, row in rows {
+      expect [row.note, row.target_hz, row.estimate_hz, row.cents].join("") == ""
+      expect row.status == "rejected" and row.reason == "out_of_range"
+      expect listed.json_at("recordings.{at}")
+        .ends_with(`"status":"rejected","reason":"out_of_range"}`)
+    }
+  })
+}
+
 // Each recording has a pitch of its own, so an answer that went to the wrong one would show.
 test "when accounts upload at once, each recording shows its own cents, in JSON and in the sheet"
     with scenarios {

@@ -45,3 +45,14 @@ pub fn Tone.samples(self) -> List<i16> {
 }
 
 pub fn Tone.file(self) -> List<u8> { file_of(@rate, @samples()) }
+
+// One second at 44,100 Hz, of sines that start at zero. Each has its frequency and its amplitude.
+pub fn sines(parts: [(F64, F64)]) -> List<u8> {
+  samples = List.filled_by(44_100, i => {
+    var level = 0.0
+    for (hertz, amplitude) in parts { level += amplitude * (tau * hertz * F64(i) / 44_100.0).sin() }
+    i16(level.round().to_int() else panic("it's finite"))
+  })
+
+  file_of(44_100, samples)
+}
