@@ -59,6 +59,11 @@ pub fn analyze(file: [u8], tuning: Tuning, ratio: Ratio) -> Outcome {
     raw.is_well_formed(file) and tuning.is_nearest(reading.note, reading.estimate)
   }
 
+  // Whatever was recorded, a reading is between two strings, or within 250 cents of the outermost.
+  claim if result is :measured(reading) {
+    tuning.spans(reading.estimate) or -250 <= reading.report().cents <= 250
+  }
+
   // Any other file gets the answer that its own curve gives.
   claim before correlation.autocorrelate(samples, _) { raw.are_samples_of(samples, file) }
   claim if raw.is_well_formed(file) and has_two_periods(file, tuning) {

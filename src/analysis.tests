@@ -179,6 +179,24 @@ test "of 1,500 strings in a rumble, none is read under its pitch, and half are s
   expect right >= 750
 }
 
+// This goes by hertz, so that it doesn't depend on the cents that are shown, or on their note.
+test "a string with hum or another string under it is never read far outside its tuning" {
+  set_time_limit(120s)
+  tuning = each(Tuning.all)
+  strings = tuning.notes.map(note => hertz_of(note))
+  margin = (2.0).pow(250.05 / 1_200.0)
+  for hertz in strings {
+    for other in strings + [50.0, 60.0] {
+      for level in [0.4, 1.0] {
+        tone = Tone { hertz, harmonics: [1.0], rumble: level, rumble_hertz: other, seconds: 0.3 }
+        :measured(reading) = outcome_of(tone, tuning) else continue
+        estimate = F64(reading.estimate.units) / 1e4
+        expect strings[0] / margin <= estimate <= strings[strings.size - 1] * margin
+      }
+    }
+  }
+}
+
 test "silence before and after the note makes no difference" {
   silence = List<i16>.filled(4_000, 0)
   samples = silence + Tone { hertz: 442.0, seconds: 0.5 }.samples() + silence

@@ -73,6 +73,11 @@ spec fn is_as_near(note: Hertz, other: Hertz, pitch: Hertz) -> Bool {
     <= max(other.units, pitch.units) * min(note.units, pitch.units)
 }
 
+// The tuning has a string at or under this pitch, and one at or over it.
+pub spec fn Tuning.spans(self, pitch: Hertz) -> Bool {
+  (any note in @notes { note.hertz <= pitch }) and any note in @notes { pitch <= note.hertz }
+}
+
 // A string's pitch, and its note. Cents aren't stored, so they can't disagree with these.
 pub data Reading { note: Note, estimate: Hertz }
 
