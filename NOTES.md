@@ -18,14 +18,6 @@ price is that mains hum looks the same as a weak fundamental. Hum at 5% of the s
 made no difference on synthesized strings, but at 15%, 39% of them were refused where 19% had been
 refused or misread. Refusing seemed safer than naming the wrong string.
 
-**Should a reading that's far from every string be refused?** SPEC.md names the nearest note,
-however far that is, so anything down to an octave under the lowest string is reported. But mains
-hum is in that range for a cello, a bass or a guitar. Hum alone reads as a guitar's E2, 865 cents
-flat, and an in-tune A2 with hum at 40% of its fundamental reads as E2, 699 cents flat. With hum at
-30% of the string's amplitude, a fifth of synthesized strings were read under their pitch, and at
-15% none were. Refusing what's more than a few semitones under the lowest string would stop most of
-that, but a new string couldn't be measured until it was nearly up to pitch.
-
 **Is a stiff string's pitch its fundamental?** A steel string's harmonics are a little sharp, and
 autocorrelation follows them. Synthesized guitar strings with an inharmonicity of 0.0001 read about
 3 cents above their fundamental, and one in twenty reads 8 or more. A bench that compares this with
@@ -52,6 +44,8 @@ the one that was chosen. If recorders already write another, it has to change.
 6. Once my upload is accepted, each recording in it gets its answer, even if the server restarts, and
    that answer never changes.
 7. Nobody else can see or change my recordings.
+8. I'm never given a new reading more than 250 cents under my tuning's lowest string, or over its
+   highest.
 
 ## Other rules
 
@@ -63,6 +57,12 @@ the one that was chosen. If recorders already write another, it has to change.
 - A rumble can hide peaks, by keeping the correlation above zero between them. So a reading is also
   ambiguous if a peak that stands above 0.4 is an octave away and within the ratio, or is higher than
   the chosen one and has 93% of its correlation.
+- What would be a reading is `out_of_range` if its cents would be shown as below -250.0 from the
+  lowest string, or above +250.0 from the highest. Any other reason comes first. A recording can't
+  settle which sound was meant, so sounds aren't separated: an in-tune A2 with 50 Hz hum at 40%
+  repeats 704.5 cents under a guitar's low E, and a pupil who was told so would break the string.
+  The price is that a new string can't be measured until it's nearly up to pitch.
+- A stored reading stays as it is, however far out. A waiting recording is analyzed by today's rules.
 - The whole recording is analyzed as one note, so a pitch that drifts is given as its average.
 - The estimate is timed over several periods if it can be, but stays within about 3% of the chosen
   peak's pitch.

@@ -11,6 +11,7 @@ pub type Rejection =
   | too_short
   | no_pitch
   | ambiguous
+  | out_of_range
 
 pub type Outcome = measured(Reading) | rejected(Rejection)
 
@@ -109,9 +110,14 @@ fn outcome_of_curve(
       and tuning.is_nearest(reading.note, reading.estimate)
   }
 
-  // No reading is more than an octave under the lowest note.
+  // No reading is over 250 cents outside the strings. The prover knows little about logarithms, so
+  // the first of these also gives a looser limit in hertz.
   claim if result is :measured(reading) {
     2 * reading.estimate.units >= tuning.lowest().hertz.units
+  }
+
+  claim if result is :measured(reading) {
+    tuning.spans(reading.estimate) or -250 <= reading.report().cents <= 250
   }
 
   // Whatever peaks were found, the recording can't repeat that well an octave under a reading.
@@ -123,12 +129,18 @@ fn outcome_of_curve(
     }
   }
 
-  // A strong peak is only refused for a rival, or for being over an octave too low.
+  // A strong peak is only refused for a rival, or for being too far outside the tuning's strings.
   claim match peaks.choose(tops, ratio) {
     :clear(chosen) => if chosen.correlation >= 0.7 and chosen.lag.units / 1_000_000 <= two_periods {
       result is :measured(_)
         or (result == :rejected(:no_pitch)
           and 2 * frequency(chosen, tops, rate).units < tuning.lowest().hertz.units)
+        or (result == :rejected(:out_of_range)
+          and 2 * frequency(chosen, tops, rate).units >= tuning.lowest().hertz.units
+          and not tuning.spans(frequency(chosen, tops, rate))
+          and not (-250 <= tuning.reading_of(frequency(chosen, tops, rate)).report().cents <= 250)
+          and peaks.is_unrivaled(chosen, tops, curve, two_periods, ratio)
+          and peaks.stands_out(chosen, lifted_tops, ratio))
         or (result == :rejected(:ambiguous)
           and not (peaks.is_unrivaled(chosen, tops, curve, two_periods, ratio)
             and peaks.stands_out(chosen, lifted_tops, ratio)))
@@ -159,7 +171,8 @@ fn outcome_of_curve(
 // A peak's lag only shows roughly whether it's too low, so the estimate settles that.
 fn outcome_of_estimate(estimate: Hertz, tuning: Tuning) -> Outcome {
   if 2 * estimate.units < tuning.lowest().hertz.units { return :rejected(:no_pitch) }
-  :measured(tuning.reading_of(estimate))
+  reading = tuning.reading_of(estimate)
+  if tuning.is_out_of_range(reading) { :rejected(:out_of_range) } else { :measured(reading) }
 }
 
 fn could_be_a_string(peak: Peak, longest: Int) -> Bool {

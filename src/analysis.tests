@@ -35,12 +35,81 @@ test "each string of each tuning is named, and its cents are right" {
 
 type Cents = Int where -1_150 <= it <= 3_600
 
-test "a clean tone is measured from an octave under the lowest string to far above the highest" (
+// The lowest string to the highest. Each note is a whole number of semitones from A4.
+table cents_spanned(tuning: Tuning) -> Int {
+  :violin or :viola or :cello => 2_100
+  :bass                       => 1_500
+  :guitar                     => 2_400
+  :guitar_drop_d              => 2_600
+}
+
+test "a clean tone is measured to 250 cents outside the strings, and is out of range beyond that" (
   tuning: Tuning,
   cents: Cents,
   seed: u8,
 ) {
-  expect_estimate(Tone { hertz: hertz_of(tuning.lowest(), cents), seconds: 0.3, seed }, tuning, 0.2)
+  tone = Tone { hertz: hertz_of(tuning.lowest(), cents), seconds: 0.3, seed }
+  if -250 <= cents <= cents_spanned(tuning) + 250 {
+    expect_estimate(tone, tuning, 0.2)
+  } else {
+    expect outcome_of(tone, tuning) == :rejected(:out_of_range)
+  }
+}
+
+// These are the last estimates whose cents round to 250.0. Another program worked them out.
+table range_of(tuning: Tuning) -> (Hertz, Hertz) {
+  :violin        => (169.6383, 761.6941)
+  :viola         => (113.2200, 508.3698)
+  :cello         => (56.6100, 254.1849)
+  :bass          => (35.6621, 113.2265)
+  :guitar        => (71.3242, 380.8471)
+  :guitar_drop_d => (63.5426, 380.8471)
+}
+
+test "exactly 250.0 cents either way is measured, and the next estimate is out of range" {
+  tuning = each(Tuning.all)
+  (low, high) = range_of(tuning)
+  expect outcome_of_estimate(low, tuning) is :measured(flat) and flat.report().cents == -250
+  expect outcome_of_estimate(high, tuning) is :measured(sharp) and sharp.report().cents == 250
+  expect outcome_of_estimate(low - 0.0001, tuning) == :rejected(:out_of_range)
+  expect outcome_of_estimate(high + 0.0001, tuning) == :rejected(:out_of_range)
+}
+
+fn expect_sine(hertz: F64, tuning: Tuning, note: Str, cents: tunings.Cents) {
+  outcome = analyze(sounds.sines([(hertz, 6_000.0)]), tuning, peaks.default_ratio)
+  expect outcome is :measured(reading)
+    and reading.report().note == note
+    and (reading.report().cents - cents).abs() <= 0.2
+}
+
+fn expect_rejected(parts: [(F64, F64)], tuning: Tuning, reason: Rejection) {
+  expect analyze(sounds.sines(parts), tuning, peaks.default_ratio) == :rejected(reason)
+}
+
+test "a violin is measured to just outside its G and its E, and anywhere between two strings" {
+  expect_sine(169.8, :violin, "G3", -248.4)
+  expect_rejected([(169.5, 6_000.0)], :violin, :out_of_range)
+  expect_sine(761.0, :violin, "E5", 248.5)
+  expect_rejected([(762.5, 6_000.0)], :violin, :out_of_range)
+  expect_sine(355.0, :violin, "D4", 328.4)
+
+  // These are over 250 cents from the outer strings too, but on the inside.
+  expect_sine(235.0, :violin, "G3", 314.2)
+  expect_sine(550.0, :violin, "E5", -313.7)
+}
+
+test "each tuning has its own range" {
+  expect_rejected([(60.0, 6_000.0)], :guitar, :out_of_range)
+  expect_rejected([(60.0, 6_000.0)], :guitar_drop_d, :out_of_range)
+  expect_sine(60.0, :cello, "C2", -149.4)
+  expect_rejected([(659.2551, 6_000.0)], :cello, :out_of_range)
+  expect_sine(73.4162, :guitar, "E2", -200.0)
+}
+
+test "any other reason comes before being out of range" {
+  expect_rejected([(90.0, 6_000.0)], :violin, :no_pitch)
+  expect_rejected([(320.0, 6_000.0), (160.0, 900.0)], :violin, :ambiguous)
+  expect_rejected([(1_600.0, 6_000.0), (800.0, 900.0)], :violin, :ambiguous)
 }
 
 test "a string that dies away in hiss is measured to half a cent" {
@@ -68,7 +137,7 @@ test "as the fundamental fades under a harmonic, there's doubt between the two a
   }
 
   answers.dedup()
-  expect answers == ["110 Hz", "ambiguous", "{110 * number} Hz"]
+  expect answers == ["110 Hz", "ambiguous", if number == 3 { "330 Hz" } else { "out_of_range" }]
 }
 
 // A string within a quarter tone of one of the tuning's notes. It has twelve harmonics, the kth at
@@ -94,12 +163,24 @@ fn nearly_repeats_early(tone: Tone) -> Bool {
   any i in 1..=300 { curve[i] >= 0.75 and curve[i] > curve[i - 1] }
 }
 
+// The tone all but repeats at a harmonic that's above the tuning's range.
+fn repeats_above_range(tone: Tone, tuning: Tuning) -> Bool {
+  longest = min(tone.hertz / (F64(range_of(tuning).1.units) / 1e4), 1.0 / 1.9)
+  curve = List.filled_by(3_001, i => likeness(tone, longest * F64(i) / 3_000.0))
+  any i in 1..=3_000 { curve[i] >= 0.97 and curve[i] > curve[i - 1] }
+}
+
 type Verdict = right | refused | at_harmonic
 
 // Only a tone that nearly repeats within its period may be refused, and only one that all but does
-// may be read at a harmonic.
+// may be taken for a harmonic.
 fn expect_fair_outcome(tone: Tone, tuning: Tuning) -> Verdict {
   outcome = outcome_of(tone, tuning)
+  if outcome == :rejected(:out_of_range) {
+    expect repeats_above_range(tone, tuning)
+    return :at_harmonic
+  }
+
   :measured(reading) = outcome else {
     expect outcome == :rejected(:ambiguous) and nearly_repeats_early(tone)
     return :refused
@@ -165,11 +246,13 @@ fn drawn_in_rumble(tuning: Tuning, seed: Int) -> Tone {
 // A string makes no sound under its fundamental, so a reading there is never right.
 test "of 1,500 strings in a rumble, none is read under its pitch, and half are still measured" {
   set_time_limit(120s)
-  var too_low = 0, right = 0
+  var too_low = 0, right = 0, out_of_range = 0
   for seed in 0..1_500 {
     tuning = Tuning.all[seed % Tuning.all.size]
     tone = drawn_in_rumble(tuning, seed)
-    :measured(reading) = outcome_of(tone, tuning) else continue
+    outcome = outcome_of(tone, tuning)
+    if outcome == :rejected(:out_of_range) { out_of_range += 1 }
+    :measured(reading) = outcome else continue
     cents = 1_200.0 * (F64(reading.estimate.units) / 1e4 / tone.hertz).log2()
     if cents < -50.0 { too_low += 1 }
     if cents.abs() <= 5.0 { right += 1 }
@@ -177,6 +260,9 @@ test "of 1,500 strings in a rumble, none is read under its pitch, and half are s
 
   expect too_low == 0
   expect right >= 750
+
+  // Five are taken for a harmonic that's above the range. Any more could be hiding low estimates.
+  expect out_of_range <= 5
 }
 
 // This goes by hertz, so that it doesn't depend on the cents that are shown, or on their note.
@@ -233,10 +319,10 @@ test "an ambiguous tone is ambiguous however short its recording is" {
 }
 
 // The search has to go past four periods of the lowest note to tell these two apart.
-test "a string that's nearly an octave flat is measured in hiss, unless it has a lower octave" {
+test "a string that's nearly an octave flat is out of range in hiss, unless it has a lower octave" {
   tuning = each(Tuning.all)
   hertz = hertz_of(tuning.lowest(), -1_190)
-  expect_estimate(Tone { hertz, seconds: 1.0, noise: 0.2 }, tuning, 3.0)
+  expect outcome_of(Tone { hertz, seconds: 1.0, noise: 0.2 }, tuning) == :rejected(:out_of_range)
   expect outcome_of(Tone { hertz: hertz / 2.0, seconds: 1.0, harmonics: [0.15, 1.0] }, tuning)
     == :rejected(:ambiguous)
 }
@@ -305,10 +391,10 @@ test "two clicks that are just over an octave under the lowest string have no pi
   expect analyze(sounds.file_of(8_000, samples), :violin, 0.95) == :rejected(:no_pitch)
 }
 
-test "the range ends exactly an octave under the lowest string" {
+test "out of range turns to no pitch exactly an octave under the lowest string" {
   (tuning, rate) = (each(Tuning.all), each(8_000, 44_100))
   tone = Tone { hertz: hertz_of(tuning.lowest(), -1_199), rate, seconds: 0.5 }
-  expect_estimate(tone, tuning, 0.2)
+  expect outcome_of(tone, tuning) == :rejected(:out_of_range)
   expect outcome_of(Tone { ..tone, hertz: hertz_of(tuning.lowest(), -1_201) }, tuning)
     == :rejected(:no_pitch)
 }
@@ -341,6 +427,6 @@ test "any samples get an answer" (pattern: List<i16>, repeats: u8, padding: u8) 
   var samples = List<i16>.filled(padding, 0)
   for _ in 0..repeats { samples.extend(pattern) }
   if analyze(sounds.file_of(8_000, samples), :violin, 0.95) is :measured(reading) {
-    expect 97 <= reading.report().estimate_hz <= 8_000
+    expect 169.6 <= reading.report().estimate_hz <= 761.7
   }
 }

@@ -87,6 +87,18 @@ pub fn Tuning.reading_of(self, estimate: Hertz) -> Reading {
   Reading { note: @nearest(estimate), estimate }
 }
 
+// Two sounds together repeat more slowly than either, so a pitch far outside the strings is seldom
+// the one that was meant.
+const max_cents_outside: Cents = 250
+
+// This goes by the cents as they'd be shown. It isn't a rule of Reading, since older ones that are
+// stored may be further out.
+pub fn Tuning.is_out_of_range(self, reading: Reading) -> Bool {
+  is_outside = @notes.all(note => reading.estimate < note.hertz)
+    or @notes.all(note => reading.estimate > note.hertz)
+  is_outside and reading.report().cents.abs() > max_cents_outside
+}
+
 // A reading as it's shown. Positive cents are sharp, and negative ones are flat.
 pub type Report {
   pub readonly note: Text,
