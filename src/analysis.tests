@@ -75,8 +75,8 @@ test "exactly 250.0 cents either way is measured, and the next estimate is out o
   expect outcome_of_estimate(high + 0.0001, tuning) == :rejected(:out_of_range)
 }
 
-fn expect_sine(hertz: F64, tuning: Tuning, note: Str, cents: tunings.Cents) {
-  outcome = analyze(sounds.sines([(hertz, 6_000.0)]), tuning, peaks.default_ratio)
+fn expect_reading(parts: [(F64, F64)], tuning: Tuning, note: Str, cents: tunings.Cents) {
+  outcome = analyze(sounds.sines(parts), tuning, peaks.default_ratio)
   expect outcome is :measured(reading)
     and reading.report().note == note
     and (reading.report().cents - cents).abs() <= 0.2
@@ -87,23 +87,23 @@ fn expect_rejected(parts: [(F64, F64)], tuning: Tuning, reason: Rejection) {
 }
 
 test "a violin is measured to just outside its G and its E, and anywhere between two strings" {
-  expect_sine(169.8, :violin, "G3", -248.4)
+  expect_reading([(169.8, 6_000.0)], :violin, "G3", -248.4)
   expect_rejected([(169.5, 6_000.0)], :violin, :out_of_range)
-  expect_sine(761.0, :violin, "E5", 248.5)
+  expect_reading([(761.0, 6_000.0)], :violin, "E5", 248.5)
   expect_rejected([(762.5, 6_000.0)], :violin, :out_of_range)
-  expect_sine(355.0, :violin, "D4", 328.4)
+  expect_reading([(355.0, 6_000.0)], :violin, "D4", 328.4)
 
   // These are over 250 cents from the outer strings too, but on the inside.
-  expect_sine(235.0, :violin, "G3", 314.2)
-  expect_sine(550.0, :violin, "E5", -313.7)
+  expect_reading([(235.0, 6_000.0)], :violin, "G3", 314.2)
+  expect_reading([(550.0, 6_000.0)], :violin, "E5", -313.7)
 }
 
 test "each tuning has its own range" {
   expect_rejected([(60.0, 6_000.0)], :guitar, :out_of_range)
   expect_rejected([(60.0, 6_000.0)], :guitar_drop_d, :out_of_range)
-  expect_sine(60.0, :cello, "C2", -149.4)
+  expect_reading([(60.0, 6_000.0)], :cello, "C2", -149.4)
   expect_rejected([(659.2551, 6_000.0)], :cello, :out_of_range)
-  expect_sine(73.4162, :guitar, "E2", -200.0)
+  expect_reading([(73.4162, 6_000.0)], :guitar, "E2", -200.0)
 }
 
 test "any other reason comes before being out of range" {
@@ -281,6 +281,36 @@ test "a string with hum or another string under it is never read far outside its
       }
     }
   }
+}
+
+// README.md gives the limits in the next two tests.
+test "a quiet neighbor makes 13 of 17 strings ambiguous, and the rest are read rightly" {
+  set_time_limit(120s)
+  var tried = 0, ambiguous = 0
+  for tuning in Tuning.all.filter(it => it is not :guitar_drop_d) {
+    for i in 1..tuning.notes.size {
+      (played, neighbor) = (tuning.notes[i], tuning.notes[i - 1])
+      file = sounds.sines([(hertz_of(played), 6_000.0), (hertz_of(neighbor), 1_200.0)])
+      tried += 1
+      match analyze(file, tuning, peaks.default_ratio) {
+        :measured(reading) => expect reading.note == played and reading.report().cents.abs() <= 1
+        :rejected(reason) => {
+          expect reason is :ambiguous
+          ambiguous += 1
+        }
+      }
+    }
+  }
+
+  expect (ambiguous, tried) == (13, 17)
+}
+
+test "a loud neighbor or hum still misleads, if together they repeat within the range" {
+  expect_reading([(hertz_of(:b3), 6_000.0), (hertz_of(:e4), 6_000.0)], :guitar, "E2", -0.7)
+  expect_reading([(hertz_of(:d3), 6_000.0), (60.0, 2_400.0)], :cello, "C2", 200.9)
+  expect_reading([(hertz_of(:g2), 6_000.0), (50.0, 2_400.0)], :bass, "A1", -198.7)
+  expect_reading([(hertz_of(:g3), 6_000.0), (60.0, 2_400.0)], :guitar_drop_d, "D2", -203.9)
+  expect_reading([(hertz_of(:d3), 6_000.0), (60.0, 2_400.0)], :guitar, "E2", -197.8)
 }
 
 test "silence before and after the note makes no difference" {
