@@ -8,7 +8,9 @@ import server/scenarios {
   kill, set_disk_fault, start, stored_rows, wait,
 }
 import server/two_worlds
+import server/verbs { Verbs }
 import ./sounds { Tone }
+import ./tunings { Tuning }
 
 fn with_server(scenario: fn()) { scenarios.run(main, settings: ["WORKERS=2"], scenario) }
 
@@ -341,6 +343,52 @@ test "an in-tune string with hum or another string under it isn't called a fifth
       expect listed.json_at("recordings.{at}")
         .ends_with(`"status":"rejected","reason":"out_of_range"}`)
     }
+  })
+}
+
+// Stands in for a release from before `out_of_range`. It has no queue, so a recording waits until
+// the test has it measured at 150 Hz.
+fn earlier_release() {
+  with slots.Slots = slots.SlotTable.new(), saved_state.Store = saved_state_disk.open(database) {
+    http.serve("127.0.0.1", scenarios.port, http.Config {}, sign_in, http.coded_errors, router => {
+      accounts.add_routes(edit router)
+      uploads.add_routes(edit router)
+      router.write("POST /measure/:id", measure_at_150_hz)
+    }, store: database.upkeep())
+  }
+}
+
+fn measure_at_150_hz(caller: http.SignedIn<Text>, request: http.Request, id: Str) -> http.Response {
+  database.write(request, caller, (state, tx) => {
+    state.record_outcome(access.writer_for(tx), id, :measured(Tuning.violin.reading_of(150)))
+    http.empty(204)
+  })
+}
+
+fn either_release() -> u8 {
+  if Env.get("RELEASE") != "earlier" { return main() }
+  earlier_release() catch e { panic("the earlier release failed: {e}") }
+  0
+}
+
+test "a stored reading stays however far out it is, and a waiting recording gets today's range"
+    with scenarios {
+  scenarios.run(either_release, settings: ["RELEASE=earlier"], () => {
+    ann = sign_up("ann")
+    file = File { bytes: sounds.sines([(150.0, 6_000.0)]) }
+    id = upload(ann, "", [file, file]).text_at("recordings.0.id")
+    expect ann.post("/measure/{id}", "").status() == 204
+
+    start(["RELEASE=this"])
+    _ = upload(ann, "", [file])
+    expect becomes_true(1s, () => count_with(ann, "waiting") == 0)
+
+    stored = `{"note":"G3","target_hz":195.9977,"estimate_hz":150.0000,"cents":-463.0}`
+    expect ann.get("/recordings/{id}").json_at("reading") == stored
+    expect ann.get("/recordings").json_at("recordings.0.reading") == stored
+    rows = csv.decode<SheetRow>(ann.get("/readings.csv").body, ',')
+    expect rows.map(row => "{row.note},{row.cents},{row.reason}")
+      == ["G3,-463.0,", ",,out_of_range", ",,out_of_range"]
   })
 }
 
