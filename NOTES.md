@@ -2,35 +2,7 @@
 
 ## Open questions
 
-**Which peaks does the ambiguity rule compare?** SPEC.md rejects a reading "when the peaks at a lag
-and at twice that lag are within the configured ratio". But whatever repeats after one period also
-repeats after two, so a clean tone's plain autocorrelation has equal peaks at both, and that would
-reject every good recording. So a peak's height here is its correlation less 7% for each octave of
-lag, which is the usual way for a pitch tracker to prefer the period to its multiples. The highest
-peak gives the pitch, and the rule compares it with the peaks at half and at twice its lag. A clean
-tone's are at 0.93 of each other and pass the default ratio of 0.95. A tone whose lower octave is
-faint, but there, does not. Is that what was meant?
-
-**Should a strong third or higher harmonic be ambiguous too?** SPEC.md only names the octave, and by
-that rule alone a guitar's low E can be reported as an in-tune B, which is its third harmonic. So a
-longer lag that a string could have now counts as a rival, just as if it were an octave down. The
-price is that mains hum looks the same as a weak fundamental. Hum at 5% of the string's amplitude
-made no difference on synthesized strings, but at 15%, 39% of them were refused where 19% had been
-refused or misread. Refusing seemed safer than naming the wrong string.
-
-**Is a stiff string's pitch its fundamental?** A steel string's harmonics are a little sharp, and
-autocorrelation follows them. Synthesized guitar strings with an inharmonicity of 0.0001 read about
-3 cents above their fundamental, and one in twenty reads 8 or more. A bench that compares this with
-a strobe tuner would see that. Filtering out the higher harmonics would shrink it, at some cost for
-strings with a weak fundamental.
-
-**Should anyone be able to sign up?** SPEC.md doesn't say, so they can. Each account has quotas, but
-the server has none for them all. With 2 GB of memory, 28 accounts that each store 100,000 rejected
-files fill it, and then everyone's uploads get 507 until some are deleted. On the open internet it
-would need invitations, or a way for an operator to remove an account.
-
-**What is the header?** SPEC.md only says that it's short and gives the sample rate. README.md has
-the one that was chosen. If recorders already write another, it has to change.
+None.
 
 ## What must always hold
 
@@ -46,12 +18,23 @@ the one that was chosen. If recorders already write another, it has to change.
 7. Nobody else can see or change my recordings.
 8. I'm never given a new reading more than 250 cents under my tuning's lowest string, or over its
    highest.
+9. While a join code is set, nobody gets an account without it.
 
 ## Other rules
 
+- The header is `STRG` and the sample rate, 8 bytes in all, as README.md gives it. SPEC.md only asks
+  that it's short and gives the rate, and the four letters tell a recording from any other file.
+- A peak's height is its correlation less 7% for each octave of lag. Whatever repeats after one
+  period also repeats after two, so without that every clean tone would be ambiguous. The highest
+  peak gives the pitch, and is compared with those at half and at twice its lag. A clean tone's are
+  at 0.93 of each other and pass the default ratio of 0.95. A tone with a faint lower octave doesn't.
 - A peak counts as being at twice another's lag if it's within 5% of that.
 - A reading is also ambiguous if the correlation, less 7%, is within the ratio of the chosen peak's
-  at any longer lag, up to twice the chosen one or two periods of the tuning's lowest note.
+  at any longer lag, up to twice the chosen one or two periods of the tuning's lowest note. So a
+  strong third or higher harmonic is refused, where a guitar's low E could otherwise be reported as
+  an in-tune B. The price is that mains hum looks like a weak fundamental. On synthesized strings,
+  hum at 5% of the amplitude made no difference, but at 15%, 39% of them were refused, where 19% are
+  refused or misread without this rule.
 - A recording may be too short to search that far. It's then taken to repeat perfectly there, so a
   clean tone is measured and a hissy one is ambiguous.
 - A rumble can hide peaks, by keeping the correlation above zero between them. So a reading is also
@@ -63,6 +46,10 @@ the one that was chosen. If recorders already write another, it has to change.
   repeats 704.5 cents under a guitar's low E, and a pupil who was told so would break the string.
   The price is that a new string can't be measured until it's nearly up to pitch.
 - A stored reading stays as it is, however far out. A waiting recording is analyzed by today's rules.
+- A string's pitch is the rate at which its whole sound repeats, and nothing is filtered out, which
+  would cost strings with a weak fundamental. A stiff string's harmonics are a little sharp, so it
+  reads above its fundamental: about 3 cents on synthesized guitar strings with an inharmonicity of
+  0.0001, and 8 or more for one in twenty.
 - The whole recording is analyzed as one note, so a pitch that drifts is given as its average.
 - The estimate is timed over several periods if it can be, but stays within about 3% of the chosen
   peak's pitch.
@@ -83,4 +70,11 @@ the one that was chosen. If recorders already write another, it has to change.
 - An analysis that fails, as on a full disk, leaves its recording waiting. Within a minute it's
   queued again, behind only its own account's recordings.
 - A repeat of an upload under the same `idempotency-key` gets 409 `already_done`, and saves nothing.
-- Anyone may sign up. Deleting an account deletes its recordings.
+- Anyone may sign up unless `JOIN_CODE` is set. Each account has quotas, but the server has none for
+  them all: with 2 GB of memory, 28 accounts that each store 100,000 rejected files fill it, and
+  everyone's uploads get 507. So whoever runs it chooses who joins.
+- The join code is checked before the name and password, so a refusal doesn't show whether a name is
+  taken. A body from which no code can be read gets 403 `bad_code` too. Wrong codes aren't counted or
+  slowed down.
+- The join code is never in a response, a message or the log.
+- Deleting an account deletes its recordings.

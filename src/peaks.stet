@@ -8,7 +8,7 @@ pub type Height = Decimal(6) where 0 <= it <= 1_000
 
 // Whatever repeats after one period also repeats after two, so a clean tone correlates as well at
 // each multiple of its period. A peak's height is its correlation times this for each octave of
-// lag, which makes the period itself the highest. See the first question in NOTES.md.
+// lag, which makes the period itself the highest.
 const octave_weight = 0.93
 
 // Two peaks are within the ratio if the lower is at least this share of the higher. It has to be
