@@ -30,8 +30,11 @@ claim never uses private_rows.read_as except [
   access.to_analyze,
 ]
 
-fn add_routes(edit router: http.Router<Text>, analysis: queue.Settings) {
-  accounts.add_routes(edit router)
+// No other route may skip the join code.
+claim never uses members.sign_up_by_name except [accounts.join]
+
+fn add_routes(edit router: http.Router<Text>, joining: accounts.Joining, analysis: queue.Settings) {
+  accounts.add_routes(edit router, joining)
   recordings.add_routes(edit router)
   sheet.add_routes(edit router)
   uploads.add_routes(edit router)
@@ -60,6 +63,7 @@ fn main() {
   system.private_file_modes()  // so that this machine's other users can't read what it saves
   host = settings.host("HOST") else "127.0.0.1"
   port = settings.port("PORT") else 8080
+  joining = accounts.read_joining()
   analysis = analysis_settings()
 
   http_config = http.Config {
@@ -82,7 +86,7 @@ fn main() {
         http_config,
         sign_in,
         http.coded_errors,
-        router => add_routes(edit router, analysis),
+        router => add_routes(edit router, joining, analysis),
         store: database.upkeep(),
       )
     })

@@ -1,11 +1,13 @@
 // These tests run the real server on a simulated network, disk and clock.
 import csv
+import json
 import tasks
 import server/access_test { Customer }
 import server/request_search
 import server/scenarios {
-  Reply, TestClient, anonymous, as_user, becomes_true, consistently, count_files_containing, day,
-  kill, set_disk_fault, start, stored_rows, wait,
+  Reply, TestClient, anonymous, as_user, becomes_true, checkpoint, consistently,
+  count_files_containing, count_writes_containing, day, kill, run_command, set_disk_fault, start,
+  stored_rows, wait,
 }
 import server/two_worlds
 import server/verbs { Verbs }
@@ -351,7 +353,7 @@ test "an in-tune string with hum or another string under it isn't called a fifth
 fn earlier_release() {
   with slots.Slots = slots.SlotTable.new(), saved_state.Store = saved_state_disk.open(database) {
     http.serve("127.0.0.1", scenarios.port, http.Config {}, sign_in, http.coded_errors, router => {
-      accounts.add_routes(edit router)
+      accounts.add_routes(edit router, :open)
       uploads.add_routes(edit router)
       router.write("POST /measure/:id", measure_at_150_hz)
     }, store: database.upkeep())
@@ -452,5 +454,101 @@ test "an old session needs the password to delete the account" with scenarios {
     wait(day)
     expect ann.delete("/me").status() == 403
     expect ann.call("DELETE", "/me", `{"password":"ann password"}`).status() == 204
+  })
+}
+
+const join_code = "rosin-and-horsehair"
+
+fn join_with(name: Str, code: Str) -> Reply {
+  body = json.object().put("name", name).put("password", "{name} password").put("code", code)
+  anonymous().post("/join", body.finish())
+}
+
+fn is_bad_code(reply: Reply) -> Bool {
+  reply.status() == 403 and reply.text_at("error") == "bad_code"
+}
+
+fn can_log_in(name: Str) -> Bool {
+  anonymous().post("/login", "name={name}&password={name}+password", :form).status() == 200
+}
+
+test "once a join code is set, a new account needs it, and an old one doesn't" with scenarios {
+  with_server(() => {
+    since = checkpoint()
+    _ = sign_up("school")
+    start(["JOIN_CODE={join_code}"])
+    expect upload(log_in("school"), "", [File {}]).status() == 202
+
+    refused = [
+      anonymous().post("/join", `{"name":"shop","password":"shop password"}`),
+      join_with("shop", ""),
+      join_with("shop", "Rosin-and-horsehair"),
+      join_with("school", "Rosin-and-horsehair"),
+    ]
+    expect refused.all(reply => is_bad_code(reply) and reply.body == refused[0].body)
+    expect not can_log_in("shop")
+
+    (joined, taken) = (join_with("shop", join_code), join_with("school", join_code))
+    expect taken.status() == 409 and taken.text_at("error") == "taken"
+    shop = as_user("shop").with_login(joined)
+
+    start(["JOIN_CODE=sixteen-letters!"])
+    expect is_bad_code(join_with("bench", join_code))
+    expect upload(shop, "", [File {}]).status() == 202 and can_log_in("shop")
+    expect anonymous()
+        .post("/join", "name=bench&password=bench+password&code=sixteen-letters%21", :form)
+        .status()
+      == 200
+
+    expect [refused[0], joined, taken].all(reply => not reply.contains(join_code))
+    expect since.was_logged("POST /join") and since.places_reached(join_code).is_empty()
+    expect not since.output().contains(join_code) and count_writes_containing(join_code) == 0
+  })
+}
+
+test "nothing but the exact code gets an account, whatever else is wrong with the body"
+    with scenarios {
+  scenarios.run(main, settings: ["JOIN_CODE={join_code}"], () => {
+    since = checkpoint()
+    for code in [join_code[1..], join_code[..16], "{join_code} ", " {join_code}", "{join_code}\0"] {
+      expect is_bad_code(join_with("shop", code))
+    }
+
+    for value in ["null", "true", "7", "[\"{join_code}\"]", join_code] {
+      body = "\{\"name\":\"shop\",\"password\":\"shop password\",\"code\":{value}}"
+      expect is_bad_code(anonymous().post("/join", body))
+    }
+
+    login = "name=shop&password=shop+password"
+    expect is_bad_code(anonymous().post("/join?code={join_code}", login, :form))
+    expect is_bad_code(anonymous().post("/join", login, :text))
+    expect is_bad_code(anonymous().post("/join", "\{}"))
+    expect not can_log_in("shop") and since.places_reached(join_code).is_empty()
+  })
+}
+
+test "with no join code set, one that's sent is ignored" with scenarios {
+  with_server(() => expect join_with("shop", "anything").status() == 200 and can_log_in("shop"))
+}
+
+test "when several join under one name at once, only one who has the code gets it" with scenarios {
+  scenarios.run(main, settings: ["JOIN_CODE={join_code}"], () => {
+    codes = ["wrong", join_code, "", join_code]
+    statuses =
+      simulate(only: [], () => tasks.map_index(4, i => join_with("shop", codes[i]).status()))
+    expect statuses == [403, 200, 403, 409] or statuses == [403, 409, 403, 200]
+  })
+}
+
+test "a join code of under 16 bytes stops the server, and isn't shown" with scenarios {
+  scenarios.run(main, autostart: false, () => {
+    code = each("", "fifteen-letters")
+    ended = run_command("JOIN_CODE={code}")
+    expect ended.exit_code == 2 and ended.stderr.contains("JOIN_CODE")
+    expect not (ended.stdout + ended.stderr).contains("fifteen")
+
+    // It's counted in bytes, and not in letters.
+    start(["JOIN_CODE=éééééééé"])
+    expect join_with("shop", "éééééééé").status() == 200
   })
 }
