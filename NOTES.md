@@ -9,16 +9,21 @@ None.
 1. Every pair of sample bytes decodes to exactly the signed integer that its bits encode.
 2. I'm never given a reading when the peaks at its lag and an octave away are within the configured
    ratio. It's rejected as ambiguous.
-3. A recording shorter than two periods of the tuning's lowest note is rejected before it's analyzed.
+3. A recording shorter than two periods of its lowest target is rejected before it's analyzed.
 4. The cents that I'm shown are 1200 times the base-2 log of the estimate over the target, rounded to
-   a tenth, and the target is the nearest in my tuning.
-5. A school's whole orchestra doesn't stall my single check.
+   a tenth, and the target is the nearest in my tuning, at my upload's `a4_hz`.
+5. A school's whole orchestra doesn't stall my single check, however low its tunings are.
 6. Once my upload is accepted, each recording in it gets its answer, even if the server restarts, and
    that answer never changes.
 7. Nobody else can see or change my recordings.
-8. I'm never given a new reading more than 250 cents under my tuning's lowest string, or over its
+8. I'm never given a new reading more than 250 cents under my tuning's lowest target, or over its
    highest.
 9. While a join code is set, nobody gets an account without it.
+10. My recording is judged against the targets that it had when it was uploaded, whatever happens to
+    its tuning afterwards, even while it waits or across a restart.
+11. Nobody else can see, use or change my tunings, or learn their names.
+12. An upload with a built-in tuning and no `a4_hz` gets the answer that it got before there were
+    other tunings.
 
 ## Other rules
 
@@ -53,14 +58,19 @@ None.
 - The whole recording is analyzed as one note, so a pitch that drifts is given as its average.
 - The estimate is timed over several periods if it can be, but stays within about 3% of the chosen
   peak's pitch.
-- A pitch that's equally near two notes gets the lower.
+- A tuning's lowest and highest notes are those with the lowest and highest targets. A pitch that's
+  equally near two gets the lower, whatever order the strings are in.
 - A short or malformed file is rejected by itself, in the upload's response, and the form's other
   files are kept. A mistake in the form, such as an unknown tuning, an oversized file or going over a
   quota, refuses the whole form.
 - An account's forms are saved one at a time, and accounts take turns. A form that has arrived and
   waited 25 seconds for its turn gets 503 `busy`, and can be sent again.
-- Of a form's text fields, only `class` is read. Any other is ignored, even one that's named for a
-  tuning.
+- Of a form's text fields, only `class` and `a4_hz` are read. Any other is ignored, even one that's
+  named for a tuning.
+- `a4_hz` is written as `442` or `442.0`, with no sign, exponent, space or second decimal, even a 0.
+  Two of the field are refused even if they agree, or are empty.
+- An `offset` is a JSON number and goes by its value, so 1.50 is 1.5. A null or a string is refused.
+- A form gets its tunings as they are when it's saved, which is just before its response.
 - A recording's name is its file's, of up to 255 bytes. Uploading the same name again adds another.
 - A class is only a label of up to 100 bytes, matched exactly, within one account. One that has no
   recordings gives an empty sheet.
@@ -77,4 +87,4 @@ None.
   taken. A body from which no code can be read gets 403 `bad_code` too. Wrong codes aren't counted or
   slowed down.
 - The join code is never in a response, a message or the log.
-- Deleting an account deletes its recordings.
+- Deleting an account deletes its recordings and its tunings.
