@@ -1,8 +1,9 @@
 // From an uploaded file to its reading, or the reason why it has none.
 import ./correlation { Correlation }
+import ./notes { Hertz }
 import ./peaks { Peak, Ratio }
 import ./raw { Header, SampleRate }
-import ./tunings { Hertz, Reading, Tuning }
+import ./tunings { Reading, Tuning }
 
 pub type Rejection =
   | bad_header
@@ -202,7 +203,7 @@ fn frequency(first: Peak, found: [Peak], rate: SampleRate) -> Hertz {
     }
   }
 
-  estimate: Hertz = tunings.ExactHertz.from_ratio(cycles * rate * 1_000_000, span, :half_even)
+  estimate: Hertz = notes.ExactHertz.from_ratio(cycles * rate * 1_000_000, span, :half_even)
     else panic("a lag is at least one sample")
   prove is_timing(estimate, cycles, span, first, rate)
   estimate

@@ -75,7 +75,7 @@ test "exactly 250.0 cents either way is measured, and the next estimate is out o
   expect outcome_of_estimate(high + 0.0001, tuning) == :rejected(:out_of_range)
 }
 
-fn expect_reading(parts: [(F64, F64)], tuning: Tuning, note: Str, cents: tunings.Cents) {
+fn expect_reading(parts: [(F64, F64)], tuning: Tuning, note: Str, cents: notes.Cents) {
   outcome = analyze(sounds.sines(parts), tuning, peaks.default_ratio)
   expect outcome is :measured(reading)
     and reading.report().note == note

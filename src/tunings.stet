@@ -1,10 +1,6 @@
 // The tunings, and how far a pitch is from the nearest of their notes.
 import json { Json }
-
-// Cents are worked out from frequencies as they're shown, so anyone can check them from a sheet.
-pub type ExactHertz = Decimal(4)
-pub type Hertz = ExactHertz where 1 <= it <= 200_000
-pub type Cents = Decimal(1)
+import ./notes { Cents, Hertz }
 
 // Equal temperament, with A4 at 440 Hz.
 pub table Note | label: Str | hertz: Hertz {

@@ -48,3 +48,8 @@ test "the target, moved by the cents, comes within half a tenth of the estimate"
   expect target * (2.0).pow((cents - 0.050001) / 1200.0) <= F64(estimate.units)
   expect F64(estimate.units) <= target * (2.0).pow((cents + 0.050001) / 1200.0)
 }
+
+test "at 440, the built-in notes have the targets that their names give" {
+  note = each(Note.all)
+  expect notes.target_hertz(note.label, 0, notes.standard_a4) == note.hertz
+}
