@@ -4,8 +4,8 @@ import error
 import server/http
 import server/private_rows { Private, Reader }
 import server/saved_state { Operator, Tx }
-import ./state { Audio, ClassName, Recording, State }
-import ./tunings { Tuning }
+import ./state { Audio, ClassName, Progress, Recording, State }
+import ./targets { Targets }
 
 // Who is asking. The field is private, so that handlers can't read a row themselves.
 pub check Viewer { reader: Reader }
@@ -54,14 +54,16 @@ pub fn recording(state: State, viewer: Viewer, id: Str) -> Recording {
 
 // Returns what the analysis needs, or none if the recording is no longer waiting. This reads any
 // owner's, so it asks for the Operator, which no route has.
-pub fn to_analyze(state: State, _operator: Operator, key: (Text, Text)) -> (Tuning, Audio)? {
-  claim if result is some((tuning, sound)) {
-    state.recordings.row(key)?.read(private_rows.read_as(key.0))?.tuning == tuning
+pub fn to_analyze(state: State, _operator: Operator, key: (Text, Text)) -> (Targets, Audio)? {
+  claim if result is some((targets, sound)) {
+    state.recordings.row(key)?.read(private_rows.read_as(key.0))?.progress
+        == Progress.waiting(targets)
       and state.audio.row(key)?.read(private_rows.read_as(key.0)) == sound
   }
 
   reader = private_rows.read_as(key.0)
   audio = try state.audio.get(key)
   stored = try state.recordings.get(key)
-  ((try stored.read(reader)).tuning, try audio.read(reader))
+  :waiting(targets) = (try stored.read(reader)).progress else return none
+  (targets, try audio.read(reader))
 }

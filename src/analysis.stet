@@ -3,7 +3,7 @@ import ./correlation { Correlation }
 import ./notes { Hertz }
 import ./peaks { Peak, Ratio }
 import ./raw { Header, SampleRate }
-import ./tunings { Reading, Tuning }
+import ./targets { Reading, Targets }
 
 pub type Rejection =
   | bad_header
@@ -20,9 +20,9 @@ pub type Outcome = measured(Reading) | rejected(Rejection)
 const min_correlation = 0.7
 
 // Returns the header of a file that's fit to analyze. It's quick, so an upload can call it.
-pub fn screen(file: [u8], tuning: Tuning) -> Header {
-  claim succeeds == (raw.is_well_formed(file) and has_two_periods(file, tuning))
-  claim if raw.is_well_formed(file) and not has_two_periods(file, tuning) {
+pub fn screen(file: [u8], targets: Targets) -> Header {
+  claim succeeds == (raw.is_well_formed(file) and has_two_periods(file, targets))
+  claim if raw.is_well_formed(file) and not has_two_periods(file, targets) {
     fails Rejection.too_short
   }
 
@@ -36,71 +36,71 @@ pub fn screen(file: [u8], tuning: Tuning) -> Header {
     }
   }
 
-  if header.sample_count < periods(2, tuning, header.rate) { fail Rejection.too_short }
+  if header.sample_count < periods(2, targets, header.rate) { fail Rejection.too_short }
   header
 }
 
-// The file lasts at least two periods of each of the tuning's notes. A hertz is 10,000 units.
-pub spec fn has_two_periods(file: [u8], tuning: Tuning) -> Bool {
-  every note in tuning.notes {
-    (file.size - 8) / 2 * note.hertz.units >= 2 * 10_000 * raw.stated_rate(file)
+// The file lasts at least two periods of each target. A hertz is 10,000 units.
+pub spec fn has_two_periods(file: [u8], targets: Targets) -> Bool {
+  every target in targets.all {
+    (file.size - 8) / 2 * target.hertz.units >= 2 * 10_000 * raw.stated_rate(file)
   }
 }
 
-// Returns how many samples it takes to hold this many periods of the tuning's lowest note.
-fn periods(count: u8, tuning: Tuning, rate: SampleRate) -> Int {
-  (Int(count) * rate * 10_000).ceil_div(tuning.lowest().hertz.units)
+// Returns how many samples it takes to hold this many periods of the lowest target.
+fn periods(count: u8, targets: Targets, rate: SampleRate) -> Int {
+  (Int(count) * rate * 10_000).ceil_div(targets.lowest().units)
 }
 
-pub fn analyze(file: [u8], tuning: Tuning, ratio: Ratio) -> Outcome {
-  claim if raw.is_well_formed(file) and not has_two_periods(file, tuning) {
+pub fn analyze(file: [u8], targets: Targets, ratio: Ratio) -> Outcome {
+  claim if raw.is_well_formed(file) and not has_two_periods(file, targets) {
     result == :rejected(:too_short) and correlation.autocorrelate never called
   }
 
   claim if result is :measured(reading) {
-    raw.is_well_formed(file) and tuning.is_nearest(reading.note, reading.estimate)
+    raw.is_well_formed(file) and targets.is_nearest(reading.target, reading.estimate)
   }
 
   // Whatever was recorded, a reading is between two strings, or within 250 cents of the outermost.
   claim if result is :measured(reading) {
-    tuning.spans(reading.estimate) or -250 <= reading.report().cents <= 250
+    targets.spans(reading.estimate) or -250 <= reading.report().cents <= 250
   }
 
   // Any other file gets the answer that its own curve gives.
   claim before correlation.autocorrelate(samples, _) { raw.are_samples_of(samples, file) }
-  claim if raw.is_well_formed(file) and has_two_periods(file, tuning) {
+  claim if raw.is_well_formed(file) and has_two_periods(file, targets) {
     any correlation.autocorrelate(_, _) returned curve {
-      is_long_enough(curve.size - peaks.reach, file, tuning)
-        and result == outcome_of_curve(curve, raw.stated_rate(file), tuning, ratio)
+      is_long_enough(curve.size - peaks.reach, file, targets)
+        and result == outcome_of_curve(curve, raw.stated_rate(file), targets, ratio)
     }
   }
 
-  header = screen(file, tuning) catch reason { return :rejected(reason) }
+  header = screen(file, targets) catch reason { return :rejected(reason) }
   samples = raw.read_samples(file)
 
   // A string may be an octave flat, and the hill at twice that period ends before five of the
   // note's. Any two stretches look alike if they're short, so a quarter always has to overlap.
-  lags = min(periods(5, tuning, header.rate), samples.size * 3 / 4)
+  lags = min(periods(5, targets, header.rate), samples.size * 3 / 4)
   curve = correlation.autocorrelate(samples, lags + peaks.reach)
-  outcome_of_curve(curve, header.rate, tuning, ratio)
+  outcome_of_curve(curve, header.rate, targets, ratio)
 }
 
-// The search covers five periods of each of the tuning's notes, or three quarters of the file.
-spec fn is_long_enough(lags: Int, file: [u8], tuning: Tuning) -> Bool {
-  lags >= (file.size - 8) / 2 * 3 / 4 or every note in tuning.notes {
-    lags * note.hertz.units >= 5 * 10_000 * raw.stated_rate(file)
+// The search covers five periods of each target, or three quarters of the file.
+spec fn is_long_enough(lags: Int, file: [u8], targets: Targets) -> Bool {
+  lags >= (file.size - 8) / 2 * 3 / 4 or every target in targets.all {
+    lags * target.hertz.units >= 5 * 10_000 * raw.stated_rate(file)
   }
 }
 
 fn outcome_of_curve(
   curve: [Correlation],
   rate: SampleRate,
-  tuning: Tuning,
+  targets: Targets,
   ratio: Ratio,
 ) -> Outcome {
   spec tops = peaks.find(curve)
   spec lifted_tops = peaks.find(curve, 0.4)
-  spec two_periods = (2 * 10_000 * rate).ceil_div(tuning.lowest().hertz.units)
+  spec two_periods = (2 * 10_000 * rate).ceil_div(targets.lowest().units)
 
   // A reading comes from the curve's highest peak, and only if that has no rival.
   claim if result is :measured(reading) {
@@ -108,17 +108,15 @@ fn outcome_of_curve(
       and peaks.is_unrivaled(chosen, tops, curve, two_periods, ratio)
       and peaks.stands_out(chosen, lifted_tops, ratio)
       and is_timed_from(reading.estimate, chosen, tops, rate)
-      and tuning.is_nearest(reading.note, reading.estimate)
+      and targets.is_nearest(reading.target, reading.estimate)
   }
 
   // No reading is over 250 cents outside the strings. The prover knows little about logarithms, so
   // the first of these also gives a looser limit in hertz.
-  claim if result is :measured(reading) {
-    2 * reading.estimate.units >= tuning.lowest().hertz.units
-  }
+  claim if result is :measured(reading) { 2 * reading.estimate.units >= targets.lowest().units }
 
   claim if result is :measured(reading) {
-    tuning.spans(reading.estimate) or -250 <= reading.report().cents <= 250
+    targets.spans(reading.estimate) or -250 <= reading.report().cents <= 250
   }
 
   // Whatever peaks were found, the recording can't repeat that well an octave under a reading.
@@ -135,11 +133,11 @@ fn outcome_of_curve(
     :clear(chosen) => if chosen.correlation >= 0.7 and chosen.lag.units / 1_000_000 <= two_periods {
       result is :measured(_)
         or (result == :rejected(:no_pitch)
-          and 2 * frequency(chosen, tops, rate).units < tuning.lowest().hertz.units)
+          and 2 * frequency(chosen, tops, rate).units < targets.lowest().units)
         or (result == :rejected(:out_of_range)
-          and 2 * frequency(chosen, tops, rate).units >= tuning.lowest().hertz.units
-          and not tuning.spans(frequency(chosen, tops, rate))
-          and not (-250 <= tuning.reading_of(frequency(chosen, tops, rate)).report().cents <= 250)
+          and 2 * frequency(chosen, tops, rate).units >= targets.lowest().units
+          and not targets.spans(frequency(chosen, tops, rate))
+          and not (-250 <= targets.reading_of(frequency(chosen, tops, rate)).report().cents <= 250)
           and peaks.is_unrivaled(chosen, tops, curve, two_periods, ratio)
           and peaks.stands_out(chosen, lifted_tops, ratio))
         or (result == :rejected(:ambiguous)
@@ -157,23 +155,23 @@ fn outcome_of_curve(
   found = peaks.find(curve)
   if found.all(peak => peak.correlation < min_correlation) { return :rejected(:no_pitch) }
 
-  longest = periods(2, tuning, rate)
+  longest = periods(2, targets, rate)
   prove longest == two_periods
   match peaks.choose(found, ratio) {
     :clear(peak) if not could_be_a_string(peak, longest) => :rejected(:no_pitch)
     :clear(peak) if peaks.is_in_doubt(peak, found, curve, longest, ratio) => :rejected(:ambiguous)
     :clear(peak) if peaks.has_hidden_rival(peak, curve, ratio) => :rejected(:ambiguous)
-    :clear(peak) => outcome_of_estimate(frequency(peak, found, rate), tuning)
+    :clear(peak) => outcome_of_estimate(frequency(peak, found, rate), targets)
     :no_peak => :rejected(:no_pitch)
     :ambiguous => :rejected(:ambiguous)
   }
 }
 
 // A peak's lag only shows roughly whether it's too low, so the estimate settles that.
-fn outcome_of_estimate(estimate: Hertz, tuning: Tuning) -> Outcome {
-  if 2 * estimate.units < tuning.lowest().hertz.units { return :rejected(:no_pitch) }
-  reading = tuning.reading_of(estimate)
-  if tuning.is_out_of_range(reading) { :rejected(:out_of_range) } else { :measured(reading) }
+fn outcome_of_estimate(estimate: Hertz, targets: Targets) -> Outcome {
+  if 2 * estimate.units < targets.lowest().units { return :rejected(:no_pitch) }
+  reading = targets.reading_of(estimate)
+  if targets.is_out_of_range(reading) { :rejected(:out_of_range) } else { :measured(reading) }
 }
 
 fn could_be_a_string(peak: Peak, longest: Int) -> Bool {

@@ -1,34 +1,35 @@
 import math { tau }
 import random
-import ./sounds { Tone }
+import ./sounds { Tone, at_440 }
+import ./tunings { BuiltIn }
 
-fn outcome_of(tone: Tone, tuning: Tuning) -> Outcome {
-  analyze(tone.file(), tuning, peaks.default_ratio)
+fn outcome_of(tone: Tone, tuning: BuiltIn) -> Outcome {
+  analyze(tone.file(), at_440(tuning), peaks.default_ratio)
 }
 
-fn answer_for(tone: Tone, tuning: Tuning) -> Text {
+fn answer_for(tone: Tone, tuning: BuiltIn) -> Text {
   match outcome_of(tone, tuning) {
     :measured(reading) => "{reading.estimate.to_int(:half_even)} Hz"
     :rejected(reason) => reason.name
   }
 }
 
-fn hertz_of(note: tunings.Note, cents: Int = 0) -> F64 {
-  F64(note.hertz.units) / 1e4 * (2.0).pow(F64(cents) / 1_200.0)
+fn hertz_of(note: Str, cents: Int = 0) -> F64 {
+  F64(notes.target_hertz(note, 0, 440).units) / 1e4 * (2.0).pow(F64(cents) / 1_200.0)
 }
 
-fn expect_estimate(tone: Tone, tuning: Tuning, within_cents: F64) {
+fn expect_estimate(tone: Tone, tuning: BuiltIn, within_cents: F64) {
   outcome = outcome_of(tone, tuning)
   expect outcome is :measured(reading)
     and (1_200.0 * (F64(reading.estimate.units) / 1e4 / tone.hertz).log2()).abs() <= within_cents
 }
 
 test "each string of each tuning is named, and its cents are right" {
-  (tuning, rate, cents) = (each(Tuning.all), each(8_000, 44_100), each(-70, 0, 13))
+  (tuning, rate, cents) = (each(BuiltIn.all), each(8_000, 44_100), each(-70, 0, 13))
   for note in tuning.notes {
     outcome = outcome_of(Tone { hertz: hertz_of(note, cents), rate, seconds: 0.2 }, tuning)
     expect outcome is :measured(reading)
-      and reading.note == note
+      and reading.target.note == note
       and reading.report().cents.units == cents * 10
   }
 }
@@ -36,7 +37,7 @@ test "each string of each tuning is named, and its cents are right" {
 type Cents = Int where -1_150 <= it <= 3_600
 
 // The lowest string to the highest. Each note is a whole number of semitones from A4.
-table cents_spanned(tuning: Tuning) -> Int {
+table cents_spanned(tuning: BuiltIn) -> Int {
   :violin or :viola or :cello => 2_100
   :bass                       => 1_500
   :guitar                     => 2_400
@@ -44,11 +45,11 @@ table cents_spanned(tuning: Tuning) -> Int {
 }
 
 test "a clean tone is measured to 250 cents outside the strings, and is out of range beyond that" (
-  tuning: Tuning,
+  tuning: BuiltIn,
   cents: Cents,
   seed: u8,
 ) {
-  tone = Tone { hertz: hertz_of(tuning.lowest(), cents), seconds: 0.3, seed }
+  tone = Tone { hertz: hertz_of(tuning.notes[0], cents), seconds: 0.3, seed }
   if -250 <= cents <= cents_spanned(tuning) + 250 {
     expect_estimate(tone, tuning, 0.2)
   } else {
@@ -57,7 +58,7 @@ test "a clean tone is measured to 250 cents outside the strings, and is out of r
 }
 
 // These are the last estimates whose cents round to 250.0. Another program worked them out.
-table range_of(tuning: Tuning) -> (Hertz, Hertz) {
+table range_of(tuning: BuiltIn) -> (Hertz, Hertz) {
   :violin        => (169.6383, 761.6941)
   :viola         => (113.2200, 508.3698)
   :cello         => (56.6100, 254.1849)
@@ -67,23 +68,24 @@ table range_of(tuning: Tuning) -> (Hertz, Hertz) {
 }
 
 test "exactly 250.0 cents either way is measured, and the next estimate is out of range" {
-  tuning = each(Tuning.all)
+  tuning = each(BuiltIn.all)
   (low, high) = range_of(tuning)
-  expect outcome_of_estimate(low, tuning) is :measured(flat) and flat.report().cents == -250
-  expect outcome_of_estimate(high, tuning) is :measured(sharp) and sharp.report().cents == 250
-  expect outcome_of_estimate(low - 0.0001, tuning) == :rejected(:out_of_range)
-  expect outcome_of_estimate(high + 0.0001, tuning) == :rejected(:out_of_range)
+  expect outcome_of_estimate(low, at_440(tuning)) is :measured(flat) and flat.report().cents == -250
+  expect outcome_of_estimate(high, at_440(tuning)) is :measured(sharp)
+    and sharp.report().cents == 250
+  expect outcome_of_estimate(low - 0.0001, at_440(tuning)) == :rejected(:out_of_range)
+  expect outcome_of_estimate(high + 0.0001, at_440(tuning)) == :rejected(:out_of_range)
 }
 
-fn expect_reading(parts: [(F64, F64)], tuning: Tuning, note: Str, cents: notes.Cents) {
-  outcome = analyze(sounds.sines(parts), tuning, peaks.default_ratio)
+fn expect_reading(parts: [(F64, F64)], tuning: BuiltIn, note: Str, cents: notes.Cents) {
+  outcome = analyze(sounds.sines(parts), at_440(tuning), peaks.default_ratio)
   expect outcome is :measured(reading)
     and reading.report().note == note
     and (reading.report().cents - cents).abs() <= 0.2
 }
 
-fn expect_rejected(parts: [(F64, F64)], tuning: Tuning, reason: Rejection) {
-  expect analyze(sounds.sines(parts), tuning, peaks.default_ratio) == :rejected(reason)
+fn expect_rejected(parts: [(F64, F64)], tuning: BuiltIn, reason: Rejection) {
+  expect analyze(sounds.sines(parts), at_440(tuning), peaks.default_ratio) == :rejected(reason)
 }
 
 test "a violin is measured to just outside its G and its E, and anywhere between two strings" {
@@ -142,7 +144,7 @@ test "as the fundamental fades under a harmonic, there's doubt between the two a
 
 // A string within a quarter tone of one of the tuning's notes. It has twelve harmonics, the kth at
 // 1/k with a spread of 8 dB.
-fn drawn_string(tuning: Tuning, seed: Int) -> Tone {
+fn drawn_string(tuning: BuiltIn, seed: Int) -> Tone {
   var rng = random.new(seed)
   hertz = hertz_of(tuning.notes[rng.below(tuning.notes.size)], rng.between(-50, 50))
   levels = List.filled_by(12, k => (10.0).pow(8.0 * rng.normal() / 20.0) / F64(k + 1))
@@ -164,7 +166,7 @@ fn nearly_repeats_early(tone: Tone) -> Bool {
 }
 
 // The tone all but repeats at a harmonic that's above the tuning's range.
-fn repeats_above_range(tone: Tone, tuning: Tuning) -> Bool {
+fn repeats_above_range(tone: Tone, tuning: BuiltIn) -> Bool {
   longest = min(tone.hertz / (F64(range_of(tuning).1.units) / 1e4), 1.0 / 1.9)
   curve = List.filled_by(3_001, i => likeness(tone, longest * F64(i) / 3_000.0))
   any i in 1..=3_000 { curve[i] >= 0.97 and curve[i] > curve[i - 1] }
@@ -174,7 +176,7 @@ type Verdict = right | refused | at_harmonic
 
 // Only a tone that nearly repeats within its period may be refused, and only one that all but does
 // may be taken for a harmonic.
-fn expect_fair_outcome(tone: Tone, tuning: Tuning) -> Verdict {
+fn expect_fair_outcome(tone: Tone, tuning: BuiltIn) -> Verdict {
   outcome = outcome_of(tone, tuning)
   if outcome == :rejected(:out_of_range) {
     expect repeats_above_range(tone, tuning)
@@ -196,7 +198,7 @@ fn expect_fair_outcome(tone: Tone, tuning: Tuning) -> Verdict {
 test "of 3,000 strings of many timbres, nearly all are measured, and hardly any at a harmonic" {
   set_time_limit(120s)
   verdicts = List.filled_by(3_000, seed => {
-    tuning = Tuning.all[seed % Tuning.all.size]
+    tuning = BuiltIn.all[seed % BuiltIn.all.size]
     expect_fair_outcome(drawn_string(tuning, seed), tuning)
   })
 
@@ -208,12 +210,12 @@ test "a string that nearly repeats between two of its harmonics' periods is refu
   expect expect_fair_outcome(drawn_string(:guitar_drop_d, 15_983), :guitar_drop_d) is :refused
 }
 
-test "a string of any timbre gets a fair outcome" (tuning: Tuning, seed: Int) {
+test "a string of any timbre gets a fair outcome" (tuning: BuiltIn, seed: Int) {
   _ = expect_fair_outcome(drawn_string(tuning, seed), tuning)
 }
 
 // The answers for this tone as a rumble grows from nothing to twice its loudest harmonic.
-fn answers_in_rumble(tone: Tone, tuning: Tuning) -> Set<Text> {
+fn answers_in_rumble(tone: Tone, tuning: BuiltIn) -> Set<Text> {
   Set.of(List.filled_by(101, i => answer_for(Tone { ..tone, rumble: F64(i) / 50.0 }, tuning)))
 }
 
@@ -229,7 +231,7 @@ test "a rumble doesn't get an ambiguous tone measured" {
 
 // The rumble is from a fiftieth to a fifth of the lowest note, and up to half again as loud as the
 // string, which may be dull or bright.
-fn drawn_in_rumble(tuning: Tuning, seed: Int) -> Tone {
+fn drawn_in_rumble(tuning: BuiltIn, seed: Int) -> Tone {
   var rng = random.new(~seed), tone = drawn_string(tuning, seed)
   tilt = 2.0 * rng.float() - 1.0
   levels = List.filled_by(tone.harmonics.size, k => tone.harmonics[k] * F64(k + 1).pow(tilt))
@@ -239,7 +241,7 @@ fn drawn_in_rumble(tuning: Tuning, seed: Int) -> Tone {
     rate: rng.choice([8_000, 22_050]) else panic("there are two"),
     harmonics: levels.map(level => level / loudness),
     rumble: 1.5 * rng.float(),
-    rumble_hertz: hertz_of(tuning.lowest()) * (0.02 + 0.18 * rng.float()),
+    rumble_hertz: hertz_of(tuning.notes[0]) * (0.02 + 0.18 * rng.float()),
   }
 }
 
@@ -248,7 +250,7 @@ test "of 1,500 strings in a rumble, none is read under its pitch, and half are s
   set_time_limit(120s)
   var too_low = 0, right = 0, out_of_range = 0
   for seed in 0..1_500 {
-    tuning = Tuning.all[seed % Tuning.all.size]
+    tuning = BuiltIn.all[seed % BuiltIn.all.size]
     tone = drawn_in_rumble(tuning, seed)
     outcome = outcome_of(tone, tuning)
     if outcome == :rejected(:out_of_range) { out_of_range += 1 }
@@ -268,7 +270,7 @@ test "of 1,500 strings in a rumble, none is read under its pitch, and half are s
 // This goes by hertz, so that it doesn't depend on the cents that are shown, or on their note.
 test "a string with hum or another string under it is never read far outside its tuning" {
   set_time_limit(120s)
-  tuning = each(Tuning.all)
+  tuning = each(BuiltIn.all)
   strings = tuning.notes.map(note => hertz_of(note))
   margin = (2.0).pow(250.05 / 1_200.0)
   for hertz in strings {
@@ -287,13 +289,14 @@ test "a string with hum or another string under it is never read far outside its
 test "a quiet neighbor makes 13 of 17 strings ambiguous, and the rest are read rightly" {
   set_time_limit(120s)
   var tried = 0, ambiguous = 0
-  for tuning in Tuning.all.filter(it => it is not :guitar_drop_d) {
+  for tuning in BuiltIn.all.filter(it => it is not :guitar_drop_d) {
     for i in 1..tuning.notes.size {
       (played, neighbor) = (tuning.notes[i], tuning.notes[i - 1])
       file = sounds.sines([(hertz_of(played), 6_000.0), (hertz_of(neighbor), 1_200.0)])
       tried += 1
-      match analyze(file, tuning, peaks.default_ratio) {
-        :measured(reading) => expect reading.note == played and reading.report().cents.abs() <= 1
+      match analyze(file, at_440(tuning), peaks.default_ratio) {
+        :measured(reading) =>
+          expect reading.target.note == played and reading.report().cents.abs() <= 1
         :rejected(reason) => {
           expect reason is :ambiguous
           ambiguous += 1
@@ -306,17 +309,17 @@ test "a quiet neighbor makes 13 of 17 strings ambiguous, and the rest are read r
 }
 
 test "a loud neighbor or hum still misleads, if together they repeat within the range" {
-  expect_reading([(hertz_of(:b3), 6_000.0), (hertz_of(:e4), 6_000.0)], :guitar, "E2", -0.7)
-  expect_reading([(hertz_of(:d3), 6_000.0), (60.0, 2_400.0)], :cello, "C2", 200.9)
-  expect_reading([(hertz_of(:g2), 6_000.0), (50.0, 2_400.0)], :bass, "A1", -198.7)
-  expect_reading([(hertz_of(:g3), 6_000.0), (60.0, 2_400.0)], :guitar_drop_d, "D2", -203.9)
-  expect_reading([(hertz_of(:d3), 6_000.0), (60.0, 2_400.0)], :guitar, "E2", -197.8)
+  expect_reading([(hertz_of("B3"), 6_000.0), (hertz_of("E4"), 6_000.0)], :guitar, "E2", -0.7)
+  expect_reading([(hertz_of("D3"), 6_000.0), (60.0, 2_400.0)], :cello, "C2", 200.9)
+  expect_reading([(hertz_of("G2"), 6_000.0), (50.0, 2_400.0)], :bass, "A1", -198.7)
+  expect_reading([(hertz_of("G3"), 6_000.0), (60.0, 2_400.0)], :guitar_drop_d, "D2", -203.9)
+  expect_reading([(hertz_of("D3"), 6_000.0), (60.0, 2_400.0)], :guitar, "E2", -197.8)
 }
 
 test "silence before and after the note makes no difference" {
   silence = List<i16>.filled(4_000, 0)
   samples = silence + Tone { hertz: 442.0, seconds: 0.5 }.samples() + silence
-  expect analyze(sounds.file_of(8_000, samples), :violin, 0.95) is :measured(reading)
+  expect analyze(sounds.file_of(8_000, samples), at_440(:violin), 0.95) is :measured(reading)
     and (reading.report().cents - 7.9).abs() <= 0.1
 }
 
@@ -344,14 +347,15 @@ test "an ambiguous tone is ambiguous however short its recording is" {
 
   samples = tone.samples()
   for count in 451..=samples.size {
-    expect analyze(sounds.file_of(44_100, samples[..count]), :violin, 0.95) == :rejected(:ambiguous)
+    expect analyze(sounds.file_of(44_100, samples[..count]), at_440(:violin), 0.95)
+      == :rejected(:ambiguous)
   }
 }
 
 // The search has to go past four periods of the lowest note to tell these two apart.
 test "a string that's nearly an octave flat is out of range in hiss, unless it has a lower octave" {
-  tuning = each(Tuning.all)
-  hertz = hertz_of(tuning.lowest(), -1_190)
+  tuning = each(BuiltIn.all)
+  hertz = hertz_of(tuning.notes[0], -1_190)
   expect outcome_of(Tone { hertz, seconds: 1.0, noise: 0.2 }, tuning) == :rejected(:out_of_range)
   expect outcome_of(Tone { hertz: hertz / 2.0, seconds: 1.0, harmonics: [0.15, 1.0] }, tuning)
     == :rejected(:ambiguous)
@@ -380,25 +384,26 @@ test "an estimate is timed over many periods, but doesn't follow peaks that drif
 
 test "the ratio says how close the octaves may be" {
   file = Tone { hertz: 110.0, harmonics: [0.23, 1.0] }.file()
-  expect analyze(file, :cello, 0.95) == :rejected(:ambiguous)
-  expect analyze(file, :cello, 0.98) is :measured(Reading { note: :g2, .. })
+  expect analyze(file, at_440(:cello), 0.95) == :rejected(:ambiguous)
+  expect analyze(file, at_440(:cello), 0.98) is :measured(reading) and reading.target.note == "G2"
 }
 
 test "exactly two periods of the lowest note are measured, and a sample less is too short" {
-  (tuning, rate) = (each(Tuning.all), each(8_000, 44_100, 192_000))
+  (tuning, rate) = (each(BuiltIn.all), each(8_000, 44_100, 192_000))
   lowest = hertz_of(tuning.notes[0])
   tone = Tone { hertz: lowest * each(0.9, 1.0, 1.5), rate, seconds: 2.0 / lowest }
   expect_estimate(tone, tuning, 3.0)
 
   file = tone.file()
-  expect analyze(file, tuning, 0.94) is :measured(_)
-  expect analyze(file[..file.size - 2], tuning, 0.95) == :rejected(:too_short)
+  expect analyze(file, at_440(tuning), 0.94) is :measured(_)
+  expect analyze(file[..file.size - 2], at_440(tuning), 0.95) == :rejected(:too_short)
 }
 
 test "a malformed file is rejected, with the reason" {
-  expect analyze("RIFF1234", :violin, 0.95) == :rejected(:bad_header)
-  expect analyze(sounds.file_of(0, []), :violin, 0.95) == :rejected(:bad_sample_rate)
-  expect analyze(Tone { hertz: 440.0 }.file() + [0], :violin, 0.95) == :rejected(:partial_sample)
+  expect analyze("RIFF1234", at_440(:violin), 0.95) == :rejected(:bad_header)
+  expect analyze(sounds.file_of(0, []), at_440(:violin), 0.95) == :rejected(:bad_sample_rate)
+  expect analyze(Tone { hertz: 440.0 }.file() + [0], at_440(:violin), 0.95)
+    == :rejected(:partial_sample)
 }
 
 test "silence, hiss and a tone far under the lowest string have no pitch" {
@@ -418,21 +423,21 @@ test "silence, hiss and a tone far under the lowest string have no pitch" {
 test "two clicks that are just over an octave under the lowest string have no pitch" {
   var samples = List<i16>.filled(166, 0)
   (samples[5], samples[88]) = (1, 1)
-  expect analyze(sounds.file_of(8_000, samples), :violin, 0.95) == :rejected(:no_pitch)
+  expect analyze(sounds.file_of(8_000, samples), at_440(:violin), 0.95) == :rejected(:no_pitch)
 }
 
 test "out of range turns to no pitch exactly an octave under the lowest string" {
-  (tuning, rate) = (each(Tuning.all), each(8_000, 44_100))
-  tone = Tone { hertz: hertz_of(tuning.lowest(), -1_199), rate, seconds: 0.5 }
+  (tuning, rate) = (each(BuiltIn.all), each(8_000, 44_100))
+  tone = Tone { hertz: hertz_of(tuning.notes[0], -1_199), rate, seconds: 0.5 }
   expect outcome_of(tone, tuning) == :rejected(:out_of_range)
-  expect outcome_of(Tone { ..tone, hertz: hertz_of(tuning.lowest(), -1_201) }, tuning)
+  expect outcome_of(Tone { ..tone, hertz: hertz_of(tuning.notes[0], -1_201) }, tuning)
     == :rejected(:no_pitch)
 }
 
 test "a click has no pitch, wherever it is" {
   var samples = List<i16>.filled(100, 0)
   samples[each(0..100)] = 32_767
-  expect analyze(sounds.file_of(8_000, samples), :violin, 0.95) == :rejected(:no_pitch)
+  expect analyze(sounds.file_of(8_000, samples), at_440(:violin), 0.95) == :rejected(:no_pitch)
 }
 
 // Its samples add up to 1, so the silence around it has almost no energy once the mean is removed.
@@ -450,13 +455,13 @@ fn crackle_between_silences(seed: Int) -> List<u8> {
 
 // With this seed, rounding once made a correlation of four million, and the analysis panicked.
 test "a loud crackle between silences has no pitch" {
-  expect analyze(crackle_between_silences(7_184), :guitar, 0.95) == :rejected(:no_pitch)
+  expect analyze(crackle_between_silences(7_184), at_440(:guitar), 0.95) == :rejected(:no_pitch)
 }
 
 test "any samples get an answer" (pattern: List<i16>, repeats: u8, padding: u8) {
   var samples = List<i16>.filled(padding, 0)
   for _ in 0..repeats { samples.extend(pattern) }
-  if analyze(sounds.file_of(8_000, samples), :violin, 0.95) is :measured(reading) {
+  if analyze(sounds.file_of(8_000, samples), at_440(:violin), 0.95) is :measured(reading) {
     expect 169.6 <= reading.report().estimate_hz <= 761.7
   }
 }

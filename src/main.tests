@@ -12,7 +12,6 @@ import server/scenarios {
 import server/two_worlds
 import server/verbs { Verbs }
 import ./sounds { Tone }
-import ./tunings { Tuning }
 
 fn with_server(scenario: fn()) { scenarios.run(main, settings: ["WORKERS=2"], scenario) }
 
@@ -362,7 +361,11 @@ fn earlier_release() {
 
 fn measure_at_150_hz(caller: http.SignedIn<Text>, request: http.Request, id: Str) -> http.Response {
   database.write(request, caller, (state, tx) => {
-    state.record_outcome(access.writer_for(tx), id, :measured(Tuning.violin.reading_of(150)))
+    state.record_outcome(
+      access.writer_for(tx),
+      id,
+      :measured(sounds.at_440(:violin).reading_of(150)),
+    )
     http.empty(204)
   })
 }

@@ -87,13 +87,14 @@ fn tenant_of(owner: Str) -> Int {
 
 // It's safe to run a job twice, since only a waiting recording takes an outcome.
 fn run(job: Job, operator: Operator, ratio: Ratio) {
-  // What's saved is the analysis of this recording's own audio, at the configured ratio.
+  // What's saved is the analysis of this recording's own audio and targets, at the configured
+  // ratio.
   claim before State.record_outcome(_, _, id, outcome) {
-    id == job.id and any access.to_analyze(_, _, read_key) returned some((its_tuning, its_audio)) {
+    id == job.id and any access.to_analyze(_, _, read_key) returned some((its_targets, its_audio)) {
       read_key == (job.owner, job.id)
-        and any analysis.analyze(file, used_tuning, used_ratio) returned answer {
+        and any analysis.analyze(file, used_targets, used_ratio) returned answer {
           file == its_audio.bytes
-            and used_tuning == its_tuning
+            and used_targets == its_targets
             and used_ratio == ratio
             and answer == outcome
         }
@@ -102,8 +103,8 @@ fn run(job: Job, operator: Operator, ratio: Ratio) {
 
   key = (job.owner, job.id)
   found = store.read_state(database.state(), state => access.to_analyze(state, operator, key))
-  (tuning, audio) = found else return
-  outcome = cores.compute(() => analysis.analyze(audio.bytes, tuning, ratio))
+  (targets, audio) = found else return
+  outcome = cores.compute(() => analysis.analyze(audio.bytes, targets, ratio))
     else fail error.unavailable("the analysis was canceled")
 
   database.change(rules.no_caller(), (state, tx) => {

@@ -4,7 +4,7 @@ import server/http { Request, Response, SignedIn }
 import server/verbs { Verbs }
 import ./access
 import ./state { ClassName, database, Recording }
-import ./tunings { Report }
+import ./targets { Report }
 
 pub fn add_routes(edit router: http.Router<Text>) {
   router.read("GET /recordings", list)
@@ -28,29 +28,33 @@ pub View is Json
 
 pub fn view_of(id: Str, recording: Recording) -> View {
   // Only a measured recording shows a pitch, and it's the one that was saved.
-  claim (result.reading is not none) == (recording.outcome is some(:measured(_)))
-  claim if recording.outcome is some(:measured(saved)) and result.reading is some(shown) {
+  claim (result.reading is not none) == (recording.progress is :answered(:measured(_)))
+  claim if recording.progress is :answered(:measured(saved)) and result.reading is some(shown) {
     shown.estimate_hz == saved.estimate
-      and shown.target_hz == saved.note.hertz
-      and shown.note == saved.note.label
+      and shown.target_hz == saved.target.hertz
+      and shown.note == saved.target.note
   }
 
-  Recording { name, class, tuning, uploaded_at, outcome, .. } = recording
+  Recording { name, class, tuning, uploaded_at, progress, .. } = recording
   waiting = View {
     id,
     name,
     class,
-    tuning: tuning.name,
+    tuning,
     uploaded_at,
     status: "waiting",
     reading: none,
     reason: none,
   }
 
-  match outcome {
-    none => waiting
-    some(:measured(reading)) => View { ..waiting, status: "measured", reading: reading.report() }
-    some(:rejected(reason)) => View { ..waiting, status: "rejected", reason: reason.name }
+  match progress {
+    :waiting(_) => waiting
+    :answered(:measured(reading)) => View {
+      ..waiting,
+      status: "measured",
+      reading: reading.report(),
+    }
+    :answered(:rejected(reason)) => View { ..waiting, status: "rejected", reason: reason.name }
   }
 }
 

@@ -1,6 +1,11 @@
-// Recordings for the tests.
+// Recordings and targets for the tests.
 import math { tau }
 import random
+import ./notes
+import ./targets { Targets }
+import ./tunings { BuiltIn }
+
+pub fn at_440(tuning: BuiltIn) -> Targets { tuning.tuning().targets(notes.standard_a4) }
 
 pub fn file_of(rate: Int, samples: [i16]) -> List<u8> {
   var file = copy "STRG".bytes

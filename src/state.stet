@@ -5,7 +5,8 @@ import server/saved_state { Tx }
 import server/store
 import ./access { Viewer }
 import ./analysis { Outcome }
-import ./tunings { Tuning }
+import ./old_rows { RecordingV1 }
+import ./targets { Targets }
 
 // Each account's quotas.
 const max_recordings = 100_000
@@ -14,14 +15,22 @@ const max_waiting_bytes = 1_000_000_000
 pub type ClassName = Text where 1 <= it.size <= 100
 pub type FileName = Text where it.size <= 255
 
-// One string's recording. A shop's has no class, and one that's waiting has no outcome.
+// One string's recording. A shop's has no class. `tuning` is only the name that it was sent under.
 pub data Recording {
   name: FileName,
   class: ClassName?,
-  tuning: Tuning,
+  tuning: Text,
   bytes: Size,
   uploaded_at: Moment,
-  outcome: Outcome?,
+  progress: Progress,
+}
+
+// A waiting recording has its own copy of its targets, so it doesn't depend on its tuning.
+pub type Progress = waiting(Targets) | answered(Outcome)
+
+pub Recording is store.Row {
+  version = 2
+  fn upgrade(take old: RecordingV1) -> Recording { old.upgraded() }
 }
 
 // The file as it was uploaded. It's kept only while its recording is waiting.
@@ -37,7 +46,7 @@ pub RecordingIndexes is store.Indexes<(Text, Text), Private<Recording>> {
   fn add_keys(edit self, key: (Text, Text), stored: Private<Recording>) {
     @class.add((key.0, ""))
     if stored.read_for_index(@class).class is some(class) { @class.add((key.0, class)) }
-    if stored.read_for_index(@waiting).outcome is none {
+    if stored.read_for_index(@waiting).progress is :waiting(_) {
       @waiting.add(key.1)
       @waiting_bytes.add_amount(key.0, stored.read_for_index(@waiting_bytes).bytes)
     }
@@ -70,11 +79,11 @@ pub fn State.save_upload(
 ) {
   claim @keeps_audio_since(old self, viewer)
   claim @seen_by(viewer, id) == old recording
-  claim if (old recording).outcome is none {
+  claim if (old recording).progress is :waiting(_) {
     @audio.row(viewer.key(id)) is some(stored) and access.holds_file(viewer, stored, file)
   }
 
-  if recording.outcome is none {
+  if recording.progress is :waiting(_) {
     @audio.insert(viewer.key(id), Private(viewer.customer(), Audio { bytes: file }))
   } else if @audio.has(viewer.key(id)) {
     panic("a new id has no audio")
@@ -85,14 +94,15 @@ pub fn State.save_upload(
 
 // Does nothing if the recording has gone, or already has its outcome.
 pub fn State.record_outcome(edit self, viewer: Viewer, id: Str, outcome: Outcome) {
-  claim if (old self).seen_by(viewer, id) is some(waiting) and waiting.outcome is none {
-    @seen_by(viewer, id) == Recording { ..waiting, outcome }
+  claim if (old self).seen_by(viewer, id) is some(waiting) and waiting.progress is :waiting(_) {
+    @seen_by(viewer, id) == Recording { ..waiting, progress: :answered(outcome) }
   }
 
   stored = @recordings.get(viewer.key(id)) else return
   recording = access.read_recording(viewer, stored) else panic("a row is under its owner's key")
-  if recording.outcome is not none { return }
-  @recordings.put(viewer.key(id), Private(viewer.customer(), Recording { ..recording, outcome }))
+  if recording.progress is :answered(_) { return }
+  answered = Recording { ..recording, progress: :answered(outcome) }
+  @recordings.put(viewer.key(id), Private(viewer.customer(), answered))
   @audio.remove(viewer.key(id))
 }
 
@@ -139,6 +149,17 @@ pub State is saved_state.Stored {
     kept_is_final = tx.keeps_rule("a recording's outcome never changes", is_final)
     proved require kept_is_final
 
+    only_answered = recordings.all_changes(before.recordings, (_, old_row, new_row) => {
+      old_row is none
+        or new_row is none
+        or new_row == old_row
+        or is_answer(viewer, old_row, new_row)
+    })
+
+    kept_only_answered =
+      tx.keeps_rule("a recording keeps its targets until it gets its outcome", only_answered)
+    proved require kept_only_answered
+
     has_audio = recordings.all_changes(
       before.recordings,
       (key, _, row) => is_waiting(viewer, row) == audio.has(key),
@@ -169,7 +190,14 @@ pub State is saved_state.Stored {
 fn is_waiting(viewer: Viewer, row: Private<Recording>?) -> Bool {
   row is some(stored)
     and access.read_recording(viewer, stored) is some(recording)
-    and recording.outcome is none
+    and recording.progress is :waiting(_)
+}
+
+// Says whether the second row is the first with an outcome, and no other change.
+fn is_answer(viewer: Viewer, old_row: Private<Recording>?, new_row: Private<Recording>?) -> Bool {
+  before = access.read_recording(viewer, old_row else return false) else return false
+  after = access.read_recording(viewer, new_row else return false) else return false
+  after.progress is :answered(_) and after == Recording { ..before, progress: after.progress }
 }
 
 spec fn State.seen_by(self, viewer: Viewer, id: Str) -> Recording? {

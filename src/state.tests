@@ -1,5 +1,6 @@
 // These tests break each rule in `State.rules` on purpose. The routes never do, so nothing else
 // would notice if a rule were weakened or removed.
+import ./sounds { at_440 }
 
 // Returns whether the rules let `user_id` make this edit, starting from a State in which Ann's
 // recording 0 is waiting, and her recording 9 was ambiguous.
@@ -18,10 +19,10 @@ fn sample() -> Recording {
   Recording {
     name: "a.raw",
     class: none,
-    tuning: :violin,
+    tuning: "violin",
     bytes: 1,
     uploaded_at: Moment.epoch(),
-    outcome: none,
+    progress: :waiting(at_440(:violin)),
   }
 }
 
@@ -42,7 +43,7 @@ test "a member can change only their own recordings" {
 }
 
 test "a recording belongs to the member who uploaded it" {
-  anns = Private("ann", Recording { ..sample(), outcome: Outcome.rejected(:too_short) })
+  anns = Private("ann", Recording { ..sample(), progress: :answered(:rejected(:too_short)) })
   expect not is_allowed("bo", state => state.recordings.insert(("bo", "1"), anns))
   expect not is_allowed("ann", state => state.audio.put(("ann", "0"), Private("bo", Audio {
     bytes: [1],
@@ -52,9 +53,17 @@ test "a recording belongs to the member who uploaded it" {
 test "a recording's outcome never changes" {
   expect is_allowed("ann", state => reject(edit state, 0, :no_pitch))
   expect is_allowed("ann", state => reject(edit state, 9, :no_pitch))  // It does nothing.
-  other = Private("ann", Recording { ..sample(), outcome: Outcome.rejected(:no_pitch) })
+  other = Private("ann", Recording { ..sample(), progress: :answered(:rejected(:no_pitch)) })
   expect not is_allowed("ann", state => state.recordings.put(("ann", "9"), other))
   expect not is_allowed("ann", state => add_recording(edit state, "ann", 9))
+}
+
+test "a recording keeps its targets until it gets its outcome" {
+  changed = each(
+    Recording { ..sample(), progress: :waiting(at_440(:viola)) },
+    Recording { ..sample(), tuning: "viola" },
+  )
+  expect not is_allowed("ann", state => state.recordings.put(("ann", "0"), Private("ann", changed)))
 }
 
 test "audio is kept for just as long as its recording is waiting" {
@@ -66,7 +75,7 @@ test "audio is kept for just as long as its recording is waiting" {
 }
 
 test "an account has at most 100,000 recordings" {
-  done = Private("ann", Recording { ..sample(), outcome: Outcome.rejected(:too_short) })
+  done = Private("ann", Recording { ..sample(), progress: :answered(:rejected(:too_short)) })
   total = each(100_000, 100_001)
   allowed =
     is_allowed("ann", state => for i in 2..total { state.recordings.put(("ann", "new {i}"), done) })
@@ -76,8 +85,13 @@ test "an account has at most 100,000 recordings" {
 test "an account has at most 1 GB waiting" {
   bytes = each(1_000_000_000, 1_000_000_001)
   larger = Private("ann", Recording { ..sample(), bytes })
-  expect is_allowed("ann", state => state.recordings.put(("ann", "0"), larger))
-    == (bytes == 1_000_000_000)
+  allowed = is_allowed("ann", state => {
+    state.remove_recording(("ann", "0"))
+    add_recording(edit state, "ann", 1)
+    state.recordings.put(("ann", "1"), larger)
+  })
+
+  expect allowed == (bytes == 1_000_000_000)
 }
 
 test "a removed member's recordings are deleted, and nobody else's are" {

@@ -7,11 +7,13 @@ import server/http { Accepted, Reply, Request, Response, SignedIn }
 import server/slots
 import server/verbs { Verbs }
 import ./access
-import ./analysis { Outcome }
+import ./analysis
+import ./notes
 import ./raw
 import ./recordings { View }
-import ./state { ClassName, database, FileName, Recording, State }
-import ./tunings { Tuning }
+import ./state { ClassName, database, FileName, Progress, Recording, State }
+import ./targets { Targets }
+import ./tunings { BuiltIn }
 
 // An upload is saved as one change, which may write 64 MiB.
 const max_upload_bytes = 64_000_000
@@ -36,28 +38,37 @@ fn class_of(form: multipart.Form) -> ClassName? {
   error.check_field("class", ClassName.of(name), "must have at most 100 bytes")
 }
 
+fn targets_named(name: Str) -> Targets {
+  built_in = BuiltIn.from_name(name) else fail error.bad_request(
+    "A file's field must be named for a tuning, such as violin.",
+    code: "unknown_tuning",
+  )
+  built_in.tuning().targets(notes.standard_a4)
+}
+
 // Fails at a mistake in the form. A mistake in the file only rejects that recording, so that one
 // pupil's doesn't cost a class its upload.
-fn recording_of(file: multipart.UploadedFile, class: ClassName?, now: Moment) -> Recording {
-  claim if succeeds { Tuning.from_name(file.header.field_name) == result.tuning }
+fn recording_of(
+  file: multipart.UploadedFile,
+  targets: Targets,
+  class: ClassName?,
+  now: Moment,
+) -> Recording {
+  claim if succeeds { result.tuning == file.header.field_name }
 
   // Only a file that's fit to analyze waits, and a short one is rejected here and now.
   claim if succeeds and raw.is_well_formed(file.content) {
-    if analysis.has_two_periods(file.content, result.tuning) {
-      result.outcome is none
+    if analysis.has_two_periods(file.content, targets) {
+      result.progress == :waiting(targets)
     } else {
-      result.outcome is some(:rejected(:too_short))
+      result.progress is :answered(:rejected(:too_short))
     }
   }
 
   claim if succeeds and not raw.is_well_formed(file.content) {
-    result.outcome is some(:rejected(_))
+    result.progress is :answered(:rejected(_))
   }
 
-  tuning = Tuning.from_name(file.header.field_name) else fail error.bad_request(
-    "A file's field must be named for a tuning, such as violin.",
-    code: "unknown_tuning",
-  )
   name = FileName.of(file.header.client_file_name)
     else fail error.bad_request("A file's name must have at most 255 bytes.")
   bytes = file.content.size
@@ -65,12 +76,12 @@ fn recording_of(file: multipart.UploadedFile, class: ClassName?, now: Moment) ->
     fail error.new(413, "A recording must have at most 4,000,000 bytes.")
   }
 
-  var recording = Recording { name, class, tuning, bytes, uploaded_at: now, outcome: none }
-  _ = analysis.screen(file.content, tuning) catch reason {
-    recording.outcome = Outcome.rejected(reason)
+  var progress = Progress.waiting(targets)
+  _ = analysis.screen(file.content, targets) catch reason {
+    progress = :answered(:rejected(reason))
   }
 
-  recording
+  Recording { name, class, tuning: file.header.field_name, bytes, uploaded_at: now, progress }
 }
 
 // The store saves changes in the order that they come, and the largest form takes it most of a
@@ -98,7 +109,7 @@ fn upload(
 fn save(caller: SignedIn<Text>, request: Request, form: multipart.Form) -> Response {
   // Each recording is saved as it was screened, with its own file.
   claim before State.save_upload(_, _, _, saved, audio) {
-    any recording_of(its_file, _, _) returned screened {
+    any recording_of(its_file, _, _, _) returned screened {
       screened == saved and audio == its_file.content
     }
   }
@@ -114,7 +125,7 @@ fn save(caller: SignedIn<Text>, request: Request, form: multipart.Form) -> Respo
       invariant state.keeps_audio_since(before, viewer)
 
       id = tx.new_id()
-      recording = recording_of(file, class, tx.now)
+      recording = recording_of(file, targets_named(file.header.field_name), class, tx.now)
       views.push(recordings.view_of(id, recording))
       state.save_upload(viewer, id, recording, file.content)
     }

@@ -1,17 +1,10 @@
 import json
+import ./sounds { at_440 }
+import ./tunings { BuiltIn }
 
-fn shown(tuning: Tuning, estimate: Hertz) -> Text {
-  report = tuning.reading_of(estimate).report()
+fn shown(tuning: BuiltIn, estimate: Hertz) -> Text {
+  report = at_440(tuning).reading_of(estimate).report()
   "{report.note} {report.cents}"
-}
-
-test "each note's frequency is the one that its label names" {
-  note = each(Note.all)
-  semitone = "C D EF G A B".find(note.label[0]) else panic("it starts with a letter")
-  octave = note.label[1..].to_int() else panic("it ends with a digit")
-  from_a4 = 12 * (octave - 4) + semitone - 9
-  expect note.hertz.units == (4_400_000.0 * (2.0).pow(F64(from_a4) / 12.0)).round().to_int()
-  expect note.label.lower_ascii() == note.name
 }
 
 // The expected cents were worked out with another program.
@@ -34,22 +27,24 @@ test "the nearest note is by interval, and not by hertz" {
 }
 
 test "a report is sent with all of its places" {
-  expect json.encode(Tuning.violin.reading_of(442).report())
+  expect json.encode(at_440(:violin).reading_of(442).report())
     == `{"note":"A4","target_hz":440.0000,"estimate_hz":442.0000,"cents":7.9}`
 }
 
 // This goes the other way, so that it doesn't depend on log2.
 test "the target, moved by the cents, comes within half a tenth of the estimate" (
-  note: Note,
+  target: Target,
   estimate: Hertz,
 ) {
-  cents = F64(Reading { note, estimate }.report().cents.units) / 10.0
-  target = F64(note.hertz.units)
-  expect target * (2.0).pow((cents - 0.050001) / 1200.0) <= F64(estimate.units)
-  expect F64(estimate.units) <= target * (2.0).pow((cents + 0.050001) / 1200.0)
+  cents = F64(Reading { target, estimate }.report().cents.units) / 10.0
+  units = F64(target.hertz.units)
+  expect units * (2.0).pow((cents - 0.050001) / 1200.0) <= F64(estimate.units)
+  expect F64(estimate.units) <= units * (2.0).pow((cents + 0.050001) / 1200.0)
 }
 
-test "at 440, the built-in notes have the targets that their names give" {
-  note = each(Note.all)
-  expect notes.target_hertz(note.label, 0, notes.standard_a4) == note.hertz
+test "a pitch that's equally near two targets gets the lower, whichever comes first" {
+  (low, high) = (Target { note: "A2", hertz: 110 }, Target { note: "A4", hertz: 440 })
+  both = if each(true, false) { Targets { all: [low, high] } } else { Targets { all: [high, low] } }
+  expect both.lowest() == 110
+  expect both.reading_of(220).target == low and both.reading_of(220.0001).target == high
 }
