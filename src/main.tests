@@ -29,8 +29,8 @@ data File { field: Text = "violin", name: Text = "a.raw", bytes: List<u8> = tone
 
 fn tone(hertz: F64) -> List<u8> { Tone { hertz, seconds: 0.04 }.file() }
 
-// The boundary is fixed, so that a retry is the same request.
-fn upload(client: TestClient, class: Str, files: [File]) -> Reply {
+// The boundary is fixed, so that a retry is the same request. Each of `a4` is an `a4_hz` field.
+fn upload(client: TestClient, class: Str, files: [File], a4: [Str] = []) -> Reply {
   part = "--boundary\r\ncontent-disposition: form-data; name="
   var body = concat(["{part}\"class\"\r\n\r\n{class}\r\n"])
   for file in files {
@@ -39,6 +39,7 @@ fn upload(client: TestClient, class: Str, files: [File]) -> Reply {
     body.extend("\r\n")
   }
 
+  for value in a4 { body.extend("{part}\"a4_hz\"\r\n\r\n{value}\r\n") }
   body.extend("--boundary--\r\n")
   client.with_header("content-type", "multipart/form-data; boundary=boundary")
     .call_with_bytes("POST", "/recordings", body)
@@ -418,6 +419,77 @@ test "when accounts upload at once, each recording shows its own cents, in JSON 
         expect listed.json_at("recordings.{at}.reading")
           == "\{\"note\":\"A4\",\"target_hz\":440.0000,\"estimate_hz\":{row.estimate_hz},\"cents\":{row.cents}}"
       }
+    }
+  })
+}
+
+fn sine(field: Str, hertz: F64) -> File { File { field, bytes: sounds.sines([(hertz, 6_000.0)]) } }
+
+// Waits for all of the client's answers, and gives each as its note, target and cents, or its
+// reason.
+fn answers(client: TestClient) -> List<Text> {
+  expect becomes_true(1m, () => count_with(client, "waiting") == 0)
+  csv.decode<SheetRow>(client.get("/readings.csv").body, ',').map(row => {
+    if row.reason == "" { "{row.note} {row.target_hz} {row.cents}" } else { row.reason }
+  })
+}
+
+test "a4_hz applies to every file in its form, and is 440 if it's missing or empty" with scenarios {
+  with_server(() => {
+    ann = sign_up("ann")
+    files = [sine("violin", 442.0), sine("violin", 440.0), sine("cello", 65.7037)]
+    expect upload(ann, "", files, a4: ["442"]).body.count(`"a4_hz":442.0,`) == 3
+    expect upload(ann, "", files[..1]).json_at("recordings.0.a4_hz") == "440.0"
+    expect upload(ann, "", files[..1], a4: [""]).json_at("recordings.0.a4_hz") == "440.0"
+    expect answers(ann) == [
+      "A4 442.0000 0.0", "A4 442.0000 -7.9", "C2 65.7037 0.0", "A4 440.0000 7.9", "A4 440.0000 7.9",
+    ]
+
+    listed = ann.get("/recordings")
+    expect List.filled_by(5, i => listed.json_at("recordings.{i}.a4_hz"))
+      == ["442.0", "442.0", "442.0", "440.0", "440.0"]
+  })
+}
+
+test "a4_hz is the sheet's last column, in a rejected row too" with scenarios {
+  with_server(() => {
+    ann = sign_up("ann")
+    _ = upload(ann, "", [sine("violin", 415.3), File { bytes: [] }], a4: ["415.3"])
+    wait(1s)
+    lines = ann.get("/readings.csv").body.lines().map(line => Text(line))
+    expect lines[0].ends_with(",cents,reason,a4_hz")
+    expect lines[1].ends_with(",0.0,,415.3") and lines[2].ends_with(",bad_header,415.3")
+  })
+}
+
+test "the nearest note, the range and the shortest recording all follow a4_hz" with scenarios {
+  with_server(() => {
+    (baroque, modern) = (sign_up("baroque"), sign_up("modern"))
+    files = [sine("violin", 161.0), sine("violin", 720.0), sine("violin", 350.0)]
+    _ = upload(baroque, "", files, a4: ["415"])
+    _ = upload(modern, "", files)
+    expect answers(baroque) == ["G3 184.8615 -239.3", "out_of_range", "A4 415.0000 -294.9"]
+    expect answers(modern) == ["out_of_range", "E5 659.2551 152.6", "D4 293.6648 303.8"]
+
+    (a4, enough) = each(("415", 478), ("440", 451))
+    cut = [enough - 1, enough].map(count => File { bytes: files[2].bytes[..8 + 2 * count] })
+    reply = upload(baroque, "", cut, a4: [a4])
+    expect reply.text_at("recordings.0.reason") == "too_short"
+    expect reply.text_at("recordings.1.status") == "waiting"
+  })
+}
+
+test "a form with a bad a4_hz, or two, is refused whole" with scenarios {
+  with_server(() => {
+    ann = sign_up("ann")
+    for values in ["389.9", "470.1", "442.25", "442,5", "high", "442&442", "442&", "&"] {
+      reply = upload(ann, "", [File {}, File {}], a4: values.split('&').list())
+      expect reply.status() == 400 and reply.text_at("error") == "bad_a4"
+    }
+
+    expect ann.get("/recordings").int_at("recordings.size") == 0
+    for (sent, shown) in [("390", "390.0"), ("415.3", "415.3"), ("470.0", "470.0")] {
+      expect upload(ann, "", [File {}], a4: [sent]).json_at("recordings.0.a4_hz") == shown
     }
   })
 }

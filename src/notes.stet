@@ -10,6 +10,12 @@ pub type A4 = Tenths where 390 <= it <= 470
 pub type Tenths = Decimal(1)
 pub const standard_a4: A4 = 440
 
+// Takes only plain digits, with at most one after the point.
+pub fn read_a4(text: Str) -> A4? {
+  a4 = try A4.of(try Tenths.read(text))
+  if "{a4}" == text or "{a4}" == "{text}.0" { a4 } else { none }
+}
+
 // How far a string is meant to be from equal temperament.
 pub type Offset = Cents where -30 <= it <= 30, "must be from -30 to 30"
 

@@ -37,3 +37,15 @@ test "floating point doesn't round a target the wrong way" {
   expect target_hertz("D2", -28.6, 418.8) == 68.7340  // 68.733950000003
   expect target_hertz("G2", 9.9, 431.2) == 96.5897    // 96.589650000007
 }
+
+test "each A4 from 390 to 470 is read, with or without its decimal" {
+  for whole in 380..=480 {
+    expect read_a4("{whole}") == read_a4("{whole}.0")
+    for tenth in 0..10 {
+      units = 10 * whole + tenth
+      expect read_a4("{whole}.{tenth}")?.units == if 3_900 <= units <= 4_700 { units } else { none }
+    }
+  }
+
+  expect read_a4(each("442.25", "442.50", "442.", "442,5", "+442", " 442", "4.42e2", "")) is none
+}

@@ -62,6 +62,7 @@ pub fn RecordingV1.upgraded(take self) -> Recording {
     name: @name,
     class: @class,
     tuning: @tuning.name,
+    a4: 440,
     bytes: @bytes,
     uploaded_at: @uploaded_at,
     progress,

@@ -28,6 +28,7 @@ test "a built-in tuning at 440 has the targets that it always had, as a waiting 
     name: "a.raw",
     class: "Year 5",
     tuning: tuning.name,
+    a4: 440,
     bytes: 8,
     uploaded_at: Moment.epoch(),
     progress: :waiting(at_440(built_in)),

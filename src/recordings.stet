@@ -3,6 +3,7 @@ import json { Json }
 import server/http { Request, Response, SignedIn }
 import server/verbs { Verbs }
 import ./access
+import ./notes { A4 }
 import ./state { ClassName, database, Recording }
 import ./targets { Report }
 
@@ -18,6 +19,7 @@ pub data View {
   name: Text,
   class: Text?,
   tuning: Text,
+  a4_hz: A4,
   uploaded_at: Moment,
   status: Text,
   reading: Report?,
@@ -27,6 +29,8 @@ pub data View {
 pub View is Json
 
 pub fn view_of(id: Str, recording: Recording) -> View {
+  claim result.tuning == recording.tuning and result.a4_hz == recording.a4
+
   // Only a measured recording shows a pitch, and it's the one that was saved.
   claim (result.reading is not none) == (recording.progress is :answered(:measured(_)))
   claim if recording.progress is :answered(:measured(saved)) and result.reading is some(shown) {
@@ -35,12 +39,13 @@ pub fn view_of(id: Str, recording: Recording) -> View {
       and shown.note == saved.target.note
   }
 
-  Recording { name, class, tuning, uploaded_at, progress, .. } = recording
+  Recording { name, class, tuning, a4, uploaded_at, progress, .. } = recording
   waiting = View {
     id,
     name,
     class,
     tuning,
+    a4_hz: a4,
     uploaded_at,
     status: "waiting",
     reading: none,

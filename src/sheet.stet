@@ -13,7 +13,7 @@ data Wanted is http.Query { class: ClassName? }
 
 const header: List<Text> = [
   "class", "name", "tuning", "uploaded_at", "status", "note", "target_hz", "estimate_hz", "cents",
-  "reason",
+  "reason", "a4_hz",
 ]
 
 fn download(caller: SignedIn<Text>, request: Request, wanted: Wanted) -> Response {
@@ -38,6 +38,10 @@ fn cells_of(view: View) -> List<Text> {
   // Each figure is the reading's own, under its heading. A row with no reading has none.
   claim result.size == header.size
   claim every column in 0..header.size {
+    header[column] != "a4_hz" or result[column] == "{view.a4_hz}"
+  }
+
+  claim every column in 0..header.size {
     match view.reading {
       some(shown) => (header[column] != "note" or result[column] == shown.note)
         and (header[column] != "target_hz" or result[column] == "{shown.target_hz}")
@@ -60,5 +64,5 @@ fn cells_of(view: View) -> List<Text> {
     none => ["", "", "", ""]
   }
 
-  about + reading + [view.reason else ""]
+  about + reading + [view.reason else "", "{view.a4_hz}"]
 }

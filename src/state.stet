@@ -5,6 +5,7 @@ import server/saved_state { Tx }
 import server/store
 import ./access { Viewer }
 import ./analysis { Outcome }
+import ./notes { A4 }
 import ./old_rows { RecordingV1 }
 import ./targets { Targets }
 
@@ -20,6 +21,7 @@ pub data Recording {
   name: FileName,
   class: ClassName?,
   tuning: Text,
+  a4: A4 = 440,
   bytes: Size,
   uploaded_at: Moment,
   progress: Progress,

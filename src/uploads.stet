@@ -8,7 +8,7 @@ import server/slots
 import server/verbs { Verbs }
 import ./access
 import ./analysis
-import ./notes
+import ./notes { A4 }
 import ./raw
 import ./recordings { View }
 import ./state { ClassName, database, FileName, Progress, Recording, State }
@@ -38,12 +38,25 @@ fn class_of(form: multipart.Form) -> ClassName? {
   error.check_field("class", ClassName.of(name), "must have at most 100 bytes")
 }
 
-fn targets_named(name: Str) -> Targets {
+fn a4_of(form: multipart.Form) -> A4 {
+  a4 = match form.fields.get_all("a4_hz") {
+    [] | [""] => some(notes.standard_a4)
+    [text] => notes.read_a4(text)
+    else => none
+  }
+
+  a4 else fail error.bad_request(
+    "A form may have one a4_hz, from 390 to 470 with at most one decimal.",
+    code: "bad_a4",
+  )
+}
+
+fn targets_named(name: Str, a4: A4) -> Targets {
   built_in = BuiltIn.from_name(name) else fail error.bad_request(
     "A file's field must be named for a tuning, such as violin.",
     code: "unknown_tuning",
   )
-  built_in.tuning().targets(notes.standard_a4)
+  built_in.tuning().targets(a4)
 }
 
 // Fails at a mistake in the form. A mistake in the file only rejects that recording, so that one
@@ -51,10 +64,11 @@ fn targets_named(name: Str) -> Targets {
 fn recording_of(
   file: multipart.UploadedFile,
   targets: Targets,
+  a4: A4,
   class: ClassName?,
   now: Moment,
 ) -> Recording {
-  claim if succeeds { result.tuning == file.header.field_name }
+  claim if succeeds { result.tuning == file.header.field_name and result.a4 == a4 }
 
   // Only a file that's fit to analyze waits, and a short one is rejected here and now.
   claim if succeeds and raw.is_well_formed(file.content) {
@@ -81,7 +95,7 @@ fn recording_of(
     progress = :answered(:rejected(reason))
   }
 
-  Recording { name, class, tuning: file.header.field_name, bytes, uploaded_at: now, progress }
+  Recording { name, class, tuning: file.header.field_name, a4, bytes, uploaded_at: now, progress }
 }
 
 // The store saves changes in the order that they come, and the largest form takes it most of a
@@ -109,12 +123,12 @@ fn upload(
 fn save(caller: SignedIn<Text>, request: Request, form: multipart.Form) -> Response {
   // Each recording is saved as it was screened, with its own file.
   claim before State.save_upload(_, _, _, saved, audio) {
-    any recording_of(its_file, _, _, _) returned screened {
+    any recording_of(its_file, _, _, _, _) returned screened {
       screened == saved and audio == its_file.content
     }
   }
 
-  class = class_of(form)
+  (class, a4) = (class_of(form), a4_of(form))
   if form.files.is_empty() { fail error.bad_request("The form has no recordings.") }
 
   database.write(request, caller, (state, tx) => {
@@ -125,7 +139,8 @@ fn save(caller: SignedIn<Text>, request: Request, form: multipart.Form) -> Respo
       invariant state.keeps_audio_since(before, viewer)
 
       id = tx.new_id()
-      recording = recording_of(file, targets_named(file.header.field_name), class, tx.now)
+      targets = targets_named(file.header.field_name, a4)
+      recording = recording_of(file, targets, a4, class, tx.now)
       views.push(recordings.view_of(id, recording))
       state.save_upload(viewer, id, recording, file.content)
     }
