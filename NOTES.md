@@ -55,6 +55,8 @@ None.
   would cost strings with a weak fundamental. A stiff string's harmonics are a little sharp, so it
   reads above its fundamental: about 3 cents on synthesized guitar strings with an inharmonicity of
   0.0001, and 8 or more for one in twenty.
+- A recording of under 82 samples, which only a high tuning lets through, is analyzed at four times
+  its rate.
 - The whole recording is analyzed as one note, so a pitch that drifts is given as its average.
 - The estimate is timed over several periods if it can be, but stays within about 3% of the chosen
   peak's pitch.

@@ -19,6 +19,12 @@ pub type Outcome = measured(Reading) | rejected(Rejection)
 // Under this, a recording is about as much noise as tone.
 const min_correlation = 0.7
 
+// A high target at a low rate has a period of only 8 samples. So a recording with under 82 samples
+// is oversampled, and a search covers at least 200 lags. A violin at 440 needs 82 and 205 at the
+// lowest rate, so neither changes a built-in tuning's answers.
+const min_plain_samples = 82
+const min_lags = 200
+
 // Returns the header of a file that's fit to analyze. It's quick, so an upload can call it.
 pub fn screen(file: [u8], targets: Targets) -> Header {
   claim succeeds == (raw.is_well_formed(file) and has_two_periods(file, targets))
@@ -67,28 +73,31 @@ pub fn analyze(file: [u8], targets: Targets, ratio: Ratio) -> Outcome {
   }
 
   // Any other file gets the answer that its own curve gives.
-  claim before correlation.autocorrelate(samples, _) { raw.are_samples_of(samples, file) }
+  claim before correlation.autocorrelate(samples, _, _) { raw.are_samples_of(samples, file) }
   claim if raw.is_well_formed(file) and has_two_periods(file, targets) {
-    any correlation.autocorrelate(_, _) returned curve {
-      is_long_enough(curve.size - peaks.reach, file, targets)
-        and result == outcome_of_curve(curve, raw.stated_rate(file), targets, ratio)
+    any correlation.autocorrelate(_, _, steps) returned curve {
+      steps == (if file.size < 8 + 2 * 82 { 4 } else { 1 })
+        and is_long_enough(curve.size - peaks.reach, steps, file, targets)
+        and result == outcome_of_curve(curve, steps * raw.stated_rate(file), targets, ratio)
     }
   }
 
   header = screen(file, targets) catch reason { return :rejected(reason) }
   samples = raw.read_samples(file)
+  steps: u8 = if samples.size < min_plain_samples { 4 } else { 1 }
 
   // A string may be an octave flat, and the hill at twice that period ends before five of the
   // note's. Any two stretches look alike if they're short, so a quarter always has to overlap.
-  lags = min(periods(5, targets, header.rate), samples.size * 3 / 4)
-  curve = correlation.autocorrelate(samples, lags + peaks.reach)
-  outcome_of_curve(curve, header.rate, targets, ratio)
+  wanted = max(periods(5, targets, header.rate), min_lags)
+  lags = min(wanted * steps, samples.size * steps * 3 / 4)
+  curve = correlation.autocorrelate(samples, lags + peaks.reach, steps)
+  outcome_of_curve(curve, header.rate * steps, targets, ratio)
 }
 
 // The search covers five periods of each target, or three quarters of the file.
-spec fn is_long_enough(lags: Int, file: [u8], targets: Targets) -> Bool {
-  lags >= (file.size - 8) / 2 * 3 / 4 or every target in targets.all {
-    lags * target.hertz.units >= 5 * 10_000 * raw.stated_rate(file)
+spec fn is_long_enough(lags: Int, steps: Int, file: [u8], targets: Targets) -> Bool {
+  lags >= (file.size - 8) / 2 * steps * 3 / 4 or every target in targets.all {
+    lags * target.hertz.units >= 5 * 10_000 * steps * raw.stated_rate(file)
   }
 }
 

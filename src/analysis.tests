@@ -465,3 +465,94 @@ test "any samples get an answer" (pattern: List<i16>, repeats: u8, padding: u8) 
     expect 169.6 <= reading.report().estimate_hz <= 761.7
   }
 }
+
+// The rest are about README.md's accuracy, for any target that a tuning can have.
+fn targets_at(pitches: [F64]) -> Targets {
+  Targets {
+    all: pitches.map(hertz => targets.Target {
+      note: "{hertz}",
+      hertz: notes.ExactHertz.from_float(hertz, :half_even) else panic("it's finite"),
+    }),
+  }
+}
+
+const lowest_target = 26.89
+const highest_target = 956.4309
+
+// One of `count` + 1 pitches, at equal intervals from `low` to `high`.
+fn pitch_between(low: F64, high: F64, step: Int, count: Int) -> F64 {
+  (low * (high / low).pow(F64(step) / F64(count)) * 1e4).round() / 1e4
+}
+
+fn expect_accuracy(tone: Tone, pitches: [F64], within_cents: F64) {
+  expect analyze(tone.file(), targets_at(pitches), peaks.default_ratio) is :measured(reading)
+    and (1_200.0 * (F64(reading.estimate.units) / 1e4 / tone.hertz).log2()).abs() <= within_cents
+}
+
+test "a clean tone is measured to 0.2 cents at any target, alone or with the furthest from it" {
+  set_time_limit(120s)
+  rate = each(8_000, 44_100)
+  for seed in 0..=40 {
+    target = pitch_between(lowest_target, highest_target, seed, 40)
+    for off in [0.87, 1.0, 1.15] {
+      tone = Tone { hertz: target * off, rate, seconds: 0.3, seed }
+      expect_accuracy(tone, [target], 0.2)
+      if seed % 4 == 0 {
+        expect_accuracy(tone, [highest_target, target, lowest_target], 0.2)
+      }
+    }
+  }
+}
+
+// Its fourth harmonic is just under the recorder's cutoff, where five periods are too few to time.
+test "a high string at the lowest rate is measured to 0.2 cents" {
+  for seed in 0..=200 {
+    hertz = pitch_between(860.0, 900.0, seed, 200)
+    expect_accuracy(Tone { hertz, seconds: 0.3, seed }, [880.0], 0.2)
+  }
+}
+
+// The shortest has 17 samples.
+test "two periods of any target are measured to 3 cents, and a sample less is too short" {
+  set_time_limit(120s)
+  rate = each(8_000, 11_025, 44_100)
+  for seed in 0..=400 {
+    hertz = pitch_between(lowest_target, highest_target, seed, 400)
+    tone = Tone { hertz, rate, seconds: 2.0 / hertz, seed }
+    expect_accuracy(tone, [hertz], 3.0)
+
+    file = tone.file()
+    expect analyze(file[..file.size - 2], targets_at([hertz]), 0.95) == :rejected(:too_short)
+  }
+}
+
+test "the highest strings are measured to 3 cents at every length, oversampled or not" {
+  hertz = each(850.0, 880.0, 895.0, highest_target, 1_100.0)
+  for count in 19..=100 {
+    tone = Tone { hertz, seconds: (F64(count) - 0.5) / 8_000.0, seed: count }
+    expect_accuracy(tone, [850.0, highest_target], 3.0)
+  }
+}
+
+test "oversampling doesn't give a pitch to a moment of silence, hiss or a click" {
+  at = each(0, 1, 8, 16)
+  for count in 17..=82 {
+    var click = List<i16>.filled(count, 0)
+    expect analyze(sounds.file_of(8_000, click), targets_at([highest_target]), 0.95)
+      == :rejected(:no_pitch)
+
+    click[at] = 32_767
+    hiss = Tone { hertz: 0.0, harmonics: [], noise: 1.0, seed: count }.samples()
+    for samples in [click[..], hiss[..count]] {
+      expect analyze(sounds.file_of(8_000, samples), targets_at([highest_target]), 0.95)
+        is :rejected(_)
+    }
+  }
+}
+
+test "any few samples get an answer at the highest target" (start: [i16; 17], rest: List<i16>) {
+  file = sounds.file_of(8_000, start[..] + rest)
+  if analyze(file, targets_at([highest_target]), 0.95) is :measured(reading) {
+    expect 827.8 <= reading.estimate <= 1_105.1
+  }
+}

@@ -1,19 +1,22 @@
 // A recording's autocorrelation, by the fast Fourier transform.
 import math { tau }
+import ./interpolation
 
 pub type Correlation = F64 where -1.0 <= it <= 1.0
 
-// Returns how alike the recording is to itself at each lag below `lags`.
+// Returns how alike the recording is to itself at each lag below `lags`. There are `steps` lags to
+// a sample.
 //
 // Each sum of products is divided by the energies of the two stretches that it compares. So a tone
 // scores 1 at its period even if it's dying away, or if the recording is only two periods long.
-pub fn autocorrelate(samples: [i16], lags: Size) -> List<Correlation> {
-  require 1 <= lags <= samples.size
+pub fn autocorrelate(samples: [i16], lags: Size, steps: u8 = 1) -> List<Correlation> {
+  proved require 1 <= lags <= samples.size * steps
   claim result.size == lags
 
   // A recorder's constant offset would otherwise be alike at every lag.
   mean = F64(samples.sum(sample => Int(sample))) / F64(samples.size)
-  signal = samples.map(sample => F64(sample) - mean)
+  var signal = samples.map(sample => F64(sample) - mean)
+  if steps > 1 { signal = interpolation.oversample(signal, steps) }
 
   products = lagged_products(signal, lags)
   energy = math.dot(signal, signal)

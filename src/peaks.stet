@@ -1,9 +1,9 @@
 // Finds the peaks of an autocorrelation, and chooses the one that's the string's period.
-import math { pi }
 import ./correlation { Correlation }
+import ./interpolation { interpolate, Position }
 
 // These are exact, so that the rule about octaves doesn't hang on how floats round.
-pub type Lag = Decimal(6) where 1 <= it <= 1_000_000  // in samples
+pub type Lag = Position where 1 <= it <= 1_000_000  // in samples
 pub type Height = Decimal(6) where 0 <= it <= 1_000
 
 // Whatever repeats after one period also repeats after two, so a clean tone correlates as well at
@@ -154,7 +154,7 @@ pub spec fn could_rival(correlation: F64, chosen: Peak, ratio: Ratio) -> Bool {
 
 // Placing a peak between two lags reads this many on each side, so `find` doesn't search the last
 // of a curve.
-pub const reach = 16
+pub const reach = interpolation.reach
 
 // Returns a peak for each whole hill that rises above the floor, apart from the one at lag 0.
 // Taking one from each hill passes over the ripples that noise leaves on it.
@@ -283,18 +283,3 @@ fn peak_near(curve: [Correlation], top: Int) -> Peak {
 }
 
 fn in_samples(lag: Lag) -> F64 { F64(lag.units) / 1e6 }
-
-// Returns the curve's value between its lags, by a windowed sinc.
-fn interpolate(curve: [Correlation], lag: Lag) -> F64 {
-  below = lag.to_int(:down)
-  var total = 0.0, weights = 0.0
-  for at in below - reach + 1..=below + reach {
-    angle = pi * (in_samples(lag) - F64(at))
-    sinc = if angle == 0.0 { 1.0 } else { angle.sin() / angle }
-    weight = sinc * (angle / F64(2 * reach)).cos().powi(4)
-    total += weight * curve[at.abs()]  // The curve is the same on both sides of lag 0.
-    weights += weight
-  }
-
-  total / weights
-}

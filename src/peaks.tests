@@ -1,3 +1,5 @@
+import math { pi }
+
 fn peak(lag: Lag, height: Height) -> Peak { Peak { lag, correlation: 1.0, height } }
 
 test "peaks an octave apart are ambiguous at the ratio, and clear just under it" {
