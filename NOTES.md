@@ -2,7 +2,10 @@
 
 ## Open questions
 
-None.
+- May the built-in tunings at 440 be timed as all the others are? In hiss, their lowest strings can
+  miss README.md's half a cent: a bass's E did so for one synthesized string in twenty, by up to 0.3
+  more. The better timing that other tunings get would mend that, but it changes estimates, which
+  rule 12 forbids. So they don't get it, and nor does a saved tuning with just the same targets.
 
 ## What must always hold
 

@@ -4,6 +4,7 @@ import ./notes { Hertz }
 import ./peaks { Peak, Ratio }
 import ./raw { Header, SampleRate }
 import ./targets { Reading, Targets }
+import ./tunings
 
 pub type Rejection =
   | bad_header
@@ -109,6 +110,7 @@ fn outcome_of_curve(
 ) -> Outcome {
   spec tops = peaks.find(curve)
   spec lifted_tops = peaks.find(curve, 0.4)
+  spec timed_tops = peaks_to_time(tops, curve, targets)
   spec two_periods = (2 * 10_000 * rate).ceil_div(targets.lowest().units)
 
   // A reading comes from the curve's highest peak, and only if that has no rival.
@@ -116,7 +118,7 @@ fn outcome_of_curve(
     peaks.choose(tops, ratio) is :clear(chosen)
       and peaks.is_unrivaled(chosen, tops, curve, two_periods, ratio)
       and peaks.stands_out(chosen, lifted_tops, ratio)
-      and is_timed_from(reading.estimate, chosen, tops, rate)
+      and is_timed_from(reading.estimate, chosen, timed_tops, rate)
       and targets.is_nearest(reading.target, reading.estimate)
   }
 
@@ -142,11 +144,13 @@ fn outcome_of_curve(
     :clear(chosen) => if chosen.correlation >= 0.7 and chosen.lag.units / 1_000_000 <= two_periods {
       result is :measured(_)
         or (result == :rejected(:no_pitch)
-          and 2 * frequency(chosen, tops, rate).units < targets.lowest().units)
+          and 2 * frequency(chosen, timed_tops, rate).units < targets.lowest().units)
         or (result == :rejected(:out_of_range)
-          and 2 * frequency(chosen, tops, rate).units >= targets.lowest().units
-          and not targets.spans(frequency(chosen, tops, rate))
-          and not (-250 <= targets.reading_of(frequency(chosen, tops, rate)).report().cents <= 250)
+          and 2 * frequency(chosen, timed_tops, rate).units >= targets.lowest().units
+          and not targets.spans(frequency(chosen, timed_tops, rate))
+          and not (-250
+            <= targets.reading_of(frequency(chosen, timed_tops, rate)).report().cents
+            <= 250)
           and peaks.is_unrivaled(chosen, tops, curve, two_periods, ratio)
           and peaks.stands_out(chosen, lifted_tops, ratio))
         or (result == :rejected(:ambiguous)
@@ -170,10 +174,20 @@ fn outcome_of_curve(
     :clear(peak) if not could_be_a_string(peak, longest) => :rejected(:no_pitch)
     :clear(peak) if peaks.is_in_doubt(peak, found, curve, longest, ratio) => :rejected(:ambiguous)
     :clear(peak) if peaks.has_hidden_rival(peak, curve, ratio) => :rejected(:ambiguous)
-    :clear(peak) => outcome_of_estimate(frequency(peak, found, rate), targets)
+    :clear(peak) => {
+      estimate = frequency(peak, peaks_to_time(found, curve, targets), rate)
+      outcome_of_estimate(estimate, targets)
+    }
     :no_peak => :rejected(:no_pitch)
     :ambiguous => :rejected(:ambiguous)
   }
+}
+
+// A built-in tuning at 440 has to give the answers that it always has, so its peaks aren't
+// centered.
+fn peaks_to_time(found: [Peak], curve: [Correlation], targets: Targets) -> List<Peak> {
+  if tunings.are_built_in_at_440(targets) { return copy found }
+  found.map(peak => peaks.centered(peak, curve))
 }
 
 // A peak's lag only shows roughly whether it's too low, so the estimate settles that.

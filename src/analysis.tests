@@ -556,3 +556,45 @@ test "any few samples get an answer at the highest target" (start: [i16; 17], re
     expect 827.8 <= reading.estimate <= 1_105.1
   }
 }
+
+fn dying_in_hiss(hertz: F64, rate: Int, seed: Int) -> Tone {
+  Tone { hertz, rate, seconds: 0.5, noise: 0.05, decay: 3.0, seed }
+}
+
+// Hiss moves a low string's peaks the most, so most of these are low.
+test "a string that dies away in hiss is measured to half a cent at any target" {
+  set_time_limit(120s)
+  rate = each(8_000, 22_050)
+  (low, high) = each((lowest_target, 60.0), (60.0, highest_target))
+  for seed in 0..=100 {
+    hertz = pitch_between(low, high, seed, 100)
+    expect_accuracy(dying_in_hiss(hertz, rate, seed), [hertz], 0.5)
+  }
+}
+
+// The release before saved tunings gave these, for the lowest string in hiss, and for the highest
+// in the shortest recording.
+table earlier_estimates(tuning: BuiltIn) -> (Hertz, Hertz) {
+  :violin        => (196.0120, 659.2230)
+  :viola         => (130.8119, 439.9962)
+  :cello         => (65.4038, 219.9999)
+  :bass          => (41.2025, 97.9989)
+  :guitar        => (82.4068, 329.6274)
+  :guitar_drop_d => (73.4204, 329.6275)
+}
+
+test "a built-in tuning at 440 gives the estimates that it always has, to the last place" {
+  tuning = each(BuiltIn.all)
+  (low, high) = (hertz_of(tuning.notes[0]), hertz_of(tuning.notes[tuning.notes.size - 1]))
+  expect outcome_of(dying_in_hiss(low, 44_100, 1), tuning) is :measured(hissy)
+    and outcome_of(Tone { hertz: high, seconds: 2.0 / low }, tuning) is :measured(short)
+    and (hissy.estimate, short.estimate) == earlier_estimates(tuning)
+}
+
+// README.md gives this limit.
+test "in hiss, the built-in bass's E at 440 is measured only to 0.8 cents" {
+  set_time_limit(120s)
+  for seed in 0..200 {
+    expect_estimate(dying_in_hiss(41.2034, 8_000, seed), :bass, 0.8)
+  }
+}

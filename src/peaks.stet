@@ -282,4 +282,22 @@ fn peak_near(curve: [Correlation], top: Int) -> Peak {
   }
 }
 
+// A low string's hill is so broad that hiss can put its top a cent out. This moves the peak to
+// midway between the hill's sides, which are steeper. The more hiss there is, the lower it looks,
+// so a clean or narrow peak stays where it is.
+pub fn centered(peak: Peak, curve: [Correlation]) -> Peak {
+  claim identical(result, Peak { ..peak, lag: result.lag })
+
+  level = max(peak.correlation - (1.0 - peak.correlation) / 2.0, 0.0)
+  top = peak.lag.to_int(:half_even)
+  left = curve[..top].find_last_where(value => value <= level) else return peak
+  right = top + (curve[top..].find_where(value => value <= level) else return peak)
+  if right - left < 4 or right == top { return peak }
+
+  from = F64(left) + (level - curve[left]) / (curve[left + 1] - curve[left])
+  to = F64(right) - (level - curve[right]) / (curve[right - 1] - curve[right])
+  middle = Position.from_float((from + to) / 2.0, :half_even) else panic("both sides slope")
+  Peak { ..peak, lag: middle }
+}
+
 fn in_samples(lag: Lag) -> F64 { F64(lag.units) / 1e6 }
