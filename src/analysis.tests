@@ -552,8 +552,9 @@ test "oversampling doesn't give a pitch to a moment of silence, hiss or a click"
 
 test "any few samples get an answer at the highest target" (start: [i16; 17], rest: List<i16>) {
   file = sounds.file_of(8_000, start[..] + rest)
-  if analyze(file, targets_at([highest_target]), 0.95) is :measured(reading) {
-    expect 827.8 <= reading.estimate <= 1_105.1
+  match analyze(file, targets_at([highest_target]), 0.95) {
+    :measured(reading) => expect 827.8 <= reading.estimate <= 1_105.1
+    :rejected(reason) => expect reason is :no_pitch | :ambiguous | :out_of_range
   }
 }
 
