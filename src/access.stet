@@ -1,11 +1,12 @@
-// Who may do what: a member may do anything with their own recordings, and nothing with anyone
-// else's. Handlers look inside rows only through these functions.
+// Who may do what: a member may do anything with their own recordings and tunings, and nothing with
+// anyone else's. Handlers look inside rows only through these functions.
 import error
 import server/http
 import server/private_rows { Private, Reader }
 import server/saved_state { Operator, Tx }
 import ./state { Audio, ClassName, Progress, Recording, State }
 import ./targets { Targets }
+import ./tunings { Tuning }
 
 // Who is asking. The field is private, so that handlers can't read a row themselves.
 pub check Viewer { reader: Reader }
@@ -50,6 +51,19 @@ pub fn recording(state: State, viewer: Viewer, id: Str) -> Recording {
 
   stored = error.found(state.recordings.get(viewer.key(id)))
   error.found(read_recording(viewer, stored))
+}
+
+pub fn read_tuning(viewer: Viewer, stored: Private<Tuning>) -> Tuning? {
+  claim (result is not none) == (stored.owner == viewer.reader.owner)
+
+  stored.read(viewer.reader)
+}
+
+// Returns the one that the viewer has saved under this name.
+pub fn saved_tuning(state: State, viewer: Viewer, name: Str) -> Tuning? {
+  claim result == state.tunings.row((viewer.reader.owner, name))?.read(viewer.reader)
+
+  read_tuning(viewer, try state.tunings.get(viewer.key(name)))
 }
 
 // Returns what the analysis needs, or none if the recording is no longer waiting. This reads any

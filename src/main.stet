@@ -14,6 +14,7 @@ import server/saved_state_disk
 import server/slots
 import ./access
 import ./accounts
+import ./my_tunings
 import ./peaks
 import ./privacy
 import ./queue { Analyses, Queued }
@@ -22,7 +23,7 @@ import ./sheet
 import ./state { database }
 import ./uploads
 
-// A saved recording can only be read for its owner, or to be analyzed. That takes this claim and
+// A saved row can only be read for its owner, or to be analyzed. That takes this claim and
 // those in access.stet. It trusts sign-in, and doesn't hide keys, counts or indexes.
 claim never uses private_rows.read_as except [
   access.viewer_for,
@@ -35,6 +36,7 @@ claim never uses members.sign_up_by_name except [accounts.join]
 
 fn add_routes(edit router: http.Router<Text>, joining: accounts.Joining, analysis: queue.Settings) {
   accounts.add_routes(edit router, joining)
+  my_tunings.add_routes(edit router)
   recordings.add_routes(edit router)
   sheet.add_routes(edit router)
   uploads.add_routes(edit router)

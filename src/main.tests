@@ -494,10 +494,156 @@ test "a form with a bad a4_hz, or two, is refused whole" with scenarios {
   })
 }
 
-// The next three tests find each route by themselves.
+// `spelled` has the notes, with spaces between them.
+fn save_tuning(client: TestClient, name: Str, spelled: Str) -> Reply {
+  strings = spelled.words().map(note => json.object().put("note", note).finish())
+  client.put("/tunings/{name}", "\{\"strings\":[{strings.join(",")}]}")
+}
+
+const built_in_names = "violin viola cello bass guitar guitar_drop_d"
+
+fn tuning_names(client: TestClient) -> Text {
+  listed = client.get("/tunings")
+  List.filled_by(listed.int_at("tunings.size"), i => listed.text_at("tunings.{i}.name")).join(" ")
+}
+
+const pure_body = `{"strings":[{"note":"G3","offset":-3.9},{"note":"D4","offset":-2},{"note":"A4"},{"note":"E5","offset":2}]}`
+const pure_listed = `{"name":"pure","built_in":false,"strings":[{"note":"G3","offset":-3.9},{"note":"D4","offset":-2.0},{"note":"A4","offset":0.0},{"note":"E5","offset":2.0}]}`
+
+test "my tunings are listed by name after the built-in six, and outlast a restart" with scenarios {
+  with_server(() => {
+    ann = sign_up("ann")
+    expect save_tuning(ann, "half_down", "Eb2 Ab2 Db3 Gb3 Bb3 Eb4").status() == 200
+    expect save_tuning(ann, "ukulele", "G4 C4 E4 A4").status() == 200
+    expect save_tuning(ann, "bass5", "B0 E1 A1 D2 G2").status() == 200
+    kill()
+    start([])
+
+    expect tuning_names(ann) == "{built_in_names} bass5 half_down ukulele"
+    listed = ann.get("/tunings")
+    expect listed.json_at("tunings.0")
+      .starts_with(`{"name":"violin","built_in":true,"strings":[{"note":"G3","offset":0.0},`)
+    expect listed.json_at("tunings.8")
+      .starts_with(`{"name":"ukulele","built_in":false,"strings":[{"note":"G4","offset":0.0},`)
+
+    expect ann.delete("/tunings/half_down").status() == 204
+    expect ann.delete("/tunings/half_down").status() == 404
+    expect ann.delete("/tunings/violin").status() == 404
+    expect tuning_names(ann) == "{built_in_names} bass5 ukulele"
+  })
+}
+
+fn is_bad_tuning(reply: Reply, saying: Str) -> Bool {
+  reply.status() == 400
+    and reply.text_at("error") == "bad_tuning"
+    and reply.text_at("message").contains(saying)
+}
+
+test "a bad tuning is refused with what's wrong, and changes nothing" with scenarios {
+  with_server(() => {
+    ann = sign_up("ann")
+    expect ann.put("/tunings/pure", pure_body).body == pure_listed
+
+    twelve = "B0 C1 D1 E1 F1 G1 A1 B1 C2 D2 E2 A5"
+    for spelled in ["", "{twelve} F2"] {
+      expect is_bad_tuning(save_tuning(ann, "pure", spelled), "1 to 12")
+    }
+
+    for spelled in ["D#2 Eb2", "A4 D4 A4"] {
+      expect is_bad_tuning(save_tuning(ann, "pure", spelled), "same note")
+    }
+
+    for note in ["Bb0", "A#5", "Cb3", "H2", "g3"] {
+      expect is_bad_tuning(save_tuning(ann, "pure", note), "B0 to A5")
+    }
+
+    for offset in ["30.1", "-30.1", "1.25", "null", `"2"`, "1e999"] {
+      expect is_bad_tuning(ann.put("/tunings/pure", pure_body.replace("-3.9", offset)), "offset")
+    }
+
+    expect is_bad_tuning(ann.put("/tunings/pure", pure_body.replace("offset", "ofset")), "ofset")
+    for body in [
+      "",
+      "G3",
+      "\{}",
+      "[]",
+      `{"strings":null}`,
+      `{"strings":["G3"]}`,
+      `{"strings":[{}]}`,
+      `{"strings":[{"note":"G3","note":"A4"}]}`,
+      pure_listed,
+    ] {
+      expect is_bad_tuning(ann.put("/tunings/pure", body), "")
+    }
+
+    long = "a_1".repeat(14)
+    for name in [
+      "violin",
+      "class",
+      "a4_hz",
+      "Pure",
+      "5ths",
+      "_a",
+      "a-b",
+      "a%2Fb",
+      "%C3%A9",
+      long[..41],
+    ] {
+      expect is_bad_tuning(ann.put("/tunings/{name}", pure_body), "name")
+    }
+
+    expect tuning_names(ann) == "{built_in_names} pure"
+    expect ann.get("/tunings").json_at("tunings.6") == pure_listed
+
+    expect save_tuning(ann, long[..40], twelve).status() == 200
+    expect ann.put("/tunings/a", pure_body.replace("-3.9", "-30").replace(":2}", ":30.0}")).status()
+      == 200
+  })
+}
+
+test "of several that would be the 100th tuning, one is saved, and replacing still works"
+    with scenarios {
+  with_server(() => {
+    ann = sign_up("ann")
+    _ = ann.put("/tunings/pure", pure_body)
+    for i in 0..98 { _ = save_tuning(ann, "old{i}", "A4") }
+    statuses = tasks.map_index(3, i => save_tuning(ann, "new{i}", "A4").status())
+    expect statuses.sorted() == [200, 409, 409]
+    expect save_tuning(ann, "pure", "D4").status() == 200
+    expect ann.get("/tunings").int_at("tunings.size") == 106
+    expect save_tuning(sign_up("bo"), "new0", "A4").status() == 200
+  })
+}
+
+test "my tunings need sign-in, are mine alone, and go with my account" with scenarios {
+  with_server(() => {
+    (school, shop) = (sign_up("school"), sign_up("shop"))
+    saved = save_tuning(school, "half_down", "Eb2 Ab2 Db3 Gb3 Bb3 Eb4").body
+    expect anonymous().get("/tunings").status() == 401
+    expect save_tuning(anonymous(), "half_down", "A4").status() == 401
+    expect anonymous().delete("/tunings/half_down").status() == 401
+
+    expect tuning_names(shop) == built_in_names
+    deleted = shop.delete("/tunings/half_down")
+    expect deleted.status() == 404 and deleted.body == shop.delete("/tunings/nobodys").body
+    expect save_tuning(shop, "half_down", "Eb2").status() == 200
+    expect school.get("/tunings").json_at("tunings.6") == saved
+
+    _ = save_tuning(school, "the_heads_own", "A4")
+    expect count_files_containing("the_heads_own") > 0
+    expect school.delete("/me").status() == 204
+    expect tuning_names(sign_up("school")) == built_in_names
+    expect tuning_names(shop) == "{built_in_names} half_down"
+    wait(day * 2)
+    expect count_files_containing("the_heads_own") == 0
+  })
+}
+
+// The next four tests find each route by themselves.
 fn set_up_customer(name: Str) -> Customer {
   (owner, spare) = (sign_up(name), log_in(name))
   expect upload(owner, "{name}-strings", [File { name: "{name}.raw" }]).status() == 202
+  expect save_tuning(owner, "{name}_tuning", "G3 A4").status() == 200
   Customer { people: [owner], leavers: [(spare, spare.new_request("POST", "/logout", ""))] }
 }
 
@@ -520,6 +666,17 @@ test "nobody else can tell that Ann has uploaded a recording" with scenarios {
     _ = worlds.secretly(owner: ann, outsiders: [bo, anonymous()], () => upload(ann, "bo-strings", [
       File {},
     ]))
+  })
+}
+
+test "nobody else can tell that Ann has saved a tuning" with scenarios {
+  two_worlds.run(with_server, worlds => {
+    (ann, bo) = (set_up_customer("ann").people[0], set_up_customer("bo").people[0])
+    _ = worlds.secretly(
+      owner: ann,
+      outsiders: [bo, anonymous()],
+      () => save_tuning(ann, "bo_tuning", "D4"),
+    )
   })
 }
 

@@ -8,10 +8,12 @@ import ./analysis { Outcome }
 import ./notes { A4 }
 import ./old_rows { RecordingV1 }
 import ./targets { Targets }
+import ./tunings { Name, Tuning }
 
 // Each account's quotas.
 const max_recordings = 100_000
 const max_waiting_bytes = 1_000_000_000
+const max_tunings = 100
 
 pub type ClassName = Text where 1 <= it.size <= 100
 pub type FileName = Text where it.size <= 255
@@ -55,11 +57,13 @@ pub RecordingIndexes is store.Indexes<(Text, Text), Private<Recording>> {
   }
 }
 
-// A recording's key is its owner and its id. An owner is one account, such as a school or a shop.
+// A recording's key is its owner and its id, and a tuning's is its owner and its name. An owner is
+// one account, such as a school or a shop.
 pub type State {
   pub recordings: store.Table<(Text, Text), Private<Recording>, store.InMemory, RecordingIndexes> =
     store.Table(),
   pub audio: store.Table<(Text, Text), Private<Audio>, store.OnDisk> = store.Table(),
+  pub tunings: store.Table<(Text, Text), Private<Tuning>> = store.Table(),
 }
 
 pub State is store.Tables
@@ -113,10 +117,19 @@ pub fn State.remove_recording(edit self, key: (Text, Text)) {
   @audio.remove(key)
 }
 
-// Deletes a batch of a removed member's recordings, and returns whether there may be more. The
-// library calls it as that member. The batch is small because each may have megabytes of audio.
+pub fn State.save_tuning(edit self, viewer: Viewer, name: Name, tuning: Tuning) {
+  claim @tunings.row(viewer.key(name)) is some(stored)
+    and access.read_tuning(viewer, stored) == tuning
+
+  @tunings.put(viewer.key(name), Private(viewer.customer(), tuning))
+}
+
+// Deletes a removed member's tunings and a batch of their recordings, and returns whether there may
+// be more. The library calls it as that member. The batch is small because each may have megabytes
+// of audio.
 pub fn State.remove_member(edit self, edit tx: Tx, _member_id: Str) -> Bool {
-  State { recordings: _, audio: _ } = self  // A new table won't compile until it's listed here.
+  State { recordings: _, audio: _, tunings: _ } = self  // A new table has to be listed here.
+  for key in @tunings.all().under(tx.user_id).keys() { @tunings.remove(key) }
   batch = @recordings.all().under(tx.user_id).limit(20).keys()
   for key in batch { @remove_recording(key) }
   not batch.is_empty()
@@ -127,7 +140,7 @@ pub State is saved_state.Stored {
 
   // This runs after every change. If a rule is broken, nothing is saved.
   fn rules(before: State, after: State, edit tx: Tx) {
-    State { recordings, audio } = after  // A new table won't compile until it's listed here.
+    State { recordings, audio, tunings } = after  // A new table has to be listed here.
 
     only_own = recordings.all_changes(before.recordings, ((owner, _), _, _) => owner == tx.user_id)
       and audio.all_changes(before.audio, ((owner, _), _, _) => owner == tx.user_id)
@@ -142,6 +155,12 @@ pub State is saved_state.Stored {
     ) and audio.all_new_values(before.audio, row => row.owner, id => id == tx.user_id)
     kept_true_owner = tx.keeps_rule("a recording belongs to the member who uploaded it", true_owner)
     proved require kept_true_owner
+
+    own_tunings = tunings.all_changes(before.tunings, ((owner, _), _, _) => owner == tx.user_id)
+      and tunings.all_new_values(before.tunings, row => row.owner, id => id == tx.user_id)
+    kept_own_tunings =
+      tx.keeps_rule("a member can save or change only their own tunings", own_tunings)
+    proved require kept_own_tunings
 
     viewer = access.writer_for(tx)
     is_final = recordings.all_changes(before.recordings, (_, old_row, new_row) => {
@@ -185,6 +204,12 @@ pub State is saved_state.Stored {
       "an account has at most 1 GB waiting",
       recordings.sum_by(it => it.waiting_bytes, tx.user_id) <= max_waiting_bytes,
       message: "You have too much waiting to be analyzed. Try again when some is done.",
+    )
+
+    tx.guard_rule(
+      "an account has at most 100 tunings",
+      tunings.count_under(tx.user_id) <= max_tunings,
+      message: "You have 100 tunings, which is the most. Delete or replace one.",
     )
   }
 }

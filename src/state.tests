@@ -1,14 +1,16 @@
 // These tests break each rule in `State.rules` on purpose. The routes never do, so nothing else
 // would notice if a rule were weakened or removed.
 import ./sounds { at_440 }
+import ./tunings { BuiltIn }
 
 // Returns whether the rules let `user_id` make this edit, starting from a State in which Ann's
-// recording 0 is waiting, and her recording 9 was ambiguous.
+// recording 0 is waiting, her recording 9 was ambiguous, and she has a tuning named t0.
 fn is_allowed(user_id: Str, make_edit: fn(edit State)) -> Bool {
   var before = State {}
   add_recording(edit before, "ann", 0)
   add_recording(edit before, "ann", 9)
   reject(edit before, 9, :ambiguous)
+  add_tuning(edit before, "ann", 0)
   var after = copy before, tx = saved_state.fake_tx(user_id, Moment.epoch())
   make_edit(edit after)
   saved_state.run_rules(before, after, edit tx)
@@ -29,6 +31,10 @@ fn sample() -> Recording {
 fn add_recording(edit state: State, owner: Str, number: Int) {
   state.recordings.put((owner, "{number}"), Private(owner, sample()))
   state.audio.put((owner, "{number}"), Private(owner, Audio { bytes: [1] }))
+}
+
+fn add_tuning(edit state: State, owner: Str, number: Int) {
+  state.tunings.put((owner, "t{number}"), Private(owner, BuiltIn.violin.tuning()))
 }
 
 fn reject(edit state: State, number: Int, reason: analysis.Rejection) {
@@ -94,11 +100,29 @@ test "an account has at most 1 GB waiting" {
   expect allowed == (bytes == 1_000_000_000)
 }
 
-test "a removed member's recordings are deleted, and nobody else's are" {
+test "a member can save or change only their own tunings" {
+  expect is_allowed("ann", state => state.tunings.remove(("ann", "t0")))
+  expect is_allowed("bo", state => add_tuning(edit state, "bo", 0))
+  expect not is_allowed("bo", state => state.tunings.remove(("ann", "t0")))
+  expect not is_allowed("bo", state => add_tuning(edit state, "ann", 1))
+
+  anns = Private("ann", BuiltIn.violin.tuning())
+  expect not is_allowed("bo", state => state.tunings.put(("bo", "t0"), anns))
+}
+
+test "an account has at most 100 tunings" {
+  total = each(100, 101)
+  expect is_allowed("ann", state => for i in 1..total { add_tuning(edit state, "ann", i) })
+    == (total == 100)
+}
+
+test "a removed member's recordings and tunings are deleted, and nobody else's are" {
   var state = State {}, tx = saved_state.fake_tx("ann", Moment.epoch())
   for i in 0..50 { add_recording(edit state, "ann", i) }
   add_recording(edit state, "bo", 0)
+  for owner in ["ann", "bo"] { add_tuning(edit state, owner, 0) }
   while state.remove_member(edit tx, "ann") {}
   expect state.recordings.all().keys() == [("bo", "0")]
   expect state.audio.all().keys() == [("bo", "0")]
+  expect state.tunings.all().keys() == [("bo", "t0")]
 }

@@ -1,10 +1,34 @@
 // What a tuning is, and the built-in ones.
+import json { Json }
 import ./notes { A4, Note, Offset }
 import ./targets { Target, Targets }
 
 pub data OpenString { note: Note, offset: Offset = 0 }
 
-pub data Tuning { strings: List<OpenString> }
+pub OpenString is Json
+
+pub type Strings = List<OpenString>
+  where 1 <= it.size <= 12, "must have 1 to 12 strings",
+    have_different_notes(it), "must not have the same note twice, however it's spelled"
+
+fn have_different_notes(strings: [OpenString]) -> Bool {
+  Set.of(strings.map(string => notes.semitones_above_a4(string.note))).size == strings.size
+}
+
+pub data Tuning { strings: Strings }
+
+// A name that an account may save a tuning under. It will be a form's field, like `class`.
+pub type Name = Text where is_well_formed(it), not is_reserved(it)
+
+fn is_well_formed(name: Str) -> Bool {
+  name.size <= 40
+    and name.bytes.first() is some('a'..='z')
+    and name.bytes.all(byte => byte is 'a'..='z' | '0'..='9' | '_')
+}
+
+fn is_reserved(name: Str) -> Bool {
+  BuiltIn.from_name(name) is not none or name is "class" | "a4_hz"
+}
 
 // Each one's notes, from the lowest.
 pub table BuiltIn | notes: [Str] {
