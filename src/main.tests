@@ -639,6 +639,120 @@ test "my tunings need sign-in, are mine alone, and go with my account" with scen
   })
 }
 
+test "a file is measured against the tuning of mine that its field names" with scenarios {
+  with_server(() => {
+    ann = sign_up("ann")
+    _ = save_tuning(ann, "half_down", "Eb2 Ab2 Db3 Gb3 Bb3 Eb4")
+    _ = save_tuning(ann, "ukulele", "G4 C4 E4 A4")
+    _ = save_tuning(ann, "bass5", "B0 E1 A1 D2 G2")
+    _ = upload(ann, "", [
+      sine("half_down", 77.7817),
+      sine("ukulele", 230.0),
+      sine("ukulele", 220.0),
+      sine("bass5", 30.8677),
+      sine("bass", 30.8677),
+    ])
+
+    expect answers(ann)
+      == ["Eb2 77.7817 0.0", "C4 261.6256 -223.0", "out_of_range", "B0 30.8677 0.0", "out_of_range"]
+  })
+}
+
+test "a string's offset moves its target, at the form's a4_hz" with scenarios {
+  with_server(() => {
+    ann = sign_up("ann")
+    _ = ann.put("/tunings/pure", pure_body)
+    files = [sine("pure", 196.4444), sine("violin", 196.4444), sine("pure", 663.0)]
+    _ = upload(ann, "", files, a4: ["442"])
+    expect answers(ann) == ["G3 196.4456 0.0", "G3 196.8886 -3.9", "E5 663.0172 0.0"]
+  })
+}
+
+test "the shortest recording that any tuning takes gets its reading" with scenarios {
+  with_server(() => {
+    ann = sign_up("ann")
+    _ = ann.put("/tunings/top", `{"strings":[{"note":"A5","offset":30}]}`)
+    bytes = Tone { hertz: 956.4309, harmonics: [1.0] }.file()
+    files = [16, 17].map(count => File { field: "top", bytes: bytes[..8 + 2 * count] })
+    _ = upload(ann, "", files, a4: ["470"])
+    expect answers(ann) == ["too_short", "A5 956.4309 0.0"]
+  })
+}
+
+// The slow disk and the twenty files in front keep the two that matter waiting.
+test "a waiting recording keeps its targets when its tuning is replaced and deleted"
+    with scenarios {
+  with_server(() => {
+    ann = sign_up("ann")
+    _ = save_tuning(ann, "open", "D2 A2 D3 G3 A3 D4")
+    set_disk_fault(:slow(100ms))
+    _ = upload(ann, "", List.filled(20, File {}))
+
+    files = [sine("open", 221.0)]
+    first = upload(ann, "", files, a4: ["442"]).text_at("recordings.0.id")
+    expect save_tuning(ann, "open", "D2 G2 D3 G3 B3 D4").status() == 200
+    second = upload(ann, "", files, a4: ["442"]).text_at("recordings.0.id")
+    expect ann.delete("/tunings/open").status() == 204
+    expect [first, second].all(id => ann.get("/recordings/{id}").text_at("status") == "waiting")
+
+    kill()
+    start([])
+    expect answers(ann)[20..] == ["A3 221.0000 0.0", "B3 248.0641 -200.0"]
+    expect [first, second].all(id => ann.get("/recordings/{id}").text_at("tuning") == "open")
+    third = upload(ann, "", files, a4: ["442"])
+    expect third.status() == 400 and third.text_at("error") == "unknown_tuning"
+  })
+}
+
+test "a form that races a change to its tuning gets one version of it, for all of its files"
+    with scenarios {
+  with_server(() => {
+    ann = sign_up("ann")
+    _ = save_tuning(ann, "open", "A3")
+    files = List.filled(2, File { field: "open", bytes: tone(220.0) })
+    statuses = simulate(only: [], () => tasks.map_index(3, i => match i {
+      0 => upload(ann, "", files).status()
+      1 => save_tuning(ann, "open", "B3").status()
+      else => ann.delete("/tunings/open").status()
+    }))
+
+    expect statuses == [202, 200, 204] or statuses == [400, 200, 204]
+    found = answers(ann)
+    if statuses[0] == 400 {
+      expect found.is_empty()
+    } else {
+      expect found == ["A3 220.0000 0.0", "A3 220.0000 0.0"]
+        or found == ["B3 246.9417 -200.0", "B3 246.9417 -200.0"]
+    }
+  })
+}
+
+test "someone else's tuning is as unknown to an upload as one that nobody has" with scenarios {
+  with_server(() => {
+    (school, shop) = (sign_up("school"), sign_up("shop"))
+    _ = save_tuning(school, "half_down", "Eb2 Ab2 Db3 Gb3 Bb3 Eb4")
+    refused = upload(shop, "", [File {}, File { field: "half_down" }])
+    expect refused.status() == 400 and refused.text_at("error") == "unknown_tuning"
+    expect refused.body == upload(shop, "", [File { field: "nobodys" }]).body
+
+    _ = save_tuning(shop, "half_down", "D#2")
+    for client in [school, shop] { _ = upload(client, "", [sine("half_down", 77.7817)]) }
+    expect answers(school) == ["Eb2 77.7817 0.0"] and answers(shop) == ["D#2 77.7817 0.0"]
+  })
+}
+
+data TuningCell is csv.Csv { tuning: Text }
+
+test "a sheet marks a tuning's name only if a spreadsheet would convert it" with scenarios {
+  with_server(() => {
+    ann = sign_up("ann")
+    for name in ["true", "bass5"] { _ = save_tuning(ann, name, "A4") }
+    _ = upload(ann, "", [File { field: "true" }, File { field: "bass5" }, File {}])
+    rows = csv.decode<TuningCell>(ann.get("/readings.csv").body, ',')
+    expect rows.map(row => row.tuning) == ["'true", "bass5", "violin"]
+  })
+}
+
 // The next four tests find each route by themselves.
 fn set_up_customer(name: Str) -> Customer {
   (owner, spare) = (sign_up(name), log_in(name))

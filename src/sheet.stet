@@ -20,9 +20,9 @@ fn download(caller: SignedIn<Text>, request: Request, wanted: Wanted) -> Respons
   database.read(request, state => {
     viewer = access.viewer_for(caller)
 
-    // People choose the first two columns, so a spreadsheet mustn't run them or take them for
+    // People choose the first three columns, so a spreadsheet mustn't run them or take them for
     // dates.
-    var sheet = csv.Writer.for_people(',', [:words, :words])
+    var sheet = csv.Writer.for_people(',', [:words, :words, :words])
     sheet.write_row(header)
     for row in state.recordings.all_with_key(it => it.class, viewer.class_key(wanted.class)) {
       recording =

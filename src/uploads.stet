@@ -6,14 +6,14 @@ import multipart
 import server/http { Accepted, Reply, Request, Response, SignedIn }
 import server/slots
 import server/verbs { Verbs }
-import ./access
+import ./access { Viewer }
 import ./analysis
 import ./notes { A4 }
 import ./raw
 import ./recordings { View }
 import ./state { ClassName, database, FileName, Progress, Recording, State }
 import ./targets { Targets }
-import ./tunings { BuiltIn }
+import ./tunings { BuiltIn, Tuning }
 
 // An upload is saved as one change, which may write 64 MiB.
 const max_upload_bytes = 64_000_000
@@ -51,12 +51,13 @@ fn a4_of(form: multipart.Form) -> A4 {
   )
 }
 
-fn targets_named(name: Str, a4: A4) -> Targets {
-  built_in = BuiltIn.from_name(name) else fail error.bad_request(
+// Someone else's tuning is as unknown as one that nobody has.
+fn tuning_named(state: State, viewer: Viewer, name: Str) -> Tuning {
+  if BuiltIn.from_name(name) is some(built_in) { return built_in.tuning() }
+  access.saved_tuning(state, viewer, name) else fail error.bad_request(
     "A file's field must be named for a tuning, such as violin.",
     code: "unknown_tuning",
   )
-  built_in.tuning().targets(a4)
 }
 
 // Fails at a mistake in the form. A mistake in the file only rejects that recording, so that one
@@ -139,7 +140,7 @@ fn save(caller: SignedIn<Text>, request: Request, form: multipart.Form) -> Respo
       invariant state.keeps_audio_since(before, viewer)
 
       id = tx.new_id()
-      targets = targets_named(file.header.field_name, a4)
+      targets = tuning_named(state, viewer, file.header.field_name).targets(a4)
       recording = recording_of(file, targets, a4, class, tx.now)
       views.push(recordings.view_of(id, recording))
       state.save_upload(viewer, id, recording, file.content)
