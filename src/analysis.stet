@@ -33,7 +33,9 @@ pub fn screen(file: [u8], targets: Targets) -> Header {
     fails Rejection.too_short
   }
 
-  claim if succeeds { result.rate == raw.stated_rate(file) }
+  claim if succeeds {
+    result.rate == raw.stated_rate(file) and result.sample_count == (file.size - 8) / 2
+  }
 
   header = raw.read_header(file) catch e {
     fail match e {
@@ -78,28 +80,38 @@ pub fn analyze(file: [u8], targets: Targets, ratio: Ratio) -> Outcome {
   claim if raw.is_well_formed(file) and has_two_periods(file, targets) {
     any correlation.autocorrelate(_, _, steps) returned curve {
       steps == (if file.size < 8 + 2 * 82 { 4 } else { 1 })
-        and is_long_enough(curve.size - peaks.reach, steps, file, targets)
-        and result == outcome_of_curve(curve, steps * raw.stated_rate(file), targets, ratio)
+        and is_long_enough(
+          curve.size - peaks.reach,
+          (file.size - 8) / 2 * steps,
+          raw.stated_rate(file) * steps,
+          targets,
+        )
+        and result == outcome_of_curve(curve, raw.stated_rate(file) * steps, targets, ratio)
     }
   }
 
   header = screen(file, targets) catch reason { return :rejected(reason) }
   samples = raw.read_samples(file)
   steps: u8 = if samples.size < min_plain_samples { 4 } else { 1 }
-
-  // A string may be an octave flat, and the hill at twice that period ends before five of the
-  // note's. Any two stretches look alike if they're short, so a quarter always has to overlap.
-  wanted = max(periods(5, targets, header.rate), min_lags)
-  lags = min(wanted * steps, samples.size * steps * 3 / 4)
+  lags = lags_to_search(header, steps, targets)
   curve = correlation.autocorrelate(samples, lags + peaks.reach, steps)
   outcome_of_curve(curve, header.rate * steps, targets, ratio)
 }
 
-// The search covers five periods of each target, or three quarters of the file.
-spec fn is_long_enough(lags: Int, steps: Int, file: [u8], targets: Targets) -> Bool {
-  lags >= (file.size - 8) / 2 * steps * 3 / 4 or every target in targets.all {
-    lags * target.hertz.units >= 5 * 10_000 * steps * raw.stated_rate(file)
-  }
+fn lags_to_search(header: Header, steps: u8, targets: Targets) -> Int {
+  claim is_long_enough(result, header.sample_count * steps, header.rate * steps, targets)
+  claim 0 <= result <= header.sample_count * steps * 3 / 4
+
+  // A string may be an octave flat, and the hill at twice that period ends before five of the
+  // note's. Any two stretches look alike if they're short, so a quarter always has to overlap.
+  wanted = max(periods(5, targets, header.rate), min_lags)
+  min(wanted * steps, header.sample_count * steps * 3 / 4)
+}
+
+// The search covers five periods of each target, or three quarters of the recording.
+spec fn is_long_enough(lags: Int, sample_count: Int, rate: Int, targets: Targets) -> Bool {
+  lags >= sample_count * 3 / 4
+    or every target in targets.all { lags * target.hertz.units >= 5 * 10_000 * rate }
 }
 
 fn outcome_of_curve(

@@ -20,7 +20,7 @@ pub fn read_a4(text: Str) -> A4? {
 pub type Offset = Cents where -30 <= it <= 30, "must be from -30 to 30"
 
 // From B0 at the lowest A4 and offset, to A5 at the highest.
-pub type TargetHertz = Hertz where 26 <= it <= 957
+pub type TargetHertz = ExactHertz where 26 <= it <= 957
 
 pub type Note = Text
   where read_semitones(it) is not none,
@@ -55,6 +55,12 @@ fn read_semitones(note: Str) -> Semitones? {
 pub fn semitones_above_a4(note: Note) -> Int { read_semitones(note) else panic("it's a note") }
 
 pub fn target_hertz(note: Note, offset: Offset, a4: A4) -> TargetHertz {
+  claim some(result.units)
+    == (
+      F64(a4.units) * 1_000.0
+        * (2.0).pow(F64(1_000 * semitones_above_a4(note) + offset.units) / 12_000.0)
+    ).round().to_int()
+
   octaves = F64(1_000 * semitones_above_a4(note) + offset.units) / 12_000.0
   units = (F64(a4.units) * 1_000.0 * (2.0).pow(octaves)).round().to_int() else panic("it's finite")
   ExactHertz.units(units)

@@ -45,6 +45,12 @@ pub fn BuiltIn.tuning(self) -> Tuning {
 }
 
 pub fn Tuning.targets(self, a4: A4) -> Targets {
+  claim result.all.size == @strings.size
+  claim every i in 0..@strings.size {
+    result.all[i].note == @strings[i].note
+      and result.all[i].hertz == notes.target_hertz(@strings[i].note, @strings[i].offset, a4)
+  }
+
   Targets { all: @strings.map(string => string.target(a4)) }
 }
 

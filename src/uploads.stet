@@ -52,7 +52,16 @@ fn a4_of(form: multipart.Form) -> A4 {
 }
 
 // Someone else's tuning is as unknown as one that nobody has.
-fn tuning_named(state: State, viewer: Viewer, name: Str) -> Tuning {
+pub fn tuning_named(state: State, viewer: Viewer, name: Str) -> Tuning {
+  claim match BuiltIn.from_name(name) {
+    some(built_in) => succeeds and result == built_in.tuning()
+    none => if access.saved_tuning(state, viewer, name) is some(own) {
+      succeeds and result == own
+    } else {
+      fails
+    }
+  }
+
   if BuiltIn.from_name(name) is some(built_in) { return built_in.tuning() }
   access.saved_tuning(state, viewer, name) else fail error.bad_request(
     "A file's field must be named for a tuning, such as violin.",
@@ -126,6 +135,13 @@ fn save(caller: SignedIn<Text>, request: Request, form: multipart.Form) -> Respo
   claim before State.save_upload(_, _, _, saved, audio) {
     any recording_of(its_file, _, _, _, _) returned screened {
       screened == saved and audio == its_file.content
+    }
+  }
+
+  // Its targets are those of the tuning that its own field names, at the form's A4.
+  claim before recording_of(its_file, its_targets, its_a4, _, _) {
+    a4_of(_) returned its_a4 and any tuning_named(_, _, name) returned tuning {
+      name == its_file.header.field_name and its_targets == tuning.targets(its_a4)
     }
   }
 
