@@ -479,6 +479,16 @@ test "the nearest note, the range and the shortest recording all follow a4_hz" w
   })
 }
 
+test "an a4_hz that isn't even text is a bad one" with scenarios {
+  with_server(() => {
+    part = "--b\r\ncontent-disposition: form-data; name=\"a4_hz\"\r\n\r\n442"
+    reply = sign_up("ann")
+      .with_header("content-type", "multipart/form-data; boundary=b")
+      .call_with_bytes("POST", "/recordings", concat([part, [0xa0], "\r\n--b--\r\n"]))
+    expect reply.status() == 400 and reply.text_at("error") == "bad_a4"
+  })
+}
+
 test "a form with a bad a4_hz, or two, is refused whole" with scenarios {
   with_server(() => {
     ann = sign_up("ann")

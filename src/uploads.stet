@@ -45,10 +45,21 @@ fn a4_of(form: multipart.Form) -> A4 {
     else => none
   }
 
-  a4 else fail error.bad_request(
+  a4 else fail bad_a4()
+}
+
+fn bad_a4() -> error.Error {
+  error.bad_request(
     "A form may have one a4_hz, from 390 to 470 with at most one decimal.",
     code: "bad_a4",
   )
+}
+
+// The library refuses a field that isn't UTF-8 before we see it.
+fn read_form(form: http.Later<multipart.Form>) -> multipart.Form {
+  form.read() catch e {
+    fail if e.status == 400 and error.field_of(e) == "a4_hz" { bad_a4() } else { e }
+  }
 }
 
 // Someone else's tuning is as unknown as one that nobody has.
@@ -126,7 +137,7 @@ fn upload(
     max_saving_bytes,
     25s,
     max_per_tenant: 1,
-    () => save(caller, request, form.read()),
+    () => save(caller, request, read_form(form)),
   ) else fail error.unavailable("an upload didn't get its turn", code: "busy")
 }
 
