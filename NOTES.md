@@ -75,12 +75,14 @@
 - `a4_hz` is written as `442` or `442.0`, with no sign, exponent, space or second decimal, even a 0.
   Two of the field are refused even if they agree, or are empty.
 - An `offset` is a JSON number and goes by its value, so 1.50 is 1.5. A null or a string is refused.
+- A request that's refused before any route reads it keeps that refusal, in place of `bad_tuning`: a
+  body over 64 KiB gets 413, and a name with a control byte gets 400 `odd_path`.
 - A form gets its tunings as they are when it's saved, which is just before its response.
 - A recording's name is its file's, of up to 255 bytes. Uploading the same name again adds another.
 - A class is only a label of up to 100 bytes, matched exactly, within one account. One that has no
   recordings gives an empty sheet.
 - A sheet has a row for each waiting or rejected recording too. A name that a spreadsheet would run
-  or convert has a ' before it.
+  or convert has a ' before it, even a tuning's, such as `true`.
 - Audio is deleted once its recording has an answer, so a new ratio applies only to later analyses.
 - An analysis that fails, as on a full disk, leaves its recording waiting. Within a minute it's
   queued again, behind only its own account's recordings.
