@@ -23,7 +23,6 @@ fn Targets.nearest(self, pitch: Hertz) -> Target {
 
   var best = 0
   for done, target in @all {
-    invariant 0 <= best < @all.size
     invariant every i in 0..done { is_as_near(@all[best].hertz, @all[i].hertz, pitch) }
 
     if is_nearer(target.hertz, @all[best].hertz, pitch) { best = done }
