@@ -2,17 +2,15 @@
 
 ## Open questions
 
-- May the built-in tunings at 440 be timed as all the others are? In hiss, their lowest strings can
-  miss README.md's half a cent: a bass's E did so for one synthesized string in twenty, by up to 0.3
-  more. The better timing that other tunings get would mend that, but it changes estimates, which
-  rule 12 forbids. So they don't get it, and nor does a saved tuning with just the same targets.
+None.
 
 ## What must always hold
 
 1. Every pair of sample bytes decodes to exactly the signed integer that its bits encode.
 2. I'm never given a reading when the peaks at its lag and an octave away are within the configured
    ratio. It's rejected as ambiguous.
-3. A recording shorter than two periods of its lowest target is rejected before it's analyzed.
+3. A recording shorter than two periods of its lowest target is rejected before it's analyzed. Its
+   skipped part doesn't count.
 4. The cents that I'm shown are 1200 times the base-2 log of the estimate over the target, rounded to
    a tenth, and the target is the nearest in my tuning, at my upload's `a4_hz`.
 5. A school's whole orchestra doesn't stall my single check, however low its tunings are.
@@ -25,8 +23,8 @@
 10. My recording is judged against the targets that it had when it was uploaded, whatever happens to
     its tuning afterwards, even while it waits or across a restart.
 11. Nobody else can see, use or change my tunings, or learn their names.
-12. An upload with a built-in tuning and no `a4_hz` gets the answer that it got before there were
-    other tunings.
+12. No sound in the part that I skip has any effect on my answer.
+13. My recording keeps the `skip_ms` that it was uploaded with, even across a restart.
 
 ## Other rules
 
@@ -60,9 +58,11 @@
   0.0001, and 8 or more for one in twenty.
 - A recording of under 82 samples, which only a high tuning lets through, is analyzed at four times
   its rate.
-- The whole recording is analyzed as one note, so a pitch that drifts is given as its average.
+- All that isn't skipped is analyzed as one note, so a pitch that drifts is given as its average.
+- The skipped part still counts toward the limits on a file, a form and what's waiting.
 - The estimate is timed over several periods if it can be, but stays within about 3% of the chosen
-  peak's pitch.
+  peak's pitch. Every tuning is timed in the same way, so the same targets give the same reading,
+  whether they're built in or saved.
 - A tuning's lowest and highest notes are those with the lowest and highest targets. A pitch that's
   equally near two gets the lower, whatever order the strings are in.
 - A short or malformed file is rejected by itself, in the upload's response, and the form's other
@@ -70,8 +70,11 @@
   quota, refuses the whole form.
 - An account's forms are saved one at a time, and accounts take turns. A form that has arrived and
   waited 25 seconds for its turn gets 503 `busy`, and can be sent again.
-- Of a form's text fields, only `class` and `a4_hz` are read. Any other is ignored, even one that's
-  named for a tuning.
+- Of a form's text fields, only `class`, `a4_hz` and `skip_ms` are read. Any other is ignored, even
+  one that's named for a tuning.
+- A tuning may be named `skip_ms`, since an account may already have one. A file in that field is
+  measured against the tuning, and a text field of that name is the skip.
+- Two `skip_ms` fields are refused even if they agree, or are empty.
 - `a4_hz` is written as `442` or `442.0`, with no sign, exponent, space or second decimal, even a 0.
   Two of the field are refused even if they agree, or are empty.
 - An `offset` is a JSON number and goes by its value, so 1.50 is 1.5. A null or a string is refused.
