@@ -4,7 +4,6 @@ import ./notes { Hertz }
 import ./peaks { Peak, Ratio }
 import ./raw { Header, SampleRate }
 import ./targets { Reading, Targets }
-import ./tunings
 
 pub type Rejection =
   | bad_header
@@ -21,8 +20,7 @@ pub type Outcome = measured(Reading) | rejected(Rejection)
 const min_correlation = 0.7
 
 // A high target at a low rate has a period of only 8 samples. So a recording with under 82 samples
-// is oversampled, and a search covers at least 200 lags. A violin at 440 needs 82 and 205 at the
-// lowest rate, so neither changes a built-in tuning's answers.
+// is oversampled, and a search covers at least 200 lags.
 const min_plain_samples = 82
 const min_lags = 200
 
@@ -122,7 +120,7 @@ fn outcome_of_curve(
 ) -> Outcome {
   spec tops = peaks.find(curve)
   spec lifted_tops = peaks.find(curve, 0.4)
-  spec timed_tops = peaks_to_time(tops, curve, targets)
+  spec timed_tops = peaks_to_time(tops, curve)
   spec two_periods = (2 * 10_000 * rate).ceil_div(targets.lowest().units)
 
   // A reading comes from the curve's highest peak, and only if that has no rival.
@@ -187,7 +185,7 @@ fn outcome_of_curve(
     :clear(peak) if peaks.is_in_doubt(peak, found, curve, longest, ratio) => :rejected(:ambiguous)
     :clear(peak) if peaks.has_hidden_rival(peak, curve, ratio) => :rejected(:ambiguous)
     :clear(peak) => {
-      estimate = frequency(peak, peaks_to_time(found, curve, targets), rate)
+      estimate = frequency(peak, peaks_to_time(found, curve), rate)
       outcome_of_estimate(estimate, targets)
     }
     :no_peak => :rejected(:no_pitch)
@@ -195,10 +193,7 @@ fn outcome_of_curve(
   }
 }
 
-// A built-in tuning at 440 has to give the answers that it always has, so its peaks aren't
-// centered.
-fn peaks_to_time(found: [Peak], curve: [Correlation], targets: Targets) -> List<Peak> {
-  if tunings.are_built_in_at_440(targets) { return copy found }
+fn peaks_to_time(found: [Peak], curve: [Correlation]) -> List<Peak> {
   found.map(peak => peaks.centered(peak, curve))
 }
 

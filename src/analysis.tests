@@ -573,29 +573,20 @@ test "a string that dies away in hiss is measured to half a cent at any target" 
   }
 }
 
-// The release before saved tunings gave these, for the lowest string in hiss, and for the highest
-// in the shortest recording.
-table earlier_estimates(tuning: BuiltIn) -> (Hertz, Hertz) {
-  :violin        => (196.0120, 659.2230)
-  :viola         => (130.8119, 439.9962)
-  :cello         => (65.4038, 219.9999)
-  :bass          => (41.2025, 97.9989)
-  :guitar        => (82.4068, 329.6274)
-  :guitar_drop_d => (73.4204, 329.6275)
-}
-
-test "a built-in tuning at 440 gives the estimates that it always has, to the last place" {
-  tuning = each(BuiltIn.all)
-  (low, high) = (hertz_of(tuning.notes[0]), hertz_of(tuning.notes[tuning.notes.size - 1]))
-  expect outcome_of(dying_in_hiss(low, 44_100, 1), tuning) is :measured(hissy)
-    and outcome_of(Tone { hertz: high, seconds: 2.0 / low }, tuning) is :measured(short)
-    and (hissy.estimate, short.estimate) == earlier_estimates(tuning)
-}
-
-// README.md gives this limit.
-test "in hiss, the built-in bass's E at 440 is measured only to 0.8 cents" {
+test "a built-in tuning's lowest string is measured to half a cent in hiss" {
   set_time_limit(120s)
+  tuning = each(BuiltIn.all)
   for seed in 0..200 {
-    expect_estimate(dying_in_hiss(41.2034, 8_000, seed), :bass, 0.8)
+    expect_estimate(dying_in_hiss(hertz_of(tuning.notes[0]), 8_000, seed), tuning, 0.5)
+  }
+}
+
+test "a built-in tuning gives the same answer as its strings in reverse order, to the last place" {
+  tuning = each(BuiltIn.all)
+  reversed = Targets { all: at_440(tuning).all.reversed() }
+  (low, high) = (hertz_of(tuning.notes[0]), hertz_of(tuning.notes[tuning.notes.size - 1]))
+  for tone in [dying_in_hiss(low, 44_100, 1), Tone { hertz: high, seconds: 2.0 / low }] {
+    outcome = outcome_of(tone, tuning)
+    expect outcome is :measured(_) and outcome == analyze(tone.file(), reversed, 0.95)
   }
 }

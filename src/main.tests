@@ -668,6 +668,19 @@ test "a file is measured against the tuning of mine that its field names" with s
   })
 }
 
+test "a low E in hiss gets the same reading as bass and as a saved copy of it" with scenarios {
+  with_server(() => {
+    ann = sign_up("ann")
+    _ = save_tuning(ann, "my_bass", "G2 D2 A1 E1")
+    bytes = Tone { hertz: 41.2034, rate: 44_100, seconds: 1.0, noise: 0.2 }.file()
+    _ = upload(ann, "", [File { field: "bass", bytes }, File { field: "my_bass", bytes }])
+    expect answers(ann).all(answer => answer.starts_with("E1 41.2034 "))
+
+    listed = ann.get("/recordings")
+    expect listed.json_at("recordings.0.reading") == listed.json_at("recordings.1.reading")
+  })
+}
+
 test "a string's offset moves its target, at the form's a4_hz" with scenarios {
   with_server(() => {
     ann = sign_up("ann")

@@ -54,10 +54,6 @@ pub fn Tuning.targets(self, a4: A4) -> Targets {
   Targets { all: @strings.map(string => string.target(a4)) }
 }
 
-pub fn are_built_in_at_440(targets: Targets) -> Bool {
-  BuiltIn.all.any(built_in => built_in.tuning().targets(notes.standard_a4) == targets)
-}
-
 fn OpenString.target(self, a4: A4) -> Target {
   Target { note: @note, hertz: notes.target_hertz(@note, @offset, a4) }
 }
