@@ -2,7 +2,7 @@
 import ./correlation { Correlation }
 import ./notes { Hertz }
 import ./peaks { Peak, Ratio }
-import ./raw { Header, SampleRate }
+import ./raw { Header, SampleRate, SkipMs }
 import ./targets { Reading, Targets }
 
 pub type Rejection =
@@ -24,15 +24,16 @@ const min_correlation = 0.7
 const min_plain_samples = 82
 const min_lags = 200
 
-// Returns the header of a file that's fit to analyze. It's quick, so an upload can call it.
-pub fn screen(file: [u8], targets: Targets) -> Header {
-  claim succeeds == (raw.is_well_formed(file) and has_two_periods(file, targets))
-  claim if raw.is_well_formed(file) and not has_two_periods(file, targets) {
+// Returns the header of a file that's fit to analyze, counting only the samples after the skip.
+// It's quick, so an upload can call it.
+pub fn screen(file: [u8], targets: Targets, skip_ms: SkipMs) -> Header {
+  claim succeeds == (raw.is_well_formed(file) and has_two_periods(file, targets, skip_ms))
+  claim if raw.is_well_formed(file) and not has_two_periods(file, targets, skip_ms) {
     fails Rejection.too_short
   }
 
   claim if succeeds {
-    result.rate == raw.stated_rate(file) and result.sample_count == (file.size - 8) / 2
+    result.rate == raw.stated_rate(file) and result.sample_count == raw.kept_count(file, skip_ms)
   }
 
   header = raw.read_header(file) catch e {
@@ -43,14 +44,15 @@ pub fn screen(file: [u8], targets: Targets) -> Header {
     }
   }
 
-  if header.sample_count < periods(2, targets, header.rate) { fail Rejection.too_short }
-  header
+  kept = header.sample_count - raw.samples_in(skip_ms, header.rate)
+  if kept < periods(2, targets, header.rate) { fail Rejection.too_short }
+  Header { ..header, sample_count: kept }
 }
 
-// The file lasts at least two periods of each target. A hertz is 10,000 units.
-pub spec fn has_two_periods(file: [u8], targets: Targets) -> Bool {
+// After the skip, the file lasts at least two periods of each target. A hertz is 10,000 units.
+pub spec fn has_two_periods(file: [u8], targets: Targets, skip_ms: Int) -> Bool {
   every target in targets.all {
-    (file.size - 8) / 2 * target.hertz.units >= 2 * 10_000 * raw.stated_rate(file)
+    raw.kept_count(file, skip_ms) * target.hertz.units >= 2 * 10_000 * raw.stated_rate(file)
   }
 }
 
@@ -59,8 +61,8 @@ fn periods(count: u8, targets: Targets, rate: SampleRate) -> Int {
   (Int(count) * rate * 10_000).ceil_div(targets.lowest().units)
 }
 
-pub fn analyze(file: [u8], targets: Targets, ratio: Ratio) -> Outcome {
-  claim if raw.is_well_formed(file) and not has_two_periods(file, targets) {
+pub fn analyze(file: [u8], targets: Targets, ratio: Ratio, skip_ms: SkipMs = 0) -> Outcome {
+  claim if raw.is_well_formed(file) and not has_two_periods(file, targets, skip_ms) {
     result == :rejected(:too_short) and correlation.autocorrelate never called
   }
 
@@ -73,14 +75,17 @@ pub fn analyze(file: [u8], targets: Targets, ratio: Ratio) -> Outcome {
     targets.spans(reading.estimate) or -250 <= reading.report().cents <= 250
   }
 
-  // Any other file gets the answer that its own curve gives.
-  claim before correlation.autocorrelate(samples, _, _) { raw.are_samples_of(samples, file) }
-  claim if raw.is_well_formed(file) and has_two_periods(file, targets) {
+  // Any other file gets the answer that the curve of its samples after the skip gives.
+  claim before correlation.autocorrelate(samples, _, _) {
+    raw.are_samples_of(samples, file, raw.skipped_count(file, skip_ms))
+  }
+
+  claim if raw.is_well_formed(file) and has_two_periods(file, targets, skip_ms) {
     any correlation.autocorrelate(_, _, steps) returned curve {
-      steps == (if file.size < 8 + 2 * 82 { 4 } else { 1 })
+      steps == (if raw.kept_count(file, skip_ms) < 82 { 4 } else { 1 })
         and is_long_enough(
           curve.size - peaks.reach,
-          (file.size - 8) / 2 * steps,
+          raw.kept_count(file, skip_ms) * steps,
           raw.stated_rate(file) * steps,
           targets,
         )
@@ -88,8 +93,8 @@ pub fn analyze(file: [u8], targets: Targets, ratio: Ratio) -> Outcome {
     }
   }
 
-  header = screen(file, targets) catch reason { return :rejected(reason) }
-  samples = raw.read_samples(file)
+  header = screen(file, targets, skip_ms) catch reason { return :rejected(reason) }
+  samples = raw.read_samples(file, raw.samples_in(skip_ms, header.rate))
   steps: u8 = if samples.size < min_plain_samples { 4 } else { 1 }
   lags = lags_to_search(header, steps, targets)
   curve = correlation.autocorrelate(samples, lags + peaks.reach, steps)

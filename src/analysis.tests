@@ -466,6 +466,62 @@ test "any samples get an answer" (pattern: List<i16>, repeats: u8, padding: u8) 
   }
 }
 
+test "a thump hides a string's pitch, unless it's skipped" {
+  file = sounds.after_thump(110.0)
+  expect analyze(file, at_440(:guitar), 0.95) == :rejected(:no_pitch)
+  expect analyze(file, at_440(:guitar), 0.95, skip_ms: 300) is :measured(reading)
+    and reading.target.note == "A2"
+    and reading.report().cents == 0
+}
+
+fn full_scale_noise(count: Size, seed: Int) -> List<i16> {
+  var rng = random.new(seed)
+  List.filled_by(count, _ => i16(rng.between(-32_768, 32_767)))
+}
+
+test "silence, noise or another note in the skipped part makes no difference, to the last place" {
+  starts = [
+    List<i16>.filled(2_756, 0),
+    full_scale_noise(2_756, 1),
+    sounds.sine(220.0, count: 2_756, rate: 11_025),
+  ]
+  outcomes = starts.map(start => {
+    file = sounds.file_of(11_025, start + sounds.sine(442.0, count: 11_025, rate: 11_025))
+    analyze(file, at_440(:violin), 0.95, skip_ms: 250)
+  })
+
+  expect outcomes[0] is :measured(reading)
+    and reading.target.note == "A4"
+    and reading.report().cents == 7.9
+  expect outcomes.all(outcome => outcome == outcomes[0])
+}
+
+type KeptCount = Int where 0 <= it <= 600
+
+// What's kept may be too short, oversampled, or too short for a whole search.
+test "skipping gives the answer that trimming the file by hand does" (
+  skip_ms: SkipMs,
+  kept: KeptCount,
+  seed: u8,
+) {
+  (rate, targets) = (8_000 + Int(seed), targets_at([highest_target]))
+  trimmed = Tone { hertz: 950.0, rate, noise: 0.02, seed }.samples()[..kept]
+  file = sounds.file_of(rate, full_scale_noise(rate * skip_ms / 1_000, seed) + trimmed)
+  expect analyze(file, targets, 0.95, skip_ms)
+    == analyze(sounds.file_of(rate, trimmed), targets, 0.95)
+}
+
+// Two periods of a violin's G are 113 samples. The skips are 2,756.25 samples, and 2,877.525.
+test "a skip is rounded down to a sample, and has to leave two periods" {
+  (skip_ms, skipped) = each((250, 2_756), (261, 2_877))
+  samples = sounds.sine(442.0, count: skipped + 113, rate: 11_025)
+  expect analyze(sounds.file_of(11_025, samples), at_440(:violin), 0.95, skip_ms) is :measured(_)
+  for count in [skipped + 112, skipped + 1, skipped, skipped - 1, 0] {
+    expect analyze(sounds.file_of(11_025, samples[..count]), at_440(:violin), 0.95, skip_ms)
+      == :rejected(:too_short)
+  }
+}
+
 // The rest are about README.md's accuracy, for any target that a tuning can have.
 fn targets_at(pitches: [F64]) -> Targets {
   Targets {

@@ -9,6 +9,12 @@ pub type SampleRate = Int where 8_000 <= it <= 192_000
 
 pub data Header { rate: SampleRate, sample_count: Size }
 
+// How many milliseconds at the start of a recording are left out of its analysis.
+pub type SkipMs = Int where 0 <= it <= 10_000
+
+// A skip may be longer than its recording, which leaves no samples.
+pub fn samples_in(skip_ms: SkipMs, rate: SampleRate) -> Size { rate * skip_ms / 1_000 }
+
 pub type FormatError = bad_header | bad_sample_rate | partial_sample
 
 // Checks a whole file's layout, without reading its samples.
@@ -25,13 +31,13 @@ pub fn read_header(file: [u8]) -> Header {
   Header { rate, sample_count: (file.size - header_size) / 2 }
 }
 
-// Returns the samples that follow the header.
-pub fn read_samples(file: [u8]) -> List<i16> {
+// Returns the samples that follow the header, apart from the first `skipped`.
+pub fn read_samples(file: [u8], skipped: Size = 0) -> List<i16> {
   proved require file.size >= header_size
-  claim are_samples_of(result, file)
+  claim are_samples_of(result, file, skipped)
 
   var samples = List<i16>()
-  for i in 0..(file.size - header_size) / 2 {
+  for i in skipped..(file.size - header_size) / 2 {
     samples.push(decode_sample(file[header_size + 2 * i], file[header_size + 2 * i + 1]))
   }
 
@@ -56,11 +62,22 @@ pub spec fn stated_rate(file: [u8]) -> Int {
   Int(file[4]) + 256 * Int(file[5]) + 65_536 * Int(file[6]) + 16_777_216 * Int(file[7])
 }
 
-// There's one sample for each pair of bytes after the header, and it's the number that they encode.
-pub spec fn are_samples_of(samples: [i16], file: [u8]) -> Bool {
+// The file's rate times `skip_ms` / 1000, rounded down.
+pub spec fn skipped_count(file: [u8], skip_ms: Int) -> Int { stated_rate(file) * skip_ms / 1_000 }
+
+pub spec fn kept_count(file: [u8], skip_ms: Int) -> Int {
+  max((file.size - 8) / 2 - skipped_count(file, skip_ms), 0)
+}
+
+// There's one sample for each pair of bytes after the header and the `skipped` pairs, and it's the
+// number that they encode.
+pub spec fn are_samples_of(samples: [i16], file: [u8], skipped: Int) -> Bool {
   file.size >= 8
-    and samples.size == (file.size - 8) / 2
-    and every k in 0..samples.size { samples[k] == encoded_by(file[8 + 2 * k], file[9 + 2 * k]) }
+    and skipped >= 0
+    and samples.size == max((file.size - 8) / 2 - skipped, 0)
+    and every k in 0..samples.size {
+      samples[k] == encoded_by(file[8 + 2 * (skipped + k)], file[9 + 2 * (skipped + k)])
+    }
 }
 
 // In two's complement the top bit counts for -32,768, and the others for their usual powers of two.

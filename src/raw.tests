@@ -6,6 +6,8 @@ test "a file that's written by hand is read" {
   ]
   expect read_header(file) == Header { rate: 44_100, sample_count: 5 }
   expect read_samples(file) == [1, -1, -32_768, 32_767, 0x1234]
+  expect read_samples(file, skipped: 3) == [32_767, 0x1234]
+  expect read_samples(file, skipped: each(5, 6)).is_empty()
 }
 
 test "every sample reads back" {

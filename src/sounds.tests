@@ -61,3 +61,21 @@ pub fn sines(parts: [(F64, F64)]) -> List<u8> {
 
   file_of(44_100, samples)
 }
+
+// A sine that starts at zero.
+pub fn sine(
+  hertz: F64,
+  count: Size = 44_100,
+  amplitude: F64 = 6_000.0,
+  rate: Int = 44_100,
+) -> List<i16> {
+  List.filled_by(count, i => {
+    level = amplitude * (tau * hertz * F64(i) / F64(rate)).sin()
+    i16(level.round().to_int() else panic("it's finite"))
+  })
+}
+
+// A recorder is put down for 0.3 s, and then there's a second of the tone.
+pub fn after_thump(hertz: F64) -> List<u8> {
+  file_of(44_100, sine(20.0, count: 13_230, amplitude: 30_000.0) + sine(hertz))
+}

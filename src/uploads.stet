@@ -93,7 +93,7 @@ fn recording_of(
 
   // Only a file that's fit to analyze waits, and a short one is rejected here and now.
   claim if succeeds and raw.is_well_formed(file.content) {
-    if analysis.has_two_periods(file.content, targets) {
+    if analysis.has_two_periods(file.content, targets, 0) {
       result.progress == :waiting(targets)
     } else {
       result.progress is :answered(:rejected(:too_short))
@@ -112,7 +112,7 @@ fn recording_of(
   }
 
   var progress = Progress.waiting(targets)
-  _ = analysis.screen(file.content, targets) catch reason {
+  _ = analysis.screen(file.content, targets, 0) catch reason {
     progress = :answered(:rejected(reason))
   }
 
