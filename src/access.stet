@@ -4,6 +4,7 @@ import error
 import server/http
 import server/private_rows { Private, Reader }
 import server/saved_state { Operator, Tx }
+import ./raw { SkipMs }
 import ./state { Audio, ClassName, Progress, Recording, State }
 import ./targets { Targets }
 import ./tunings { Tuning }
@@ -68,16 +69,22 @@ pub fn saved_tuning(state: State, viewer: Viewer, name: Str) -> Tuning? {
 
 // Returns what the analysis needs, or none if the recording is no longer waiting. This reads any
 // owner's, so it asks for the Operator, which no route has.
-pub fn to_analyze(state: State, _operator: Operator, key: (Text, Text)) -> (Targets, Audio)? {
-  claim if result is some((targets, sound)) {
+pub fn to_analyze(
+  state: State,
+  _operator: Operator,
+  key: (Text, Text),
+) -> (Targets, SkipMs, Audio)? {
+  claim if result is some((targets, skip_ms, sound)) {
     state.recordings.row(key)?.read(private_rows.read_as(key.0))?.progress
         == Progress.waiting(targets)
+      and state.recordings.row(key)?.read(private_rows.read_as(key.0))?.skip_ms == skip_ms
       and state.audio.row(key)?.read(private_rows.read_as(key.0)) == sound
   }
 
   reader = private_rows.read_as(key.0)
   audio = try state.audio.get(key)
   stored = try state.recordings.get(key)
-  :waiting(targets) = (try stored.read(reader)).progress else return none
-  (targets, try audio.read(reader))
+  found = try stored.read(reader)
+  :waiting(targets) = found.progress else return none
+  (targets, found.skip_ms, try audio.read(reader))
 }

@@ -29,8 +29,15 @@ data File { field: Text = "violin", name: Text = "a.raw", bytes: List<u8> = tone
 
 fn tone(hertz: F64) -> List<u8> { Tone { hertz, seconds: 0.04 }.file() }
 
-// The boundary is fixed, so that a retry is the same request. Each of `a4` is an `a4_hz` field.
-fn upload(client: TestClient, class: Str, files: [File], a4: [Str] = []) -> Reply {
+// The boundary is fixed, so that a retry is the same request. Each of `a4` is an `a4_hz` field,
+// and each of `skip` is a `skip_ms` field.
+fn upload(
+  client: TestClient,
+  class: Str,
+  files: [File],
+  a4: [Str] = [],
+  skip: [Str] = [],
+) -> Reply {
   part = "--boundary\r\ncontent-disposition: form-data; name="
   var body = concat(["{part}\"class\"\r\n\r\n{class}\r\n"])
   for file in files {
@@ -40,6 +47,7 @@ fn upload(client: TestClient, class: Str, files: [File], a4: [Str] = []) -> Repl
   }
 
   for value in a4 { body.extend("{part}\"a4_hz\"\r\n\r\n{value}\r\n") }
+  for value in skip { body.extend("{part}\"skip_ms\"\r\n\r\n{value}\r\n") }
   body.extend("--boundary--\r\n")
   client.with_header("content-type", "multipart/form-data; boundary=boundary")
     .call_with_bytes("POST", "/recordings", body)
@@ -773,6 +781,116 @@ test "a sheet marks a tuning's name only if a spreadsheet would convert it" with
     _ = upload(ann, "", [File { field: "true" }, File { field: "bass5" }, File {}])
     rows = csv.decode<TuningCell>(ann.get("/readings.csv").body, ',')
     expect rows.map(row => row.tuning) == ["'true", "bass5", "violin"]
+  })
+}
+
+fn thumped(field: Str, hertz: F64) -> File { File { field, bytes: sounds.after_thump(hertz) } }
+
+test "skip_ms leaves out a thump, and is 0 if it's missing or empty" with scenarios {
+  with_server(() => {
+    (ann, files) = (sign_up("ann"), [thumped("guitar", 110.0)])
+    replies = [
+      upload(ann, "", files, skip: ["300"]),
+      upload(ann, "", files),
+      upload(ann, "", files, skip: [""]),
+      upload(ann, "", files, skip: ["0"]),
+    ]
+    expect replies.map(reply => reply.json_at("recordings.0.skip_ms")) == ["300", "0", "0", "0"]
+    expect answers(ann) == ["A2 110.0000 0.0", "no_pitch", "no_pitch", "no_pitch"]
+
+    listed = ann.get("/recordings")
+    expect List.filled_by(4, i => listed.int_at("recordings.{i}.skip_ms")) == [300, 0, 0, 0]
+    expect ann.get("/recordings/{listed.text_at("recordings.0.id")}").int_at("skip_ms") == 300
+  })
+}
+
+test "skip_ms applies to every file in its form, and to no other form" with scenarios {
+  with_server(() => {
+    (ann, bo) = (sign_up("ann"), sign_up("bo"))
+    files = [
+      File { bytes: sounds.file_of(44_100, sounds.sine(430.0) + sounds.sine(440.0)) },
+      File { bytes: sounds.file_of(44_100, sounds.sine(440.0) + List.filled(44_100, 0)) },
+    ]
+    statuses = tasks.map_index(2, i => {
+      reply = if i == 0 { upload(ann, "", files, skip: ["1000"]) } else { upload(bo, "", files) }
+      reply.status()
+    })
+
+    expect statuses == [202, 202]
+    expect answers(ann) == ["A4 440.0000 0.0", "no_pitch"]
+
+    // The silence lowers the peaks as hiss would, and centering them then costs 0.06 cents.
+    expect answers(bo) == ["A4 440.0000 -19.5", "A4 440.0000 -0.1"]
+  })
+}
+
+test "a form with a bad skip_ms, or two, is refused whole" with scenarios {
+  with_server(() => {
+    ann = sign_up("ann")
+    long = File { bytes: sounds.file_of(44_100, sounds.sine(440.0, count: 12 * 44_100)) }
+    for values in ["10001", "-1", "0.5", "300.0", "0300", "300ms", "300&300", "300&", "&"] {
+      reply = upload(ann, "", [long, File {}], skip: values.split('&').list())
+      expect reply.status() == 400 and reply.text_at("error") == "bad_skip"
+    }
+
+    expect ann.get("/recordings").int_at("recordings.size") == 0
+    for sent in ["1", "10000"] {
+      expect upload(ann, "", [long], skip: [sent]).json_at("recordings.0.skip_ms") == sent
+    }
+
+    expect answers(ann) == ["A4 440.0000 0.0", "A4 440.0000 0.0"]
+  })
+}
+
+test "a skip_ms that isn't even text is a bad one" with scenarios {
+  with_server(() => {
+    part = "--b\r\ncontent-disposition: form-data; name=\"skip_ms\"\r\n\r\n300"
+    reply = sign_up("ann")
+      .with_header("content-type", "multipart/form-data; boundary=b")
+      .call_with_bytes("POST", "/recordings", concat([part, [0xa0], "\r\n--b--\r\n"]))
+    expect reply.status() == 400 and reply.text_at("error") == "bad_skip"
+  })
+}
+
+// Two periods of a violin's G are 451 samples, and the skip is 44,100.
+test "a file that the skip leaves too short is rejected at once, and the others are kept"
+    with scenarios {
+  with_server(() => {
+    ann = sign_up("ann")
+    files = [22_050, 44_100, 44_550, 44_551].map(count => File {
+      bytes: sounds.file_of(44_100, sounds.sine(440.0, count)),
+    })
+
+    expect upload(ann, "", files, skip: ["1000"]).body.count(`"reason":"too_short"`) == 3
+    expect answers(ann) == ["too_short", "too_short", "too_short", "A4 440.0000 0.0"]
+  })
+}
+
+// The slow disk and the twenty files in front keep the one that matters waiting.
+test "a waiting recording keeps its skip_ms across a restart" with scenarios {
+  with_server(() => {
+    ann = sign_up("ann")
+    _ = save_tuning(ann, "half_down", "Eb2 Ab2 Db3 Gb3 Bb3 Eb4")
+    set_disk_fault(:slow(100ms))
+    _ = upload(ann, "", List.filled(20, File {}))
+    reply = upload(ann, "", [thumped("half_down", 104.2981)], a4: ["442"], skip: ["300"])
+    path = "/recordings/{reply.text_at("recordings.0.id")}"
+    expect ann.get(path).text_at("status") == "waiting"
+
+    kill()
+    start([])
+    expect answers(ann)[20..] == ["Ab2 104.2981 0.0"]
+    expect ann.get(path).int_at("skip_ms") == 300
+  })
+}
+
+test "a tuning may still be named skip_ms, and its files can be skipped" with scenarios {
+  with_server(() => {
+    (ann, files) = (sign_up("ann"), [thumped("skip_ms", 110.0)])
+    expect save_tuning(ann, "skip_ms", "E2 A2").status() == 200
+    _ = upload(ann, "", files)
+    _ = upload(ann, "", files, skip: ["300"])
+    expect answers(ann) == ["no_pitch", "A2 110.0000 0.0"]
   })
 }
 

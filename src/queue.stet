@@ -87,24 +87,26 @@ fn tenant_of(owner: Str) -> Int {
 
 // It's safe to run a job twice, since only a waiting recording takes an outcome.
 fn run(job: Job, operator: Operator, ratio: Ratio) {
-  // What's saved is the analysis of this recording's own audio and targets, at the configured
-  // ratio.
+  // What's saved is the analysis of this recording's own audio, targets and skip, at the
+  // configured ratio.
   claim before State.record_outcome(_, _, id, outcome) {
-    id == job.id and any access.to_analyze(_, _, read_key) returned some((its_targets, its_audio)) {
-      read_key == (job.owner, job.id)
-        and any analysis.analyze(file, used_targets, used_ratio) returned answer {
-          file == its_audio.bytes
-            and used_targets == its_targets
-            and used_ratio == ratio
-            and answer == outcome
-        }
-    }
+    id == job.id
+      and any access.to_analyze(_, _, read_key) returned some((its_targets, its_skip, its_audio)) {
+        read_key == (job.owner, job.id)
+          and any analysis.analyze(file, used_targets, used_ratio, used_skip) returned answer {
+            file == its_audio.bytes
+              and used_targets == its_targets
+              and used_ratio == ratio
+              and used_skip == its_skip
+              and answer == outcome
+          }
+      }
   }
 
   key = (job.owner, job.id)
   found = store.read_state(database.state(), state => access.to_analyze(state, operator, key))
-  (targets, audio) = found else return
-  outcome = cores.compute(() => analysis.analyze(audio.bytes, targets, ratio))
+  (targets, skip_ms, audio) = found else return
+  outcome = cores.compute(() => analysis.analyze(audio.bytes, targets, ratio, skip_ms))
     else fail error.unavailable("the analysis was canceled")
 
   database.change(rules.no_caller(), (state, tx) => {

@@ -12,6 +12,12 @@ pub data Header { rate: SampleRate, sample_count: Size }
 // How many milliseconds at the start of a recording are left out of its analysis.
 pub type SkipMs = Int where 0 <= it <= 10_000
 
+// Takes only plain digits, with no leading zero.
+pub fn read_skip_ms(text: Str) -> SkipMs? {
+  skip_ms = try SkipMs.of(try text.to_int())
+  if "{skip_ms}" == text { skip_ms } else { none }
+}
+
 // A skip may be longer than its recording, which leaves no samples.
 pub fn samples_in(skip_ms: SkipMs, rate: SampleRate) -> Size { rate * skip_ms / 1_000 }
 

@@ -22,3 +22,10 @@ test "a malformed file is refused, with the reason" {
   ) fails :bad_sample_rate
   expect read_header(sounds.file_of(8_000, [1]) + [0]) fails :partial_sample
 }
+
+test "each skip from 0 to 10000 is read, and only in plain digits" {
+  for ms in 0..=10_000 { expect read_skip_ms("{ms}") == ms }
+  odd = each("10001", "-1", "-0", "+300", "00", " 300", "300\n", "3e2", "1_000", "0x10", "３", "")
+  expect read_skip_ms(odd) is none
+  expect read_skip_ms("18446744073709551916") is none  // It's 300 more than 2 to the 64th.
+}

@@ -4,6 +4,7 @@ import server/http { Request, Response, SignedIn }
 import server/verbs { Verbs }
 import ./access
 import ./notes { A4 }
+import ./raw { SkipMs }
 import ./state { ClassName, database, Recording }
 import ./targets { Report }
 
@@ -20,6 +21,7 @@ pub data View {
   class: Text?,
   tuning: Text,
   a4_hz: A4,
+  skip_ms: SkipMs,
   uploaded_at: Moment,
   status: Text,
   reading: Report?,
@@ -30,6 +32,7 @@ pub View is Json
 
 pub fn view_of(id: Str, recording: Recording) -> View {
   claim result.tuning == recording.tuning and result.a4_hz == recording.a4
+  claim result.skip_ms == recording.skip_ms
 
   // Only a measured recording shows a pitch, and it's the one that was saved.
   claim (result.reading is not none) == (recording.progress is :answered(:measured(_)))
@@ -39,13 +42,14 @@ pub fn view_of(id: Str, recording: Recording) -> View {
       and shown.note == saved.target.note
   }
 
-  Recording { name, class, tuning, a4, uploaded_at, progress, .. } = recording
+  Recording { name, class, tuning, a4, skip_ms, uploaded_at, progress, .. } = recording
   waiting = View {
     id,
     name,
     class,
     tuning,
     a4_hz: a4,
+    skip_ms,
     uploaded_at,
     status: "waiting",
     reading: none,

@@ -7,6 +7,7 @@ import ./access { Viewer }
 import ./analysis { Outcome }
 import ./notes { A4 }
 import ./old_rows { RecordingV1 }
+import ./raw { SkipMs }
 import ./targets { Targets }
 import ./tunings { Name, Tuning }
 
@@ -24,6 +25,7 @@ pub data Recording {
   class: ClassName?,
   tuning: Text,
   a4: A4 = 440,
+  skip_ms: SkipMs = 0,
   bytes: Size,
   uploaded_at: Moment,
   progress: Progress,
@@ -170,6 +172,7 @@ pub State is saved_state.Stored {
     kept_is_final = tx.keeps_rule("a recording's outcome never changes", is_final)
     proved require kept_is_final
 
+    // This covers its `skip_ms` too, and all else that it was uploaded with.
     only_answered = recordings.all_changes(before.recordings, (_, old_row, new_row) => {
       old_row is none
         or new_row is none

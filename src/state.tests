@@ -72,6 +72,18 @@ test "a recording keeps its targets until it gets its outcome" {
   expect not is_allowed("ann", state => state.recordings.put(("ann", "0"), Private("ann", changed)))
 }
 
+test "a recording keeps its skip_ms while it waits, as it gets its outcome, and afterwards" {
+  answered = Progress.answered(:rejected(:ambiguous))
+  (id, progress) = each(("0", sample().progress), ("0", answered), ("9", answered))
+  skip_ms = each(0, 300)
+  allowed = is_allowed("ann", state => {
+    state.recordings.put(("ann", id), Private("ann", Recording { ..sample(), skip_ms, progress }))
+    if progress is :answered(_) { state.audio.remove(("ann", id)) }
+  })
+
+  expect allowed == (skip_ms == 0)
+}
+
 test "audio is kept for just as long as its recording is waiting" {
   expect not is_allowed("ann", state => state.audio.remove(("ann", "0")))
   expect not is_allowed("ann", state => state.recordings.remove(("ann", "0")))

@@ -9,7 +9,7 @@ import server/verbs { Verbs }
 import ./access { Viewer }
 import ./analysis
 import ./notes { A4 }
-import ./raw
+import ./raw { SkipMs }
 import ./recordings { View }
 import ./state { ClassName, database, FileName, Progress, Recording, State }
 import ./targets { Targets }
@@ -55,10 +55,29 @@ fn bad_a4() -> error.Error {
   )
 }
 
+fn skip_of(form: multipart.Form) -> SkipMs {
+  skip_ms: SkipMs? = match form.fields.get_all("skip_ms") {
+    [] | [""] => some(0)
+    [text] => raw.read_skip_ms(text)
+    else => none
+  }
+
+  skip_ms else fail bad_skip()
+}
+
+fn bad_skip() -> error.Error {
+  error.bad_request(
+    "A form may have one skip_ms, a whole number from 0 to 10000 with no leading zero.",
+    code: "bad_skip",
+  )
+}
+
 // The library refuses a field that isn't UTF-8 before we see it.
 fn read_form(form: http.Later<multipart.Form>) -> multipart.Form {
   form.read() catch e {
-    fail if e.status == 400 and error.field_of(e) == "a4_hz" { bad_a4() } else { e }
+    if e.status == 400 and error.field_of(e) == "a4_hz" { fail bad_a4() }
+    if e.status == 400 and error.field_of(e) == "skip_ms" { fail bad_skip() }
+    fail e
   }
 }
 
@@ -86,14 +105,16 @@ fn recording_of(
   file: multipart.UploadedFile,
   targets: Targets,
   a4: A4,
+  skip_ms: SkipMs,
   class: ClassName?,
   now: Moment,
 ) -> Recording {
   claim if succeeds { result.tuning == file.header.field_name and result.a4 == a4 }
+  claim if succeeds { result.skip_ms == skip_ms }
 
   // Only a file that's fit to analyze waits, and a short one is rejected here and now.
   claim if succeeds and raw.is_well_formed(file.content) {
-    if analysis.has_two_periods(file.content, targets, 0) {
+    if analysis.has_two_periods(file.content, targets, skip_ms) {
       result.progress == :waiting(targets)
     } else {
       result.progress is :answered(:rejected(:too_short))
@@ -112,11 +133,20 @@ fn recording_of(
   }
 
   var progress = Progress.waiting(targets)
-  _ = analysis.screen(file.content, targets, 0) catch reason {
+  _ = analysis.screen(file.content, targets, skip_ms) catch reason {
     progress = :answered(:rejected(reason))
   }
 
-  Recording { name, class, tuning: file.header.field_name, a4, bytes, uploaded_at: now, progress }
+  Recording {
+    name,
+    class,
+    tuning: file.header.field_name,
+    a4,
+    skip_ms,
+    bytes,
+    uploaded_at: now,
+    progress,
+  }
 }
 
 // The store saves changes in the order that they come, and the largest form takes it most of a
@@ -144,19 +174,22 @@ fn upload(
 fn save(caller: SignedIn<Text>, request: Request, form: multipart.Form) -> Response {
   // Each recording is saved as it was screened, with its own file.
   claim before State.save_upload(_, _, _, saved, audio) {
-    any recording_of(its_file, _, _, _, _) returned screened {
+    any recording_of(its_file, _, _, _, _, _) returned screened {
       screened == saved and audio == its_file.content
     }
   }
 
   // Its targets are those of the tuning that its own field names, at the form's A4.
-  claim before recording_of(its_file, its_targets, its_a4, _, _) {
+  claim before recording_of(its_file, its_targets, its_a4, _, _, _) {
     a4_of(_) returned its_a4 and any tuning_named(_, _, name) returned tuning {
       name == its_file.header.field_name and its_targets == tuning.targets(its_a4)
     }
   }
 
-  (class, a4) = (class_of(form), a4_of(form))
+  // Every file gets the form's skip.
+  claim before recording_of(_, _, _, its_skip, _, _) { skip_of(_) returned its_skip }
+
+  (class, a4, skip_ms) = (class_of(form), a4_of(form), skip_of(form))
   if form.files.is_empty() { fail error.bad_request("The form has no recordings.") }
 
   database.write(request, caller, (state, tx) => {
@@ -168,7 +201,7 @@ fn save(caller: SignedIn<Text>, request: Request, form: multipart.Form) -> Respo
 
       id = tx.new_id()
       targets = tuning_named(state, viewer, file.header.field_name).targets(a4)
-      recording = recording_of(file, targets, a4, class, tx.now)
+      recording = recording_of(file, targets, a4, skip_ms, class, tx.now)
       views.push(recordings.view_of(id, recording))
       state.save_upload(viewer, id, recording, file.content)
     }
