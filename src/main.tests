@@ -459,14 +459,14 @@ test "a4_hz applies to every file in its form, and is 440 if it's missing or emp
   })
 }
 
-test "a4_hz is the sheet's last column, in a rejected row too" with scenarios {
+test "a4_hz has a column in the sheet, in a rejected row too" with scenarios {
   with_server(() => {
     ann = sign_up("ann")
     _ = upload(ann, "", [sine("violin", 415.3), File { bytes: [] }], a4: ["415.3"])
     wait(1s)
     lines = ann.get("/readings.csv").body.lines().map(line => Text(line))
-    expect lines[0].ends_with(",cents,reason,a4_hz")
-    expect lines[1].ends_with(",0.0,,415.3") and lines[2].ends_with(",bad_header,415.3")
+    expect lines[0].ends_with(",cents,reason,a4_hz,skip_ms")
+    expect lines[1].ends_with(",0.0,,415.3,0") and lines[2].ends_with(",bad_header,415.3,0")
   })
 }
 
@@ -821,6 +821,19 @@ test "skip_ms applies to every file in its form, and to no other form" with scen
 
     // The silence lowers the peaks as hiss would, and centering them then costs 0.06 cents.
     expect answers(bo) == ["A4 440.0000 -19.5", "A4 440.0000 -0.1"]
+  })
+}
+
+test "skip_ms is the sheet's last column, and a skip doesn't hide a malformed file" with scenarios {
+  with_server(() => {
+    (ann, good) = (sign_up("ann"), sounds.after_thump(110.0))
+    copies: List<List<u8>> = [good, concat(["RIFF", good[4..]]), good[..good.size - 1]]
+    _ = upload(ann, "", copies.map(bytes => File { field: "guitar", bytes }), skip: ["300"])
+    expect answers(ann) == ["A2 110.0000 0.0", "bad_header", "partial_sample"]
+
+    lines = ann.get("/readings.csv").body.lines().map(line => Text(line))
+    expect lines.size == 4 and lines[0].ends_with(",reason,a4_hz,skip_ms")
+    expect lines[1..].all(line => line.ends_with(",440.0,300"))
   })
 }
 

@@ -13,7 +13,7 @@ data Wanted is http.Query { class: ClassName? }
 
 const header: List<Text> = [
   "class", "name", "tuning", "uploaded_at", "status", "note", "target_hz", "estimate_hz", "cents",
-  "reason", "a4_hz",
+  "reason", "a4_hz", "skip_ms",
 ]
 
 fn download(caller: SignedIn<Text>, request: Request, wanted: Wanted) -> Response {
@@ -38,7 +38,8 @@ fn cells_of(view: View) -> List<Text> {
   // Each figure is the reading's own, under its heading. A row with no reading has none.
   claim result.size == header.size
   claim every column in 0..header.size {
-    header[column] != "a4_hz" or result[column] == "{view.a4_hz}"
+    (header[column] != "a4_hz" or result[column] == "{view.a4_hz}")
+      and (header[column] != "skip_ms" or result[column] == "{view.skip_ms}")
   }
 
   claim every column in 0..header.size {
@@ -64,5 +65,5 @@ fn cells_of(view: View) -> List<Text> {
     none => ["", "", "", ""]
   }
 
-  about + reading + [view.reason else "", "{view.a4_hz}"]
+  about + reading + [view.reason else "", "{view.a4_hz}", "{view.skip_ms}"]
 }

@@ -15,7 +15,7 @@ earlier = pathlib.Path(__file__).parent / "earlier"
 with tarfile.open(earlier / "data.tar.xz") as archive:
     archive.extractall()
 with open(earlier / "sheet.csv", newline="") as file:
-    stored = [{**row, "a4_hz": "440.0"} for row in csv.DictReader(file)]
+    stored = [{**row, "a4_hz": "440.0", "skip_ms": "0"} for row in csv.DictReader(file)]
 
 # The second start reads old rows and new ones together.
 for _ in range(2):
