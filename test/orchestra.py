@@ -32,6 +32,13 @@ try:
     # Nearly 64 MB again, in as many files as a form may have.
     upload(school, form("violin", [recording(442, 16_000, 63_800)] * 1_000))
     check(finished_sheet(school)[16:], 1_000, "A4", 442)
+
+    # The largest form with the longest skip, which leaves 0.4 s of each file.
+    skip = b'--cut-here\r\ncontent-disposition: form-data; name="skip_ms"\r\n\r\n10000\r\n'
+    upload(school, skip + largest_form)
+    skipped = finished_sheet(school)[1_016:]
+    check(skipped, 16, "E1", 41)
+    assert {row["skip_ms"] for row in skipped} == {"10000"}, skipped
 finally:
     server.kill()
     server.wait()
