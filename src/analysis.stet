@@ -101,6 +101,32 @@ pub fn analyze(file: [u8], targets: Targets, ratio: Ratio, skip_ms: SkipMs = 0) 
   outcome_of_curve(curve, header.rate * steps, targets, ratio)
 }
 
+// Two files that differ only in the part that's skipped get the same answer.
+pub proof fn skipped_sound_is_ignored(
+  a: [u8],
+  b: [u8],
+  targets: Targets,
+  ratio: Ratio,
+  skip_ms: SkipMs,
+) {
+  require a.size == b.size
+  require every at in 0..a.size {
+    a[at] == b[at] or 8 <= at < 8 + 2 * raw.skipped_count(a, skip_ms)
+  }
+
+  claim if analyze(a, targets, ratio, skip_ms) returns of_a {
+    if analyze(b, targets, ratio, skip_ms) returns of_b { of_a == of_b }
+  }
+
+  prove raw.stated_rate(a) == raw.stated_rate(b)
+  prove raw.is_well_formed(a) == raw.is_well_formed(b)
+
+  if raw.is_well_formed(a) {
+    skipped = raw.skipped_count(a, skip_ms)
+    prove raw.read_samples(a, skipped) == raw.read_samples(b, skipped)
+  }
+}
+
 fn lags_to_search(header: Header, steps: u8, targets: Targets) -> Int {
   claim is_long_enough(result, header.sample_count * steps, header.rate * steps, targets)
   claim 0 <= result <= header.sample_count * steps * 3 / 4
