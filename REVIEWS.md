@@ -79,3 +79,91 @@ README.md or NOTES.md admits each of these gaps, at least in general. Each gave 
 - **A stiff string reads sharp.** A guitar's A with an inharmonicity of 0.0001 is +3.7.
 - **Without `JOIN_CODE`, one stranger can fill the server.** With 2 GB it took 28 accounts and 90 s,
   and then another account's upload got 507. With a code, 3,000 wrong guesses took 1.1 s.
+
+## 2027-01-07, of 31f95fb
+
+Two more bugs, numbered on from those above. The code hasn't changed since. Neither needs silence
+before the note, and both reach the high strings. README.md warns in general that other sounds aren't
+separated, but in these the pitch that's reported is neither the string's nor the other sound's.
+
+**Tried, on the built server, with no other fault found:**
+- Data that the last two releases' own builds wrote in turn, with 20,000 answers and a backlog, and
+  kills while today's release opened it. No answer changed, and each waiting recording got its own.
+  The last release starts on the data until a skip has been stored, and then refuses, losing nothing.
+- Two servers on one folder, and each of the data's files halved, removed or with a byte changed. The
+  server refused to start, or had all of its recordings. One whose audio was damaged stays `waiting`,
+  can't be deleted and stalls its own account's removal, which the log says. Others aren't affected.
+- A sheet of 99,900 long rows (53 MB in 0.4 s), a browser's blank file input, eight uploads at once
+  under one `idempotency-key`, and twelve callers who upload and delete at once.
+- Some 30,000 synthesized strings, most of them with clicks, whines or hiss. The rest had vibrato,
+  beats or a swell, or were plucked again, cut off, 45 s long, at 192 kHz, in a tuning from B0 to A5,
+  or at a ratio of 0.94 or 1. No real instrument was tried.
+
+This makes the bugs' files. Every string is in tune, and the ratio is the default.
+
+    import math, random, struct
+    def sound(hz, levels, decay, count, rate=44100):
+        return [math.exp(-decay * i / rate) * sum(a * math.sin(math.tau * hz * k * i / rate)
+                for k, a in enumerate(levels, 1)) for i in range(count)]
+    def string(hz, level=4000):
+        return sound(hz, [level / k for k in range(1, 7)], 3, 88200)
+    def noise(level, seed, count):
+        draw = random.Random(seed)
+        return [draw.gauss(0, level) for _ in range(count)]
+    def mix(note, other, rate=44100):  # The two end together.
+        other = [0] * (len(note) - len(other)) + other
+        samples = [max(-32768, min(32767, round(a + b))) for a, b in zip(note, other)]
+        return b"STRG" + struct.pack(f"<I{len(samples)}h", rate, *samples)
+
+### Bug 3: a click at the end gets a string read as a lower one
+
+Each file is `mix(note, click)`: two seconds of a string, with a loud click in the last 3 to 10 ms,
+as from the recorder's stop button.
+
+| Tuning | `note` | `click` | No click | With it |
+|-|-|-|-|-|
+| `guitar` | `string(329.6276)` | `noise(12000, 2, 441)` | E4, 0.0 | **A2, -2.0** |
+| `guitar` | `string(246.9417)` | `noise(12000, 0, 441)` | B3, 0.0 | **E2, -2.0** |
+| `guitar` | `string(195.9977)` | `noise(12000, 5, 441)` | G3, 0.0 | **A2, -200.0** |
+| `violin` | `string(440, 2000)` | `sound(3000, [30000], 1000, 132)` | A4, 0.0 | **G3, +200.0** |
+| `violin` | `string(659.2551, 2000)` | `sound(3000, [30000], 1000, 132)` | E5, 0.0 | **D4, +200.0** |
+
+The right answer is the string's own note, or a rejection. These are a half or a third of its pitch,
+at which nothing is sounding, and SPEC.md wants a doubtful octave rejected. A pupil who's told that
+the G is 200 cents flat would tighten it.
+
+- Over seeds 0 to 99, the first three rows were read as another string 58, 48 and 25 times, and
+  rejected otherwise. These clicks have 31% to 43% of the file's energy. With the noise at 6000, none
+  of 270 strings was misread, but 130 were `ambiguous`.
+- The same clicks 0.2 s earlier give `no_pitch`, or the right reading.
+- `skip_ms` can't leave out the end. The fourth row is still G3, +200.0 with `skip_ms=100`.
+
+### Bug 4: a faint whine, or heavy hiss, puts a reading 15 to 45 cents out
+
+Each file is `mix(note, other)`. The whines are steady, as from a screen or a power supply, and have
+2% to 4% of the file's energy.
+
+| Tuning | `note` | `other` | At half its level | With it |
+|-|-|-|-|-|
+| `guitar` | `string(329.6276)` | `sound(15734, [300], 0, 88200)` | E4, -0.1 | **E4, +25.8** |
+| `violin` | `string(293.6648)` | `sound(6000, [200], 0, 88200)` | D4, +0.1 | **D4, +23.8** |
+| `violin` | `string(659.2551)` | `sound(15625, [200], 0, 88200)` | E5, +0.4 | **E5, -15.9** |
+| `violin` | `string(440)` | `sound(10000, [200], 0, 88200)` | A4, 0.0 | **A4, -14.8** |
+
+The right answer is within a cent of 0.0, which is what each file's first second gives by itself, or
+else a rejection. The note is right and the cents are believable, so nobody would doubt them.
+
+Hiss alone does it too, where README.md gives half a cent. As `violin`,
+`mix(sound(195.9977, [6000], 3, 8000, 8000), noise(1000, 133, 8000), 8000)` is **G3, -40.8**. Over
+seeds 0 to 299, 290 were within a cent and the other 10 were 26 to 41 cents out, with none between and
+none rejected. That's five times the level of the tests' hiss. With a little more, it happened 4 times
+in 300 at 16,000 Hz, and once in 360 strings at 44,100 Hz.
+
+### For the owner to decide
+
+- **`AMBIGUITY_RATIO=1` is accepted, and all but turns the check off.** Of 180 strings with 97% of
+  their power in the second harmonic, none was then `ambiguous`, and 90 were read an octave up, such as
+  a bass's E as D2, +200.2. At 0.94, all were `ambiguous`.
+- **A deleted account's file names stay on the disk for a while.** They were in the data folder two
+  minutes later, and gone after a restart. The store erases them within a day, and NOTES.md says only
+  that they're deleted.
