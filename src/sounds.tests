@@ -79,3 +79,57 @@ pub fn sine(
 pub fn after_thump(hertz: F64) -> List<u8> {
   file_of(44_100, sine(20.0, count: 13_230, amplitude: 30_000.0) + sine(hertz))
 }
+
+// A note whose harmonics all start at the same `phase`, in turns. It comes up to strength in a
+// straight line over `rise` seconds. `vibrato` is in cents each way, and it starts `sharp` cents
+// sharp.
+pub data Pluck {
+  hertz: F64,
+  rate: Int = 44_100,
+  seconds: F64 = 2.0,
+  harmonics: List<F64> = List.filled_by(6, k => 4_000.0 / F64(k + 1)),
+  phase: F64 = 0.0,
+  decay: F64 = 3.0,
+  rise: F64 = 0.0,
+  vibrato: F64 = 0.0,
+  sharp: F64 = 0.0,
+}
+
+pub fn Pluck.sound(self) -> List<F64> {
+  var sound = List<F64>(), cycles = 0.0
+  for i in 0..count_in(@seconds, @rate) {
+    time = F64(i) / F64(@rate)
+    var level = 0.0
+    for k, amplitude in @harmonics {
+      if @hertz * F64(k + 1) < 0.45 * F64(@rate) {
+        level += amplitude * (tau * (cycles * F64(k + 1) + @phase)).sin()
+      }
+    }
+
+    sound.push(level * (-@decay * time).exp() * (if time < @rise { time / @rise } else { 1.0 }))
+    cents = @vibrato * (tau * 5.5 * time).sin() + @sharp * (-8.0 * time).exp()
+    cycles += @hertz * (cents / 1_200.0).exp2() / F64(@rate)
+  }
+
+  sound
+}
+
+pub fn count_in(seconds: F64, rate: Int) -> Int {
+  (seconds * F64(rate)).round().to_int() else panic("it's finite")
+}
+
+pub fn hiss(deviation: F64, count: Size, seed: Int) -> List<F64> {
+  var rng = random.new(seed)
+  List.filled_by(count, _ => deviation * rng.normal())
+}
+
+// The two end together.
+pub fn mix(sound: [F64], other: [F64]) -> List<F64> {
+  var mixed = copy sound
+  for i, level in other { mixed[sound.size - other.size + i] += level }
+  mixed
+}
+
+pub fn recording_of(sound: [F64], rate: Int = 44_100) -> List<u8> {
+  file_of(rate, sound.map(level => i16(level.round().to_int_clamped(-32_768, 32_767))))
+}
