@@ -1,7 +1,10 @@
 // Recordings as people make them, with more in the file than one clean note.
+import math
+import random
 import ./analysis { Outcome }
 import ./notes { Cents }
 import ./sounds { Pluck, at_440, hiss, mix }
+import ./targets
 import ./tunings { BuiltIn }
 
 fn outcome_of(sound: [F64], tuning: BuiltIn, rate: Int = 44_100) -> Outcome {
@@ -27,5 +30,57 @@ test "a burst of noise at the end doesn't get a guitar's high E read as a lower 
   for seed in 0..100 {
     outcome = outcome_of(mix(string, hiss(12_000.0, 441, seed)), :guitar)
     expect outcome is :rejected(_) or is_in_tune(outcome, "E4", 1)
+  }
+}
+
+fn between(edit rng: random.Rng, low: F64, high: F64) -> F64 { low + (high - low) * rng.float() }
+
+fn hertz_of(target: targets.Target) -> F64 { F64(target.hertz.units) / 1e4 }
+
+// One of the tuning's strings, up to 30 cents out. Its kth harmonic is at 1/k, give or take 4 dB.
+fn drawn_pluck(edit rng: random.Rng, tuning: BuiltIn, rate: Int) -> Pluck {
+  target = rng.choice(at_440(tuning).all) else panic("a tuning has strings")
+  Pluck {
+    hertz: hertz_of(target) * (between(edit rng, -30.0, 30.0) / 1_200.0).exp2(),
+    rate,
+    seconds: between(edit rng, 0.7, 1.5),
+    harmonics: List.filled_by(6, k => 2_000.0 * (10.0).pow(rng.normal() / 5.0) / F64(k + 1)),
+    phase: rng.float(),
+    decay: between(edit rng, 0.0, 6.0),
+  }
+}
+
+fn reads_as(outcome: Outcome, pluck: Pluck, within_cents: F64) -> Bool {
+  outcome is :measured(reading)
+    and (1_200.0 * (F64(reading.estimate.units) / 1e4 / pluck.hertz).log2()).abs() <= within_cents
+}
+
+// The click lasts up to 20 ms, rings or crackles, and has up to half of the recording's energy.
+test "wherever a click is, a string gets its own reading or none" {
+  set_time_limit(120s)
+  place = each("start", "anywhere", "end")
+  for seed in 0..600 {
+    var rng = random.new(seed)
+    (tuning, rate) = (BuiltIn.all[seed % BuiltIn.all.size], 16_000)
+    pluck = drawn_pluck(edit rng, tuning, rate)
+    (string, count) = (pluck.sound(), rng.between(16, 320))
+    click = if rng.below(2) == 0 {
+      hiss(1.0, count, seed)
+    } else {
+      ring = between(edit rng, 1_000.0, 5_000.0)
+      Pluck { hertz: ring, rate, seconds: 0.02, harmonics: [1.0], decay: 500.0 }.sound()
+    }
+
+    gain = (rng.float() * math.dot(string, string) / math.dot(click, click)).sqrt()
+    room = string.size - click.size
+    after = match place {
+      "start" => room
+      "end" => 0
+      else => rng.below(room)
+    }
+
+    sound = mix(string, click.map(level => gain * level) + List.filled(after, 0.0))
+    outcome = outcome_of(sound, tuning, rate)
+    expect outcome is :rejected(_) or reads_as(outcome, pluck, 1.0)
   }
 }
