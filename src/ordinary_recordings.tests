@@ -84,3 +84,28 @@ test "wherever a click is, a string gets its own reading or none" {
     expect outcome is :rejected(_) or reads_as(outcome, pluck, 1.0)
   }
 }
+
+fn second_of(hertz: F64) -> List<F64> { Pluck { hertz, seconds: 1.0 }.sound() }
+
+test "two strings in turn are ambiguous, and aren't read as a third" {
+  expect outcome_of(second_of(329.6276) + second_of(246.9417), :guitar) == :rejected(:ambiguous)
+  expect outcome_of(second_of(659.2551) + second_of(440.0), :violin) == :rejected(:ambiguous)
+  expect outcome_of(second_of(220.0) + second_of(146.8324), :cello) == :rejected(:ambiguous)
+}
+
+test "the second of two strings is measured if the first is skipped" {
+  file = sounds.recording_of(second_of(329.6276) + second_of(246.9417))
+  expect is_in_tune(analysis.analyze(file, at_440(:guitar), 0.95, skip_ms: 1_000), "B3", 0.5)
+}
+
+test "a string that's plucked twice, has vibrato or drifts is measured" {
+  expect is_in_tune(outcome_of(second_of(329.6276) + second_of(329.6276), :guitar), "E4", 1)
+
+  vibrato = Pluck { hertz: 440.0, decay: 0.0, vibrato: 15.0 }.sound()
+  expect is_in_tune(outcome_of(vibrato, :violin), "A4", 2)
+
+  drifting = sounds.file_of(44_100, sounds.sine(430.0) + sounds.sine(440.0))
+  expect analysis.analyze(drifting, at_440(:violin), 0.95) is :measured(reading)
+    and reading.target.note == "A4"
+    and -21 <= reading.report().cents <= -19
+}
