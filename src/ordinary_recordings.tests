@@ -109,3 +109,37 @@ test "a string that's plucked twice, has vibrato or drifts is measured" {
     and reading.target.note == "A4"
     and -21 <= reading.report().cents <= -19
 }
+
+test "no two strings of a tuning get a reading in turn, even if one is half as loud" {
+  set_time_limit(120s)
+  (tuning, decay, gain) = (each(BuiltIn.all), each(0.0, 3.0), each(0.5, 1.0, 2.0))
+  strings = at_440(tuning).all.map(target => {
+    Pluck { hertz: hertz_of(target), rate: 8_000, seconds: 1.0, decay }.sound()
+  })
+
+  for i, first in strings {
+    for j, second in strings {
+      if i == j { continue }
+      expect outcome_of(first + second.map(level => gain * level), tuning, 8_000) is :rejected(_)
+    }
+  }
+}
+
+// Each reading may be as far out as the string's own pitch went.
+test "one string is one note, however it's plucked again, shaken or started sharp" {
+  set_time_limit(120s)
+  for seed in 0..300 {
+    var rng = random.new(seed)
+    (tuning, rate) = (BuiltIn.all[seed % BuiltIn.all.size], 8_000)
+    pluck = drawn_pluck(edit rng, tuning, rate)
+    again = Pluck { ..pluck, phase: rng.float() }.sound()
+    gain = between(edit rng, 0.3, 2.0)
+    twice = pluck.sound() + again.map(level => gain * level)
+    expect reads_as(outcome_of(twice, tuning, rate), pluck, 10.0)
+
+    cents = between(edit rng, 5.0, 50.0)
+    for bent in [Pluck { ..pluck, vibrato: cents }, Pluck { ..pluck, sharp: cents }] {
+      expect reads_as(outcome_of(bent.sound(), tuning, rate), pluck, cents)
+    }
+  }
+}
