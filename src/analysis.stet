@@ -1,5 +1,6 @@
 // From an uploaded file to its reading, or the reason why it has none.
 import ./correlation { Correlation }
+import ./loudness
 import ./notes { Hertz }
 import ./peaks { Peak, Ratio }
 import ./raw { Header, SampleRate, SkipMs }
@@ -23,6 +24,9 @@ const min_correlation = 0.7
 // is oversampled, and a search covers at least 200 lags.
 const min_plain_samples = 82
 const min_lags = 200
+
+// A stretch that holds this many periods of the lowest target can be searched in full.
+const full_search_periods = 7
 
 // Returns the header of a file that's fit to analyze, counting only the samples after the skip.
 // It's quick, so an upload can call it.
@@ -75,30 +79,20 @@ pub fn analyze(file: [u8], targets: Targets, ratio: Ratio, skip_ms: SkipMs = 0) 
     targets.spans(reading.estimate) or -250 <= reading.report().cents <= 250
   }
 
-  // Any other file gets the answer that the curve of its samples after the skip gives.
-  claim before correlation.autocorrelate(samples, _, _) {
-    raw.are_samples_of(samples, file, raw.skipped_count(file, skip_ms))
-  }
-
+  // Any other file gets the answer that its samples after the skip give.
   claim if raw.is_well_formed(file) and has_two_periods(file, targets, skip_ms) {
-    any correlation.autocorrelate(_, _, steps) returned curve {
-      steps == (if raw.kept_count(file, skip_ms) < 82 { 4 } else { 1 })
-        and is_long_enough(
-          curve.size - peaks.reach,
-          raw.kept_count(file, skip_ms) * steps,
-          raw.stated_rate(file) * steps,
-          targets,
-        )
-        and result == outcome_of_curve(curve, raw.stated_rate(file) * steps, targets, ratio)
+    any outcome_of_sound(samples, rate, its_targets, its_ratio) returned outcome {
+      raw.are_samples_of(samples, file, raw.skipped_count(file, skip_ms))
+        and rate == raw.stated_rate(file)
+        and its_targets == targets
+        and its_ratio == ratio
+        and result == outcome
     }
   }
 
   header = screen(file, targets, skip_ms) catch reason { return :rejected(reason) }
   samples = raw.read_samples(file, raw.samples_in(skip_ms, header.rate))
-  steps: u8 = if samples.size < min_plain_samples { 4 } else { 1 }
-  lags = lags_to_search(header, steps, targets)
-  curve = correlation.autocorrelate(samples, lags + peaks.reach, steps)
-  outcome_of_curve(curve, header.rate * steps, targets, ratio)
+  outcome_of_sound(samples, header.rate, targets, ratio)
 }
 
 // Two files that differ only in the part that's skipped get the same answer.
@@ -127,14 +121,76 @@ pub proof fn skipped_sound_is_ignored(
   }
 }
 
-fn lags_to_search(header: Header, steps: u8, targets: Targets) -> Int {
-  claim is_long_enough(result, header.sample_count * steps, header.rate * steps, targets)
-  claim 0 <= result <= header.sample_count * steps * 3 / 4
+// Two sounds in turn can repeat best at a period that neither of them has, as two strings do, or a
+// string and a loud click. But then one end of the recording has only one of them.
+fn outcome_of_sound(sound: [i16], rate: SampleRate, targets: Targets, ratio: Ratio) -> Outcome {
+  proved require sound.size >= periods(2, targets, rate)
+  spec own = outcome_of_stretch(sound, rate, targets, ratio)
+
+  claim result
+    == if own is :measured(reading) and any other in pitches_at_ends(sound, rate, targets, ratio) {
+      100 * other.units < 95 * reading.estimate.units
+        or 100 * other.units > 105 * reading.estimate.units
+    } {
+      :rejected(:ambiguous)
+    } else {
+      own
+    }
+
+  outcome = outcome_of_stretch(sound, rate, targets, ratio)
+  :measured(reading) = outcome else return outcome
+  others = pitches_at_ends(sound, rate, targets, ratio)
+  if others.any(other => is_another_note(other, reading.estimate)) {
+    :rejected(:ambiguous)
+  } else {
+    outcome
+  }
+}
+
+// Returns the estimate for each end that would be measured by itself.
+fn pitches_at_ends(sound: [i16], rate: SampleRate, targets: Targets, ratio: Ratio) -> List<Hertz> {
+  var pitches = List<Hertz>()
+  min_size = periods(full_search_periods, targets, rate)
+  if sound.size <= min_size { return pitches }
+  for end in loudness.ends(sound, rate, min_size) {
+    if outcome_of_stretch(end.of(sound), rate, targets, ratio) is :measured(reading) {
+      pitches.push(reading.estimate)
+    }
+  }
+
+  pitches
+}
+
+// 5% is nearly a semitone, which is more than vibrato or a sharp start moves a string.
+fn is_another_note(other: Hertz, estimate: Hertz) -> Bool {
+  (other.units - estimate.units).abs() * 100 > 5 * estimate.units
+}
+
+fn outcome_of_stretch(samples: [i16], rate: SampleRate, targets: Targets, ratio: Ratio) -> Outcome {
+  proved require samples.size >= periods(2, targets, rate)
+
+  // It gets the answer that its own curve gives.
+  claim any correlation.autocorrelate(its_samples, _, steps) returned curve {
+    its_samples == samples
+      and steps == (if samples.size < 82 { 4 } else { 1 })
+      and is_long_enough(curve.size - peaks.reach, samples.size * steps, rate * steps, targets)
+      and result == outcome_of_curve(curve, rate * steps, targets, ratio)
+  }
+
+  steps: u8 = if samples.size < min_plain_samples { 4 } else { 1 }
+  lags = lags_to_search(samples.size, rate, steps, targets)
+  curve = correlation.autocorrelate(samples, lags + peaks.reach, steps)
+  outcome_of_curve(curve, rate * steps, targets, ratio)
+}
+
+fn lags_to_search(sample_count: Size, rate: SampleRate, steps: u8, targets: Targets) -> Int {
+  claim is_long_enough(result, sample_count * steps, rate * steps, targets)
+  claim 0 <= result <= sample_count * steps * 3 / 4
 
   // A string may be an octave flat, and the hill at twice that period ends before five of the
   // note's. Any two stretches look alike if they're short, so a quarter always has to overlap.
-  wanted = max(periods(5, targets, header.rate), min_lags)
-  min(wanted * steps, header.sample_count * steps * 3 / 4)
+  wanted = max(periods(5, targets, rate), min_lags)
+  min(wanted * steps, sample_count * steps * 3 / 4)
 }
 
 // The search covers five periods of each target, or three quarters of the recording.
