@@ -62,24 +62,40 @@ fn Complex.times(self, other: Complex) -> Complex {
   Complex { re: @re * other.re - @im * other.im, im: @re * other.im + @im * other.re }
 }
 
-// Returns the sum of signal[i] * signal[i + lag] for each lag, which is the inverse transform of
-// the power spectrum.
+// Returns the sum of signal[i] * signal[i + lag] for each lag. It goes through the signal in
+// blocks, and adds up their cross spectra, since small transforms are much quicker than a large
+// one.
 fn lagged_products(signal: [F64], lags: Size) -> List<F64> {
-  // The padding keeps the recording's end from wrapping around onto its start.
   var size = 2
-  while size < signal.size + lags { size *= 2 }
+  while size < min(4 * lags, signal.size / 2 + lags) { size *= 2 }
 
-  var values = signal.map(re => Complex { re, im: 0.0 })
-  values.grow_to(size, Complex { re: 0.0, im: 0.0 })
   roots = List.filled_by(size / 2, i => {
     angle = -tau * F64(i) / F64(size)
     Complex { re: angle.cos(), im: angle.sin() }
   })
 
+  // The padding after a block keeps what follows it from wrapping around onto its start.
+  block = size - lags + 1
+  var totals = List.filled(size, Complex { re: 0.0, im: 0.0 })
+  for start in 0..signal.size by 2 * block {
+    (first, second) = (signal[start..], signal[min(start + block, signal.size)..])
+    early = spectrum(first.first_items(block), second.first_items(block), roots)
+    late = spectrum(first.first_items(size), second.first_items(size), roots)
+    for i, edit total in totals { total = total.plus(late[i].times(early[i].conjugate())) }
+  }
+
+  transform_back(edit totals, roots)
+  totals[..lags].map(total => total.re / F64(size))
+}
+
+// One transform serves two blocks, as its real and imaginary parts. The products of each with
+// itself then add up in the real part, and those of one with the other stay out of it.
+fn spectrum(first: [F64], second: [F64], roots: [Complex]) -> List<Complex> {
+  var values = List.filled(2 * roots.size, Complex { re: 0.0, im: 0.0 })
+  for i, re in first { values[i].re = re }
+  for i, im in second { values[i].im = im }
   transform(edit values, roots)
-  for edit value in values { value = value.times(value.conjugate()) }
-  transform_back(edit values, roots)
-  values[..lags].map(value => value.re / F64(size))
+  values
 }
 
 // Leaves the spectrum in bit-reversed order. `transform_back` takes that order, so neither has to

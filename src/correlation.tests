@@ -35,6 +35,13 @@ test "it matches the definition on each side of a power of two" {
   expect_plain_answers(samples, 100)
 }
 
+// With 100 lags, a block has 413 samples, and they're transformed in pairs.
+test "it matches the definition wherever the last block ends" {
+  var rng = random.new(1)
+  count = 413 * each(1, 2, 3, 4, 9) + each(-1, 0, 1, 99, 100)
+  expect_plain_answers(List.filled_by(count, _ => i16(rng.between(-32_768, 32_767))), 100)
+}
+
 // The first sample is very near the mean, so its energy was lost in the rounding of the total.
 test "it matches the definition on a quiet stretch beside a loud one" {
   samples: List<i16> = [
