@@ -143,3 +143,25 @@ test "one string is one note, however it's plucked again, shaken or started shar
     }
   }
 }
+
+fn whine(hertz: F64, amplitude: F64, rate: Int, count: Size) -> List<F64> {
+  List.filled_by(count, i => amplitude * (math.tau * hertz * F64(i) / F64(rate)).sin())
+}
+
+fn in_whine(hertz: F64, whine_hertz: F64, amplitude: F64) -> List<F64> {
+  mix(Pluck { hertz }.sound(), whine(whine_hertz, amplitude, 44_100, 88_200))
+}
+
+test "a faint whine doesn't put a string out of tune" {
+  expect is_in_tune(outcome_of(in_whine(329.6276, 15_734.0, 300.0), :guitar), "E4", 1)
+  expect is_in_tune(outcome_of(in_whine(293.6648, 6_000.0, 200.0), :violin), "D4", 1)
+  expect is_in_tune(outcome_of(in_whine(440.0, 10_000.0, 200.0), :violin), "A4", 1)
+}
+
+test "heavy hiss never puts a violin's G over 3 cents out, and seldom over one" {
+  string = Pluck { hertz: 195.9977, rate: 8_000, seconds: 1.0, harmonics: [6_000.0] }.sound()
+  outcomes =
+    List.filled_by(300, seed => outcome_of(mix(string, hiss(1_000.0, 8_000, seed)), :violin, 8_000))
+  expect outcomes.all(outcome => outcome is :rejected(_) or is_in_tune(outcome, "G3", 3))
+  expect outcomes.count(outcome => is_in_tune(outcome, "G3", 1)) >= 270
+}
