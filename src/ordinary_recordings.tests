@@ -165,3 +165,45 @@ test "heavy hiss never puts a violin's G over 3 cents out, and seldom over one" 
   expect outcomes.all(outcome => outcome is :rejected(_) or is_in_tune(outcome, "G3", 3))
   expect outcomes.count(outcome => is_in_tune(outcome, "G3", 1)) >= 270
 }
+
+// The whine is over ten times the string's pitch or over 3 kHz, with up to 5% of the string's
+// energy. The duller a string is, the more a whine moves its peaks, so half of these are sines.
+test "in any whine over it, a string gets its own reading or none, and nearly always its own" {
+  set_time_limit(120s)
+  rate = each(8_000, 22_050, 44_100)
+  var measured = 0
+  for seed in 0..200 {
+    var rng = random.new(seed)
+    tuning = BuiltIn.all[seed % BuiltIn.all.size]
+    var pluck = drawn_pluck(edit rng, tuning, rate)
+    if rng.below(2) == 0 { pluck.harmonics = [6_000.0] }
+
+    string = pluck.sound()
+    hertz = between(edit rng, min(10.0 * pluck.hertz, 3_000.0), 0.45 * F64(rate))
+    amplitude = (0.1 * rng.float() * math.dot(string, string) / F64(string.size)).sqrt()
+    outcome = outcome_of(mix(string, whine(hertz, amplitude, rate, string.size)), tuning, rate)
+    expect outcome is :rejected(_) or reads_as(outcome, pluck, 1.0)
+    if outcome is :measured(_) { measured += 1 }
+  }
+
+  expect measured >= 160
+}
+
+// The hiss has up to a third of the string's energy, which is about the most that has a pitch.
+test "in any hiss, a string's reading is within 3 cents" {
+  set_time_limit(120s)
+  for seed in 0..900 {
+    var rng = random.new(seed)
+    (tuning, rate) = (BuiltIn.all[seed % BuiltIn.all.size], 8_000)
+    var pluck = drawn_pluck(edit rng, tuning, rate)
+    if rng.below(2) == 0 { pluck.harmonics = [6_000.0] }
+
+    string = pluck.sound()
+    deviation = (rng.float() / 3.0 * math.dot(string, string) / F64(string.size)).sqrt()
+    expect reads_as(
+      outcome_of(mix(string, hiss(deviation, string.size, seed)), tuning, rate),
+      pluck,
+      3.0,
+    )
+  }
+}
