@@ -1,5 +1,6 @@
 // From an uploaded file to its reading, or the reason why it has none.
 import ./correlation { Correlation }
+import ./filter
 import ./loudness
 import ./notes { Hertz }
 import ./peaks { Peak, Ratio }
@@ -24,6 +25,9 @@ const min_correlation = 0.7
 // is oversampled, and a search covers at least 200 lags.
 const min_plain_samples = 82
 const min_lags = 200
+
+// Filtering shortens a stretch, and one with fewer samples than this has none to spare.
+const min_filtered_samples = 200
 
 // A stretch that holds this many periods of the lowest target can be searched in full.
 const full_search_periods = 7
@@ -174,13 +178,13 @@ fn outcome_of_stretch(samples: [i16], rate: SampleRate, targets: Targets, ratio:
     its_samples == samples
       and steps == (if samples.size < 82 { 4 } else { 1 })
       and is_long_enough(curve.size - peaks.reach, samples.size * steps, rate * steps, targets)
-      and result == outcome_of_curve(curve, rate * steps, targets, ratio)
+      and result == outcome_of_curve(curve, samples, rate * steps, targets, ratio)
   }
 
   steps: u8 = if samples.size < min_plain_samples { 4 } else { 1 }
   lags = lags_to_search(samples.size, rate, steps, targets)
   curve = correlation.autocorrelate(samples, lags + peaks.reach, steps)
-  outcome_of_curve(curve, rate * steps, targets, ratio)
+  outcome_of_curve(curve, samples, rate * steps, targets, ratio)
 }
 
 fn lags_to_search(sample_count: Size, rate: SampleRate, steps: u8, targets: Targets) -> Int {
@@ -201,13 +205,13 @@ spec fn is_long_enough(lags: Int, sample_count: Int, rate: Int, targets: Targets
 
 fn outcome_of_curve(
   curve: [Correlation],
+  samples: [i16],
   rate: SampleRate,
   targets: Targets,
   ratio: Ratio,
 ) -> Outcome {
   spec tops = peaks.find(curve)
   spec lifted_tops = peaks.find(curve, 0.4)
-  spec timed_tops = peaks_to_time(tops, curve)
   spec two_periods = (2 * 10_000 * rate).ceil_div(targets.lowest().units)
 
   // A reading comes from the curve's highest peak, and only if that has no rival.
@@ -215,7 +219,8 @@ fn outcome_of_curve(
     peaks.choose(tops, ratio) is :clear(chosen)
       and peaks.is_unrivaled(chosen, tops, curve, two_periods, ratio)
       and peaks.stands_out(chosen, lifted_tops, ratio)
-      and is_timed_from(reading.estimate, chosen, timed_tops, rate)
+      and estimate_of(chosen, tops, curve, samples, rate) == reading.estimate
+      and has_pitch_of(reading.estimate, chosen, rate)
       and targets.is_nearest(reading.target, reading.estimate)
   }
 
@@ -236,23 +241,22 @@ fn outcome_of_curve(
     }
   }
 
-  // A strong peak is only refused for a rival, or for being too far outside the tuning's strings.
+  // A strong peak is only refused for a rival, for not outlasting the filter, or for being too far
+  // outside the tuning's strings.
   claim match peaks.choose(tops, ratio) {
     :clear(chosen) => if chosen.correlation >= 0.7 and chosen.lag.units / 1_000_000 <= two_periods {
-      result is :measured(_)
-        or (result == :rejected(:no_pitch)
-          and 2 * frequency(chosen, timed_tops, rate).units < targets.lowest().units)
-        or (result == :rejected(:out_of_range)
-          and 2 * frequency(chosen, timed_tops, rate).units >= targets.lowest().units
-          and not targets.spans(frequency(chosen, timed_tops, rate))
-          and not (-250
-            <= targets.reading_of(frequency(chosen, timed_tops, rate)).report().cents
-            <= 250)
-          and peaks.is_unrivaled(chosen, tops, curve, two_periods, ratio)
-          and peaks.stands_out(chosen, lifted_tops, ratio))
-        or (result == :rejected(:ambiguous)
-          and not (peaks.is_unrivaled(chosen, tops, curve, two_periods, ratio)
-            and peaks.stands_out(chosen, lifted_tops, ratio)))
+      if peaks.is_unrivaled(chosen, tops, curve, two_periods, ratio)
+          and peaks.stands_out(chosen, lifted_tops, ratio)
+          and estimate_of(chosen, tops, curve, samples, rate) is some(estimate) {
+        result is :measured(_)
+          or (result == :rejected(:no_pitch) and 2 * estimate.units < targets.lowest().units)
+          or (result == :rejected(:out_of_range)
+            and 2 * estimate.units >= targets.lowest().units
+            and not targets.spans(estimate)
+            and not (-250 <= targets.reading_of(estimate).report().cents <= 250))
+      } else {
+        result == :rejected(:ambiguous)
+      }
     } else {
       result == :rejected(:no_pitch)
     }
@@ -272,7 +276,7 @@ fn outcome_of_curve(
     :clear(peak) if peaks.is_in_doubt(peak, found, curve, longest, ratio) => :rejected(:ambiguous)
     :clear(peak) if peaks.has_hidden_rival(peak, curve, ratio) => :rejected(:ambiguous)
     :clear(peak) => {
-      estimate = frequency(peak, peaks_to_time(found, curve), rate)
+      estimate = estimate_of(peak, found, curve, samples, rate) else return :rejected(:ambiguous)
       outcome_of_estimate(estimate, targets)
     }
     :no_peak => :rejected(:no_pitch)
@@ -280,8 +284,41 @@ fn outcome_of_curve(
   }
 }
 
-fn peaks_to_time(found: [Peak], curve: [Correlation]) -> List<Peak> {
-  found.map(peak => peaks.centered(peak, curve))
+// A whine or hiss leaves ripples on the curve, and a peak is at the top of the nearest, which can
+// be many cents from the string's period. So the peaks are timed where they are once that's
+// filtered out. Returns none if the chosen one is then weak, or has moved by over 3%.
+fn estimate_of(
+  chosen: Peak,
+  found: [Peak],
+  curve: [Correlation],
+  samples: [i16],
+  rate: SampleRate,
+) -> Hertz? {
+  claim if result is some(estimate) { has_pitch_of(estimate, chosen, rate) }
+
+  period = chosen.lag.to_int(:half_even)
+  filtered = filtered_curve(curve, samples, period)
+  distance = filter.blur_width(period)
+  first = try peaks.highest_near(filtered, chosen.lag, distance)
+  if first.correlation < min_correlation { return none }
+
+  strong = found.filter(peak => peak.correlation >= 0.9 * chosen.correlation)
+  timed = strong.filter_map(peak => peaks.highest_near(filtered, peak.lag, distance))
+  estimate = frequency(first, timed, rate)
+  expected = rate * 10_000_000_000
+  has_moved = (estimate.units * chosen.lag.units - expected).abs() * 100 > 3 * expected
+  if has_moved { none } else { estimate }
+}
+
+// The estimate is within 3% of the rate over the peak's lag.
+spec fn has_pitch_of(estimate: Hertz, peak: Peak, rate: Int) -> Bool {
+  97 * rate * 100_000_000 <= estimate.units * peak.lag.units <= 103 * rate * 100_000_000
+}
+
+fn filtered_curve(curve: [Correlation], samples: [i16], period: Size) -> List<Correlation> {
+  if samples.size < min_filtered_samples { return curve }
+  signal = filter.around(period, samples)
+  correlation.of_signal(signal, min(curve.size, signal.size))
 }
 
 // A peak's lag only shows roughly whether it's too low, so the estimate settles that.

@@ -309,11 +309,11 @@ test "a quiet neighbor makes 13 of 17 strings ambiguous, and the rest are read r
 }
 
 test "a loud neighbor or hum still misleads, if together they repeat within the range" {
-  expect_reading([(hertz_of("B3"), 6_000.0), (hertz_of("E4"), 6_000.0)], :guitar, "E2", -0.7)
-  expect_reading([(hertz_of("D3"), 6_000.0), (60.0, 2_400.0)], :cello, "C2", 200.9)
-  expect_reading([(hertz_of("G2"), 6_000.0), (50.0, 2_400.0)], :bass, "A1", -198.7)
-  expect_reading([(hertz_of("G3"), 6_000.0), (60.0, 2_400.0)], :guitar_drop_d, "D2", -203.9)
-  expect_reading([(hertz_of("D3"), 6_000.0), (60.0, 2_400.0)], :guitar, "E2", -197.8)
+  expect_reading([(hertz_of("B3"), 6_000.0), (hertz_of("E4"), 6_000.0)], :guitar, "E2", -2.0)
+  expect_reading([(hertz_of("D3"), 6_000.0), (60.0, 2_400.0)], :cello, "C2", 200.3)
+  expect_reading([(hertz_of("G2"), 6_000.0), (50.0, 2_400.0)], :bass, "A1", -199.3)
+  expect_reading([(hertz_of("G3"), 6_000.0), (60.0, 2_400.0)], :guitar_drop_d, "D2", -204.0)
+  expect_reading([(hertz_of("D3"), 6_000.0), (60.0, 2_400.0)], :guitar, "E2", -199.2)
 }
 
 test "silence before and after the note makes no difference" {

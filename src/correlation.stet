@@ -17,6 +17,13 @@ pub fn autocorrelate(samples: [i16], lags: Size, steps: u8 = 1) -> List<Correlat
   mean = F64(samples.sum(sample => Int(sample))) / F64(samples.size)
   var signal = samples.map(sample => F64(sample) - mean)
   if steps > 1 { signal = interpolation.oversample(signal, steps) }
+  of_signal(signal, lags)
+}
+
+// The same, for a signal that has no offset.
+pub fn of_signal(signal: [F64], lags: Size) -> List<Correlation> {
+  proved require lags <= signal.size
+  claim result.size == lags
 
   products = lagged_products(signal, lags)
   energy = math.dot(signal, signal)

@@ -818,9 +818,7 @@ test "skip_ms applies to every file in its form, and to no other form" with scen
 
     expect statuses == [202, 202]
     expect answers(ann) == ["A4 440.0000 0.0", "no_pitch"]
-
-    // The silence lowers the peaks as hiss would, and centering them then costs 0.06 cents.
-    expect answers(bo) == ["A4 440.0000 -19.5", "A4 440.0000 -0.1"]
+    expect answers(bo) == ["A4 440.0000 -19.2", "A4 440.0000 0.0"]
   })
 }
 

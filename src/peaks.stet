@@ -282,22 +282,13 @@ fn peak_near(curve: [Correlation], top: Int) -> Peak {
   }
 }
 
-// A low string's hill is so broad that hiss can put its top a cent out. This moves the peak to
-// midway between the hill's sides, which are steeper. The more hiss there is, the lower it looks,
-// so a clean or narrow peak stays where it is.
-pub fn centered(peak: Peak, curve: [Correlation]) -> Peak {
-  claim identical(result, Peak { ..peak, lag: result.lag })
-
-  level = max(peak.correlation - (1.0 - peak.correlation) / 2.0, 0.0)
-  top = peak.lag.to_int(:half_even)
-  left = curve[..top].find_last_where(value => value <= level) else return peak
-  right = top + (curve[top..].find_where(value => value <= level) else return peak)
-  if right - left < 4 or right == top { return peak }
-
-  from = F64(left) + (level - curve[left]) / (curve[left + 1] - curve[left])
-  to = F64(right) - (level - curve[right]) / (curve[right - 1] - curve[right])
-  middle = Position.from_float((from + to) / 2.0, :half_even) else panic("both sides slope")
-  Peak { ..peak, lag: middle }
+// Returns the curve's highest point within about `distance` lags of this one, if it's above zero.
+pub fn highest_near(curve: [Correlation], lag: Lag, distance: Size) -> Peak? {
+  middle = lag.to_int(:half_even)
+  from = max(middle - distance, 2)
+  near = try curve.slice(from, min(middle + distance + 1, curve.size - reach))
+  top = from + (try near.find_max_by(value => value))
+  if curve[top] > 0.0 { peak_near(curve, top) } else { none }
 }
 
 fn in_samples(lag: Lag) -> F64 { F64(lag.units) / 1e6 }

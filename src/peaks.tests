@@ -100,19 +100,21 @@ test "a hill at lag 1 isn't a peak" {
   expect find([0.0, 0.3, -0.8] + List<Correlation>.filled(reach + 1, 0.0)).is_empty()
 }
 
-test "a hissy peak is centered between its hill's sides, and a clean one isn't moved" {
-  var curve = List<Correlation>.filled_by(400, lag => 0.98 * (2.0 * pi * F64(lag) / 200.5).cos())
-  curve[203] = 0.981
-  [hissy] = find(curve) else panic("there's one whole hill")
-  expect hissy.lag > 202 and (centered(hissy, curve).lag - 200.5).abs() < 0.01
-
-  curve = List.filled_by(400, lag => (2.0 * pi * F64(lag) / 200.5).cos())
-  [clean] = find(curve) else panic("there's one whole hill")
-  expect centered(clean, curve) == clean
+test "a peak is found again on another curve, if that has one nearby" {
+  curve = List<Correlation>.filled_by(400, lag => (2.0 * pi * F64(lag) / 200.5).cos())
+  expect highest_near(curve, each(191, 200.5, 210), 10) is some(found)
+    and (found.lag - 200.5).abs() < 0.01
+  expect highest_near(curve, each(100, 395, 1_000), 10) is none
 }
 
-test "any curve's peaks are centered without a panic" (pattern: List<Correlation>) {
+test "any curve is searched near any lag without a panic" (
+  pattern: List<Correlation>,
+  lag: Lag,
+  distance: u8,
+) {
   var curve = copy pattern
   curve.grow_by(reach + 1, 0.0)
-  expect find(curve).all(found => centered(found, curve).lag.to_int(:down) < curve.size)
+  for near in find(curve).map(found => found.lag) + [lag] {
+    expect highest_near(curve, near, distance).map(found => found.correlation > 0.0) else true
+  }
 }

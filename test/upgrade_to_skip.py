@@ -34,11 +34,12 @@ for _ in range(2):
 
         long, thumped, rising, as_bass, as_saved = rows[len(stored):]
         check([long], 1, "E1", 40)
-        assert thumped["reason"] == "no_pitch" and rising["cents"] == "-19.5", rows
+        assert thumped["reason"] == "no_pitch" and rising["cents"] == "-19.2", rows
 
-        # The low E that was waiting is timed as a saved tuning's was, and the stored one isn't.
-        assert as_bass["estimate_hz"] == as_saved["estimate_hz"] == stored[1]["estimate_hz"], rows
-        assert as_bass["estimate_hz"] != stored[0]["estimate_hz"], rows
+        # The low E that was waiting is timed by today's rules, and the stored ones aren't.
+        assert as_bass["estimate_hz"] == as_saved["estimate_hz"], rows
+        assert as_bass["note"] == "E1" and abs(float(as_bass["cents"])) <= 0.5, rows
+        assert as_bass["estimate_hz"] not in [row["estimate_hz"] for row in stored], rows
     finally:
         server.kill()
         server.wait()
