@@ -207,3 +207,48 @@ test "in any hiss, a string's reading is within 3 cents" {
     )
   }
 }
+
+fn after_wait(sound: [F64]) -> List<F64> { List.filled(22_050, 0.0) + sound }
+
+fn sudden(hertz: F64) -> Pluck { Pluck { hertz, phase: 0.25, decay: 5.0 } }
+
+test "a low string is in tune after a quiet moment" {
+  expect is_in_tune(outcome_of(after_wait(sudden(41.2034).sound()), :bass), "E1", 0.5)
+  expect is_in_tune(outcome_of(after_wait(sudden(65.4064).sound()), :cello), "C2", 0.5)
+  expect is_in_tune(outcome_of(after_wait(sudden(82.4069).sound()), :guitar), "E2", 0.5)
+}
+
+test "a bass's E that takes a moment to rise is in tune, with a wait or without, and in hiss" {
+  note = Pluck { ..sudden(41.2034), rise: each(0.0, 0.005) }.sound()
+  sound = if each(true, false) { after_wait(note) } else { note }
+  expect is_in_tune(outcome_of(mix(sound, hiss(each(0.0, 30.0), sound.size, 1)), :bass), "E1", 1)
+}
+
+test "a quiet moment doesn't get a string with a strong harmonic read as another" {
+  low_e = Pluck { hertz: 82.4069, harmonics: [1_000.0, 0.0, 6_000.0] }
+  guitar = outcome_of(after_wait(low_e.sound()), :guitar)
+  expect guitar == :rejected(:ambiguous) or is_in_tune(guitar, "E2", 0.5)
+
+  (fundamental, decay) = each((1_200.0, 5.0), (1_500.0, 10.0))
+  bass_e = Pluck { hertz: 41.2034, harmonics: [fundamental, 6_000.0], decay }
+  bass = outcome_of(after_wait(bass_e.sound()), :bass)
+  expect bass == :rejected(:ambiguous) or is_in_tune(bass, "E1", 0.5)
+}
+
+// The sine's first sample is zero.
+test "silence counts toward two periods, and has no pitch by itself" {
+  sine = sounds.sine(82.4069, count: 1_071).map(sample => F64(sample))
+  expect is_in_tune(outcome_of(sine, :guitar), "E2", 3)
+  expect outcome_of(sine[..1_070], :guitar) == :rejected(:too_short)
+  expect outcome_of(after_wait([]), :guitar) == :rejected(:no_pitch)
+}
+
+test "what's skipped of the wait makes no difference to a low string, to the last place" {
+  rest = List.filled(22_050 - 13_230, 0.0) + sudden(41.2034).sound()
+  outcomes = [0.0, 12_000.0].map(deviation => {
+    file = sounds.recording_of(hiss(deviation, 13_230, 1) + rest)
+    analysis.analyze(file, at_440(:bass), 0.95, skip_ms: 300)
+  })
+
+  expect is_in_tune(outcomes[0], "E1", 0.5) and outcomes[1] == outcomes[0]
+}
