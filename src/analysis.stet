@@ -125,6 +125,20 @@ pub proof fn skipped_sound_is_ignored(
   }
 }
 
+// A file that's long enough gets the same answer with any number of zero samples put before it.
+pub proof fn leading_silence_is_ignored(plain: [u8], late: [u8], targets: Targets, ratio: Ratio) {
+  require raw.is_well_formed(plain) and has_two_periods(plain, targets, 0)
+  require late.size >= plain.size and late.size % 2 == 0
+  require every at in 0..late.size {
+    added = late.size - plain.size
+    late[at] == if at < 8 { plain[at] } else if at < 8 + added { 0 } else { plain[at - added] }
+  }
+
+  claim if analyze(plain, targets, ratio) returns of_plain {
+    if analyze(late, targets, ratio) returns of_late { of_plain == of_late }
+  }
+}
+
 // Two sounds in turn can repeat best at a period that neither of them has, as two strings do, or a
 // string and a loud click. But then one end of the recording has only one of them.
 fn outcome_of_sound(sound: [i16], rate: SampleRate, targets: Targets, ratio: Ratio) -> Outcome {

@@ -252,3 +252,53 @@ test "what's skipped of the wait makes no difference to a low string, to the las
 
   expect is_in_tune(outcomes[0], "E1", 0.5) and outcomes[1] == outcomes[0]
 }
+
+// It may rise slowly or die quickly, and half of these have most of their power in one harmonic.
+fn drawn_for_wait(edit rng: random.Rng, tuning: BuiltIn, rate: Int) -> Pluck {
+  var pluck = drawn_pluck(edit rng, tuning, rate)
+  pluck.rise = 0.05 * rng.float().powi(2)
+  pluck.decay *= 2.0
+  if rng.below(2) == 0 {
+    pluck.harmonics[rng.between(1, 3)] = between(edit rng, 5_000.0, 16_000.0)
+  }
+
+  pluck
+}
+
+// The wait is up to 1.5 s of faint hiss, and may begin with the click of the record button.
+test "no wait gets a string read as another, or a cent from its reading without it" {
+  set_time_limit(120s)
+  var newly_refused = 0
+  for seed in 0..900 {
+    var rng = random.new(seed)
+    (tuning, rate) = (BuiltIn.all[seed % BuiltIn.all.size], 8_000)
+    var pluck = drawn_for_wait(edit rng, tuning, rate)
+    string = pluck.sound()
+    note = mix(string, hiss(30.0, string.size, seed))
+    var wait = hiss(30.0, sounds.count_in(1.5 * rng.float().powi(2), rate), ~seed)
+    if seed % 5 == 0 {
+      wait = hiss(3_000.0, 40, seed) + hiss(30.0, 1_600, seed) + wait
+    }
+
+    plain = outcome_of(note, tuning, rate)
+    if plain is :measured(reading) { pluck.hertz = F64(reading.estimate.units) / 1e4 }
+    late = outcome_of(wait + note, tuning, rate)
+    expect late is :rejected(_) or reads_as(late, pluck, 1.0)
+    if plain is :measured(_) and late is :rejected(_) { newly_refused += 1 }
+  }
+
+  // Those are on the very edge of ambiguous.
+  expect newly_refused <= 0
+}
+
+test "a wait doesn't get a note that's too short to judge read as another" {
+  deviation = each(0.0, 30.0)
+  for seed in 0..900 {
+    var rng = random.new(seed)
+    (tuning, rate) = (BuiltIn.all[seed % BuiltIn.all.size], 8_000)
+    seconds = 2.0 * rng.float() / hertz_of(at_440(tuning).all[0])
+    pluck = Pluck { ..drawn_for_wait(edit rng, tuning, rate), seconds, rise: 0.0 }
+    outcome = outcome_of(hiss(deviation, 800, seed) + pluck.sound(), tuning, rate)
+    expect outcome is :rejected(_) or reads_as(outcome, pluck, 30.0)
+  }
+}
