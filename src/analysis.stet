@@ -83,20 +83,18 @@ pub fn analyze(file: [u8], targets: Targets, ratio: Ratio, skip_ms: SkipMs = 0) 
     targets.spans(reading.estimate) or -250 <= reading.report().cents <= 250
   }
 
-  // Any other file gets the answer that its samples after the skip give.
+  // Any other file gets the answer that its samples after the skip give, less any leading zeros.
   claim if raw.is_well_formed(file) and has_two_periods(file, targets, skip_ms) {
-    any outcome_of_sound(samples, rate, its_targets, its_ratio) returned outcome {
+    any loudness.after_silence(samples, _) returned sound {
       raw.are_samples_of(samples, file, raw.skipped_count(file, skip_ms))
-        and rate == raw.stated_rate(file)
-        and its_targets == targets
-        and its_ratio == ratio
-        and result == outcome
+        and result == outcome_of_sound(sound, raw.stated_rate(file), targets, ratio)
     }
   }
 
   header = screen(file, targets, skip_ms) catch reason { return :rejected(reason) }
   samples = raw.read_samples(file, raw.samples_in(skip_ms, header.rate))
-  outcome_of_sound(samples, header.rate, targets, ratio)
+  sound = loudness.after_silence(samples, periods(2, targets, header.rate))
+  outcome_of_sound(sound, header.rate, targets, ratio)
 }
 
 // Two files that differ only in the part that's skipped get the same answer.
@@ -139,11 +137,11 @@ pub proof fn leading_silence_is_ignored(plain: [u8], late: [u8], targets: Target
   }
 }
 
-// Two sounds in turn can repeat best at a period that neither of them has, as two strings do, or a
-// string and a loud click. But then one end of the recording has only one of them.
+// A sound may have two things in turn, such as two strings, or a string and a loud click. Its note
+// is then one of them, or a period that they share. Either way, one of its ends has another pitch.
 fn outcome_of_sound(sound: [i16], rate: SampleRate, targets: Targets, ratio: Ratio) -> Outcome {
   proved require sound.size >= periods(2, targets, rate)
-  spec own = outcome_of_stretch(sound, rate, targets, ratio)
+  spec own = outcome_of_note(sound, rate, targets, ratio)
 
   claim result
     == if own is :measured(reading) and any other in pitches_at_ends(sound, rate, targets, ratio) {
@@ -155,7 +153,7 @@ fn outcome_of_sound(sound: [i16], rate: SampleRate, targets: Targets, ratio: Rat
       own
     }
 
-  outcome = outcome_of_stretch(sound, rate, targets, ratio)
+  outcome = outcome_of_note(sound, rate, targets, ratio)
   :measured(reading) = outcome else return outcome
   others = pitches_at_ends(sound, rate, targets, ratio)
   if others.any(other => is_another_note(other, reading.estimate)) {
@@ -165,13 +163,21 @@ fn outcome_of_sound(sound: [i16], rate: SampleRate, targets: Targets, ratio: Rat
   }
 }
 
+fn outcome_of_note(sound: [i16], rate: SampleRate, targets: Targets, ratio: Ratio) -> Outcome {
+  proved require sound.size >= periods(2, targets, rate)
+
+  full_size = periods(full_search_periods, targets, rate)
+  note = loudness.note(sound, rate, periods(2, targets, rate), full_size)
+  outcome_of_stretch(note.of(sound), rate, targets, ratio)
+}
+
 // Returns the estimate for each end that would be measured by itself.
 fn pitches_at_ends(sound: [i16], rate: SampleRate, targets: Targets, ratio: Ratio) -> List<Hertz> {
   var pitches = List<Hertz>()
   min_size = periods(full_search_periods, targets, rate)
   if sound.size <= min_size { return pitches }
   for end in loudness.ends(sound, rate, min_size) {
-    if outcome_of_stretch(end.of(sound), rate, targets, ratio) is :measured(reading) {
+    if outcome_of_note(end.of(sound), rate, targets, ratio) is :measured(reading) {
       pitches.push(reading.estimate)
     }
   }

@@ -7,8 +7,63 @@ pub data Stretch { from: Size, to: Size }
 
 pub fn Stretch.of(self, sound: [i16]) -> [i16] { sound[@from..@to] }
 
-// A pluck takes a moment to settle, and may begin with the click of a pick.
-const attack_ms = 25
+// A note takes a moment to settle, and may begin with a pick's click or end with a button's.
+const edge_ms = 25
+
+// Leaves out the zeros that the samples begin with, but keeps at least `min_size`.
+pub fn after_silence(samples: [i16], min_size: Size) -> [i16] {
+  proved require min_size <= samples.size
+  claim result.size >= min_size
+
+  last = samples.size - min_size
+  samples[(samples[..last].find_where(sample => sample != 0) else last)..]
+}
+
+// Returns the stretch in which the note is sounding. The quiet beside a note is like no part of it,
+// and would tilt the curve, which moves its peaks and favors the earlier ones.
+//
+// It has at least `min_size` samples, and the note's edges are only left out if it then still has
+// `full_size`.
+pub fn note(sound: [i16], rate: SampleRate, min_size: Size, full_size: Size) -> Stretch {
+  proved require 1 <= min_size <= sound.size and min_size <= full_size
+  claim result.from + min_size <= result.to <= sound.size
+
+  energy = running_energy(sound)
+  loud = main_run(energy, min_size)
+  start = loud.from + onset(energy[loud.from..=loud.from + min_size])
+  edge = raw.samples_in(edge_ms, rate)
+
+  // A low note has few periods, and is timed better with its fading end, unless it was cut off.
+  fading_end = min(start + 3 * full_size, position_of(0.999, energy))
+  to = max(max(loud.to - edge, fading_end), min(start + min_size, sound.size))
+
+  // A note that dies quickly has little to spare.
+  spare = min((loud.to - start) / 8, to - start - full_size)
+  Stretch { from: min(start + spare.clamp(0, edge), to - min_size), to }
+}
+
+// Finds the runs of positions whose next `window` samples have at least a third of the sound's
+// average power, and returns the one with the most energy. Steady noise that's louder than that
+// leaves a recording with no pitch anyway.
+fn main_run(energy: [F64], window: Size) -> Stretch {
+  count = energy.size - 1
+  floor = energy[count] / F64(count) * F64(window) / 3.0
+  var best = Stretch { from: 0, to: 0 }, best_total = 0.0, from = 0, total = 0.0
+  for at in 0..=count - window {
+    level = energy[at + window] - energy[at]
+    (from, total) = if level < floor { (at + 1, 0.0) } else { (from, total + level) }
+    if total > best_total { (best, best_total) = (Stretch { from, to: at + 1 }, total) }
+  }
+
+  best
+}
+
+// Returns the first sample that has half the amplitude of the loudest.
+fn onset(energy: [F64]) -> Size {
+  powers = List.filled_by(energy.size - 1, i => energy[i + 1] - energy[i])
+  loudest = powers.max() else panic("a window has a sample")
+  powers.find_where(power => power >= loudest / 4.0) else panic("the loudest has")
+}
 
 // Returns a stretch near each end of the sound, of at least `min_size` samples. They go by shares
 // of its energy and not of its time, so that neither is in the quiet before or after the playing.
@@ -17,9 +72,9 @@ pub fn ends(sound: [i16], rate: SampleRate, min_size: Size) -> [Stretch; 2] {
   claim every end in result { end.from + min_size <= end.to <= sound.size }
 
   energy = running_energy(sound)
-  attack = raw.samples_in(attack_ms, rate)
+  edge = raw.samples_in(edge_ms, rate)
   arrays.map([(0.02, 0.15), (0.85, 0.98)], ((first, last)) => {
-    from = min(position_of(first, energy) + attack, sound.size - min_size)
+    from = min(position_of(first, energy) + edge, sound.size - min_size)
     Stretch { from, to: max(position_of(last, energy), from + min_size) }
   })
 }

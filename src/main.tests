@@ -818,7 +818,7 @@ test "skip_ms applies to every file in its form, and to no other form" with scen
 
     expect statuses == [202, 202]
     expect answers(ann) == ["A4 440.0000 0.0", "no_pitch"]
-    expect answers(bo) == ["A4 440.0000 -19.2", "A4 440.0000 0.0"]
+    expect answers(bo) == ["A4 440.0000 -19.3", "A4 440.0000 0.0"]
   })
 }
 

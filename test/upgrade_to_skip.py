@@ -34,7 +34,7 @@ for _ in range(2):
 
         long, thumped, rising, as_bass, as_saved = rows[len(stored):]
         check([long], 1, "E1", 40)
-        assert thumped["reason"] == "no_pitch" and rising["cents"] == "-19.2", rows
+        assert thumped["reason"] == "no_pitch" and rising["cents"] == "-19.3", rows
 
         # The low E that was waiting is timed by today's rules, and the stored ones aren't.
         assert as_bass["estimate_hz"] == as_saved["estimate_hz"], rows
