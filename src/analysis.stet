@@ -135,6 +135,14 @@ pub proof fn leading_silence_is_ignored(plain: [u8], late: [u8], targets: Target
   claim if analyze(plain, targets, ratio) returns of_plain {
     if analyze(late, targets, ratio) returns of_late { of_plain == of_late }
   }
+
+  prove raw.stated_rate(late) == raw.stated_rate(plain)
+  prove raw.is_well_formed(late)
+  prove has_two_periods(late, targets, 0)
+
+  rate = raw.stated_rate(plain)
+  (early_samples, late_samples) = (raw.read_samples(plain, 0), raw.read_samples(late, 0))
+  loudness.more_silence_is_left_out(early_samples, late_samples, periods(2, targets, rate))
 }
 
 // A sound may have two things in turn, such as two strings, or a string and a loud click. Its note

@@ -13,10 +13,26 @@ const edge_ms = 25
 // Leaves out the zeros that the samples begin with, but keeps at least `min_size`.
 pub fn after_silence(samples: [i16], min_size: Size) -> [i16] {
   proved require min_size <= samples.size
-  claim result.size >= min_size
+  claim min_size <= result.size <= samples.size and result == samples[samples.size - result.size..]
+  claim every at in 0..samples.size - result.size { samples[at] == 0 }
+  claim result.size == min_size or result[0] != 0
 
   last = samples.size - min_size
   samples[(samples[..last].find_where(sample => sample != 0) else last)..]
+}
+
+pub proof fn more_silence_is_left_out(plain: [i16], late: [i16], min_size: Size) {
+  require min_size <= plain.size <= late.size
+  require every at in 0..late.size {
+    added = late.size - plain.size
+    late[at] == if at < added { 0 } else { plain[at - added] }
+  }
+
+  claim after_silence(plain, min_size) == after_silence(late, min_size)
+
+  (of_plain, of_late) = (after_silence(plain, min_size), after_silence(late, min_size))
+  prove late[late.size - of_plain.size..] == of_plain
+  prove of_plain.size == of_late.size
 }
 
 // Returns the stretch in which the note is sounding. The quiet beside a note is like no part of it,
