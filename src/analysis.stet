@@ -173,6 +173,10 @@ fn outcome_of_sound(sound: [i16], rate: SampleRate, targets: Targets, ratio: Rat
 
 fn outcome_of_note(sound: [i16], rate: SampleRate, targets: Targets, ratio: Ratio) -> Outcome {
   proved require sound.size >= periods(2, targets, rate)
+  claim any loudness.note(searched, _, _, _) returned found {
+    searched == sound
+      and result == outcome_of_stretch(sound[found.from..found.to], rate, targets, ratio)
+  }
 
   full_size = periods(full_search_periods, targets, rate)
   note = loudness.note(sound, rate, periods(2, targets, rate), full_size)
@@ -323,6 +327,20 @@ fn estimate_of(
   rate: SampleRate,
 ) -> Hertz? {
   claim if result is some(estimate) { has_pitch_of(estimate, chosen, rate) }
+
+  // Nothing else is refused.
+  claim any peaks.highest_near(_, lag, _) returned top {
+    lag == chosen.lag
+      and if top is some(first) and first.correlation >= 0.7 {
+        any frequency(_, timed, _) returned estimate {
+          is_timed_from(estimate, first, timed, rate)
+            and (result == estimate
+              or (result is none and not has_pitch_of(estimate, chosen, rate)))
+        }
+      } else {
+        result is none
+      }
+  }
 
   period = chosen.lag.to_int(:half_even)
   filtered = filtered_curve(curve, samples, period)

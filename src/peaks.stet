@@ -284,6 +284,16 @@ fn peak_near(curve: [Correlation], top: Int) -> Peak {
 
 // Returns the curve's highest point within about `distance` lags of this one, if it's above zero.
 pub fn highest_near(curve: [Correlation], lag: Lag, distance: Size) -> Peak? {
+  spec first = max(lag.to_int(:half_even) - distance, 2)
+  spec last = min(lag.to_int(:half_even) + distance, curve.size - reach - 1)
+
+  claim (result is none) == every at in first..=last { curve[at] <= 0.0 }
+  claim if result is some(peak) {
+    any at in first..=last {
+      is_top(curve, first - 1, at, last + 1) and is_peak_near(peak, curve, at)
+    }
+  }
+
   middle = lag.to_int(:half_even)
   from = max(middle - distance, 2)
   near = try curve.slice(from, min(middle + distance + 1, curve.size - reach))
