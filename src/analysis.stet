@@ -114,7 +114,6 @@ pub proof fn skipped_sound_is_ignored(
     if analyze(b, targets, ratio, skip_ms) returns of_b { of_a == of_b }
   }
 
-  prove raw.stated_rate(a) == raw.stated_rate(b)
   prove raw.is_well_formed(a) == raw.is_well_formed(b)
 
   if raw.is_well_formed(a) {

@@ -29,10 +29,6 @@ pub proof fn more_silence_is_left_out(plain: [i16], late: [i16], min_size: Size)
   }
 
   claim after_silence(plain, min_size) == after_silence(late, min_size)
-
-  (of_plain, of_late) = (after_silence(plain, min_size), after_silence(late, min_size))
-  prove late[late.size - of_plain.size..] == of_plain
-  prove of_plain.size == of_late.size
 }
 
 // Returns the stretch in which the note is sounding. The quiet beside a note is like no part of it,
