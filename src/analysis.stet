@@ -388,9 +388,10 @@ fn frequency(first: Peak, found: [Peak], rate: SampleRate) -> Hertz {
   for peak in found {
     invariant span == first.lag.units or any timed in found { timed.lag.units == span }
 
+    // What's left of a whine can put the peaks so far a few percent out.
     in_periods = F64(peak.lag.units) * F64(cycles) / F64(span)
     whole = in_periods.round().to_int() else panic("a lag is at least one sample")
-    is_multiple = whole > cycles and (in_periods - F64(whole)).abs() <= 0.03
+    is_multiple = whole > cycles and (in_periods - F64(whole)).abs() <= 0.1
 
     // Each step is small, but many of them mustn't add up to another note.
     expected = whole * first.lag.units

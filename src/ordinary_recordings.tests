@@ -316,3 +316,13 @@ test "a low note that's cut off is measured without the quiet after it" {
   note = Pluck { hertz: 41.2034, seconds, phase, decay: 1.0 }.sound()
   expect is_in_tune(outcome_of(note + hiss(each(0.0, 30.0), 22_050, 1), :bass), "E1", 0.5)
 }
+
+// The filter lets much of these through, so each peak is still a few percent out.
+test "a whine that's only a few times a dull string's pitch moves it by under 2 cents" {
+  string = Pluck { hertz: 659.2551, rate: 22_050, seconds: 0.3, harmonics: [5_000.0], decay: 0.0 }
+  for hertz in 3_000..4_500 by 5 {
+    sound = mix(string.sound(), whine(F64(hertz), 1_100.0, 22_050, 6_615))
+    outcome = outcome_of(sound, :violin, 22_050)
+    expect outcome is :rejected(_) or is_in_tune(outcome, "E5", 2)
+  }
+}
