@@ -25,11 +25,23 @@ None.
 11. Nobody else can see, use or change my tunings, or learn their names.
 12. No sound in the part that I skip has any effect on my answer.
 13. My recording keeps the `skip_ms` that it was uploaded with, even across a restart.
+14. Silence before my note never gets it read as another string, or more than a cent from its reading
+    without the silence.
 
 ## Other rules
 
 - The header is `STRG` and the sample rate, 8 bytes in all, as README.md gives it. SPEC.md only asks
   that it's short and gives the rate, and the four letters tell a recording from any other file.
+- Only the note is analyzed, and the rules on peaks are about its peaks. It's the stretch with the most
+  energy of those that have at least a third of the recording's average power, judged over two periods
+  of the lowest target. Leading zeros don't count toward that average.
+- 25 ms are left out at each edge of the note, or less if it's short or dies quickly. A note of under
+  21 periods of the lowest target keeps its fading end.
+- Silence counts toward `too_short`. If less than two periods of sound follow it, the recording is
+  nearly always `no_pitch` or `ambiguous`.
+- A recording's ends are from 2% to 15% of its energy, and from 85% to 98%. Each starts 25 ms late,
+  and has at least seven periods of the lowest target. A reading is ambiguous if either end, by
+  itself, would be measured over 5% from it. An end that would be rejected counts for nothing.
 - A peak's height is its correlation less 7% for each octave of lag. Whatever repeats after one
   period also repeats after two, so without that every clean tone would be ambiguous. The highest
   peak gives the pitch, and is compared with those at half and at twice its lag. A clean tone's are
@@ -47,18 +59,21 @@ None.
   ambiguous if a peak that stands above 0.4 is an octave away and within the ratio, or is higher than
   the chosen one and has 93% of its correlation.
 - What would be a reading is `out_of_range` if its cents would be shown as below -250.0 from the
-  lowest string, or above +250.0 from the highest. Any other reason comes first. A recording can't
-  settle which sound was meant, so sounds aren't separated: an in-tune A2 with 50 Hz hum at 40%
-  repeats 704.5 cents under a guitar's low E, and a pupil who was told so would break the string.
-  The price is that a new string can't be measured until it's nearly up to pitch.
+  lowest string, or above +250.0 from the highest. Any other reason comes first, except that its ends
+  aren't compared. A recording can't settle which sound was meant, so sounds aren't separated: an
+  in-tune A2 with 50 Hz hum at 40% repeats about 700 cents under a guitar's low E, and a pupil who was
+  told so would break the string. The price is that a new string can't be measured until it's nearly
+  up to pitch.
 - A stored reading stays as it is, however far out. A waiting recording is analyzed by today's rules.
-- A string's pitch is the rate at which its whole sound repeats, and nothing is filtered out, which
-  would cost strings with a weak fundamental. A stiff string's harmonics are a little sharp, so it
-  reads above its fundamental: about 3 cents on synthesized guitar strings with an inharmonicity of
-  0.0001, and 8 or more for one in twenty.
-- A recording of under 82 samples, which only a high tuning lets through, is analyzed at four times
-  its rate.
-- All that isn't skipped is analyzed as one note, so a pitch that drifts is given as its average.
+- A string's peak is chosen from its whole sound, since a filter would cost strings with a weak
+  fundamental. It's then timed with all but about ten harmonics filtered out, unless the note has under
+  200 samples. If the peak then scores under 0.7, or has moved by over 3%, the reading is ambiguous.
+- A stiff string's harmonics are a little sharp, so it reads above its fundamental: 1 or 2 cents on
+  synthesized guitar strings with an inharmonicity of 0.0001, and 3 or more for one in twenty.
+- A note of under 82 samples, which only a high tuning lets through, is analyzed at four times its
+  rate.
+- A pitch that drifts is given as its average over the note, in which the louder part counts for more.
+  A string that dies away and is plucked again is measured from the pluck with more energy.
 - The skipped part still counts toward the limits on a file, a form and what's waiting.
 - The estimate is timed over several periods if it can be, but stays within about 3% of the chosen
   peak's pitch. Every tuning is timed in the same way, so the same targets give the same reading,

@@ -1,5 +1,7 @@
 # Reviews
 
+Bugs 1 to 4 below have been fixed. README.md says where each fix stops.
+
 ## 2027-01-07, of 6254251
 
 Two bugs. Both show when a low string's recording has a quiet moment before the note, as most will.

@@ -317,6 +317,13 @@ test "a low note that's cut off is measured without the quiet after it" {
   expect is_in_tune(outcome_of(note + hiss(each(0.0, 30.0), 22_050, 1), :bass), "E1", 0.5)
 }
 
+// README.md gives these limits.
+test "a much quieter string is passed over, and so is one between two plucks of another" {
+  (e, b) = (second_of(329.6276), second_of(246.9417))
+  expect is_in_tune(outcome_of(e + b.map(level => level / 4.0), :guitar), "E4", 0.5)
+  expect is_in_tune(outcome_of(e + b.map(level => 0.9 * level) + e, :guitar), "E4", 0.5)
+}
+
 // The filter lets much of these through, so each peak is still a few percent out.
 test "a whine that's only a few times a dull string's pitch moves it by under 2 cents" {
   string = Pluck { hertz: 659.2551, rate: 22_050, seconds: 0.3, harmonics: [5_000.0], decay: 0.0 }
