@@ -1,5 +1,4 @@
 // Finds the stretches of a recording to analyze, by where its energy is.
-import arrays
 import ./raw { SampleRate }
 
 // The samples from `from`, up to but not including `to`.
@@ -79,13 +78,13 @@ fn onset(energy: [F64]) -> Size {
 
 // Returns a stretch near each end of the sound, of at least `min_size` samples. They go by shares
 // of its energy and not of its time, so that neither is in the quiet before or after the playing.
-pub fn ends(sound: [i16], rate: SampleRate, min_size: Size) -> [Stretch; 2] {
+pub fn ends(sound: [i16], rate: SampleRate, min_size: Size) -> List<Stretch> {
   proved require 1 <= min_size <= sound.size
   claim every end in result { end.from + min_size <= end.to <= sound.size }
 
   energy = running_energy(sound)
   edge = raw.samples_in(edge_ms, rate)
-  arrays.map([(0.02, 0.15), (0.85, 0.98)], ((first, last)) => {
+  [(0.02, 0.15), (0.85, 0.98)].map(((first, last)) => {
     from = min(position_of(first, energy) + edge, sound.size - min_size)
     Stretch { from, to: max(position_of(last, energy), from + min_size) }
   })

@@ -22,12 +22,14 @@ test "a note that's too short to search in full keeps its edges" {
 }
 
 test "the ends go by energy, so neither is in the silence" {
-  [first, last] = ends(zeros(20_000) + tone(8_000) + zeros(20_000), 8_000, 280)
+  [first, last] =
+    ends(zeros(20_000) + tone(8_000) + zeros(20_000), 8_000, 280) else panic("there are two")
   expect 20_000 < first.from < first.to < 21_300 and 26_700 < last.from < last.to < 28_000
 }
 
 test "any sound has a note and ends that are long enough" (start: [i16; 3], rest: List<i16>) {
   sound = start[..] + rest
-  [first, last] = ends(sound, 8_000, 3)
-  for found in [note(sound, 8_000, 3, 10), first, last] { expect found.of(sound).size >= 3 }
+  for found in ends(sound, 8_000, 3) + [note(sound, 8_000, 3, 10)] {
+    expect found.of(sound).size >= 3
+  }
 }
