@@ -51,8 +51,8 @@ None.
   at any longer lag, up to twice the chosen one or two periods of the tuning's lowest note. So a
   strong third or higher harmonic is refused, where a guitar's low E could otherwise be reported as
   an in-tune B. The price is that mains hum looks like a weak fundamental. On synthesized strings,
-  hum at 5% of the amplitude made no difference, but at 15%, 39% of them were refused, where 19% are
-  refused or misread without this rule.
+  with hum at 15% of the amplitude, 39% were refused, where 19% are refused or misread without this
+  rule. Even hum at 5% can get a string refused, if the recorder is left running after it has faded.
 - A recording may be too short to search that far. It's then taken to repeat perfectly there, so a
   clean tone is measured and a hissy one is ambiguous.
 - A rumble can hide peaks, by keeping the correlation above zero between them. So a reading is also
