@@ -110,6 +110,23 @@ test "recordings are listed in the order sent, in pages, and by class" with scen
   })
 }
 
+test "a name can be used twice, a page has 1 to 1,000, and a class is matched exactly"
+    with scenarios {
+  with_server(() => {
+    ann = sign_up("ann")
+    _ = upload(ann, "Year 5", [File { name: "a.raw" }, File { name: "a.raw" }])
+    listed = ann.get("/recordings?limit=1000")
+    expect listed.int_at("recordings.size") == 2
+    expect listed.text_at("recordings.0.id") != listed.text_at("recordings.1.id")
+    for limit in [0, 1_001] { expect ann.get("/recordings?limit={limit}").status() == 400 }
+
+    expect ann.get("/recordings?class=year+5").int_at("recordings.size") == 0
+    headings = ann.get("/readings.csv").body.lines()[0]
+    expect headings.ends_with(",skip_ms")
+    expect ann.get("/readings.csv?class=year+5").body.lines() == [headings]
+  })
+}
+
 fn count_with(client: TestClient, status: Str) -> Int {
   client.get("/recordings").body.count("\"status\":\"{status}\"")
 }
@@ -456,6 +473,23 @@ test "a4_hz applies to every file in its form, and is 440 if it's missing or emp
     listed = ann.get("/recordings")
     expect List.filled_by(5, i => listed.json_at("recordings.{i}.a4_hz"))
       == ["442.0", "442.0", "442.0", "440.0", "440.0"]
+  })
+}
+
+test "any other text field is ignored, even one that's named for a tuning" with scenarios {
+  with_server(() => {
+    ann = sign_up("ann")
+    part = "--b\r\ncontent-disposition: form-data; name="
+    body = concat([
+      "{part}\"violin\"; filename=\"a.raw\"\r\n\r\n",
+      sounds.recording_of(sounds.Pluck { hertz: 442.0 }.sound()),
+      "\r\n{part}\"a4\"\r\n\r\n442\r\n{part}\"cello\"\r\n\r\nhello\r\n--b--\r\n",
+    ])
+
+    reply = ann.with_header("content-type", "multipart/form-data; boundary=b")
+      .call_with_bytes("POST", "/recordings", body)
+    expect reply.status() == 202 and reply.int_at("recordings.size") == 1
+    expect answers(ann) == ["A4 440.0000 7.9"]
   })
 }
 

@@ -333,3 +333,66 @@ test "a whine that's only a few times a dull string's pitch moves it by under 2 
     expect outcome is :rejected(_) or is_in_tune(outcome, "E5", 2)
   }
 }
+
+// The note and the cents as they're shown, or the reason.
+fn shown(outcome: Outcome) -> Text {
+  match outcome {
+    :measured(reading) => "{reading.report().note} {reading.report().cents}"
+    :rejected(reason) => reason.name
+  }
+}
+
+fn halved(sound: [F64]) -> List<F64> { sound.map(level => level / 2.0) }
+
+test "a string that dies away and is plucked again is measured from the louder pluck" {
+  (first, second) = (Pluck { hertz: 440.0 }.sound(), Pluck { hertz: 442.0 }.sound())
+  expect shown(outcome_of(halved(first) + second, :violin)) == "A4 7.9"
+  expect shown(outcome_of(first + halved(second), :violin)) == "A4 0.0"
+}
+
+// README.md gives this limit.
+test "a ringing thump that's much louder than the string is read as one, unless it's skipped" {
+  thump = Pluck { hertz: 80.0, seconds: 0.3, harmonics: [30_000.0], decay: 20.0 }.sound()
+  string = Pluck { hertz: 329.6276 }.sound()
+  expect shown(outcome_of(thump + string, :guitar)) == "ambiguous"
+
+  faint = thump + halved(string)
+  expect shown(outcome_of(faint, :guitar)) == "E2 -51.3"
+  expect shown(analysis.analyze(sounds.recording_of(faint), at_440(:guitar), 0.95, skip_ms: 300))
+    == "E4 0.0"
+}
+
+test "a low string is in tune between two waits, though the recorder adds an offset" {
+  sound = after_wait(Pluck { hertz: 41.2034 }.sound()) + after_wait([])
+  expect shown(outcome_of(sound.map(level => level + 900.0), :bass)) == "E1 0.0"
+}
+
+test "a bowed string that swells and dies is in tune after a wait" {
+  var bowed = Pluck { hertz: 65.4064, decay: 0.0 }.sound()
+  for i, edit level in bowed { level *= (math.pi * F64(i) / 88_200.0).sin() }
+  expect shown(outcome_of(after_wait(bowed), :cello)) == "C2 0.0"
+}
+
+test "two pitches in turn are ambiguous, even a semitone apart" {
+  expect shown(outcome_of(second_of(440.0) + second_of(466.1638), :violin)) == "ambiguous"
+}
+
+// README.md gives the limits in the next three tests.
+test "hum by itself is read as a low string, if the tuning has one near it" {
+  hum = whine(60.0, 100.0, 44_100, 44_100)
+  expect shown(outcome_of(hum, :cello)) == "C2 -149.4"
+  expect shown(outcome_of(hum, :violin)) == "no_pitch"
+}
+
+test "faint hum makes a string ambiguous if the recorder is left running" {
+  string = Pluck { hertz: 97.9989, seconds: 10.0, decay: 2.0 }.sound()
+  sound = mix(string, whine(50.0, 200.0, 44_100, string.size))
+  expect shown(outcome_of(sound, :bass)) == "ambiguous"
+  expect shown(outcome_of(sound[..88_200], :bass)) == "G2 0.0"
+}
+
+test "a ratio of 1 lets a doubtful octave through" {
+  sound = Pluck { hertz: 41.2034, harmonics: [1_055.0, 6_000.0] }.sound()
+  expect shown(outcome_of(sound, :bass)) == "ambiguous"
+  expect shown(analysis.analyze(sounds.recording_of(sound), at_440(:bass), 1)) == "D2 200.0"
+}
