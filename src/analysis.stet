@@ -3,20 +3,11 @@ import ./correlation { Correlation }
 import ./filter
 import ./loudness
 import ./notes { Hertz }
+import ./outcomes { Outcome }
 import ./peaks { Peak, Ratio }
-import ./raw { Header, SampleRate, SkipMs }
-import ./targets { Reading, Targets }
-
-pub type Rejection =
-  | bad_header
-  | bad_sample_rate
-  | partial_sample
-  | too_short
-  | no_pitch
-  | ambiguous
-  | out_of_range
-
-pub type Outcome = measured(Reading) | rejected(Rejection)
+import ./raw { SampleRate, SkipMs }
+import ./screening { has_two_periods }
+import ./targets { Targets }
 
 // Under this, a recording is about as much noise as tone.
 const min_correlation = 0.7
@@ -31,43 +22,6 @@ const min_filtered_samples = 200
 
 // A stretch that holds this many periods of the lowest target can be searched in full.
 const full_search_periods = 7
-
-// Returns the header of a file that's fit to analyze, counting only the samples after the skip.
-// It's quick, so an upload can call it.
-pub fn screen(file: [u8], targets: Targets, skip_ms: SkipMs) -> Header {
-  claim succeeds == (raw.is_well_formed(file) and has_two_periods(file, targets, skip_ms))
-  claim if raw.is_well_formed(file) and not has_two_periods(file, targets, skip_ms) {
-    fails Rejection.too_short
-  }
-
-  claim if succeeds {
-    result.rate == raw.stated_rate(file) and result.sample_count == raw.kept_count(file, skip_ms)
-  }
-
-  header = raw.read_header(file) catch e {
-    fail match e {
-      :bad_header => Rejection.bad_header
-      :bad_sample_rate => Rejection.bad_sample_rate
-      :partial_sample => Rejection.partial_sample
-    }
-  }
-
-  kept = header.sample_count - raw.samples_in(skip_ms, header.rate)
-  if kept < periods(2, targets, header.rate) { fail Rejection.too_short }
-  Header { ..header, sample_count: kept }
-}
-
-// After the skip, the file lasts at least two periods of each target. A hertz is 10,000 units.
-pub spec fn has_two_periods(file: [u8], targets: Targets, skip_ms: Int) -> Bool {
-  every target in targets.all {
-    raw.kept_count(file, skip_ms) * target.hertz.units >= 2 * 10_000 * raw.stated_rate(file)
-  }
-}
-
-// Returns how many samples it takes to hold this many periods of the lowest target.
-fn periods(count: u8, targets: Targets, rate: SampleRate) -> Int {
-  (Int(count) * rate * 10_000).ceil_div(targets.lowest().units)
-}
 
 pub fn analyze(file: [u8], targets: Targets, ratio: Ratio, skip_ms: SkipMs = 0) -> Outcome {
   claim if raw.is_well_formed(file) and not has_two_periods(file, targets, skip_ms) {
@@ -91,10 +45,10 @@ pub fn analyze(file: [u8], targets: Targets, ratio: Ratio, skip_ms: SkipMs = 0) 
     }
   }
 
-  header = screen(file, targets, skip_ms) catch reason { return :rejected(reason) }
-  samples = raw.read_samples(file, raw.samples_in(skip_ms, header.rate))
-  sound = loudness.after_silence(samples, periods(2, targets, header.rate))
-  outcome_of_sound(sound, header.rate, targets, ratio)
+  rate = screening.screen(file, targets, skip_ms) catch reason { return :rejected(reason) }
+  samples = raw.read_samples(file, raw.samples_in(skip_ms, rate))
+  sound = loudness.after_silence(samples, targets.periods(2, rate))
+  outcome_of_sound(sound, rate, targets, ratio)
 }
 
 // Two files that differ only in the part that's skipped get the same answer.
@@ -141,13 +95,13 @@ pub proof fn leading_silence_is_ignored(plain: [u8], late: [u8], targets: Target
 
   rate = raw.stated_rate(plain)
   (early_samples, late_samples) = (raw.read_samples(plain, 0), raw.read_samples(late, 0))
-  loudness.more_silence_is_left_out(early_samples, late_samples, periods(2, targets, rate))
+  loudness.more_silence_is_left_out(early_samples, late_samples, targets.periods(2, rate))
 }
 
 // A sound may have two things in turn, such as two strings, or a string and a loud click. Its note
 // is then one of them, or a period that they share. Either way, one of its ends has another pitch.
 fn outcome_of_sound(sound: [i16], rate: SampleRate, targets: Targets, ratio: Ratio) -> Outcome {
-  proved require sound.size >= periods(2, targets, rate)
+  proved require sound.size >= targets.periods(2, rate)
   spec own = outcome_of_note(sound, rate, targets, ratio)
 
   claim result
@@ -171,21 +125,21 @@ fn outcome_of_sound(sound: [i16], rate: SampleRate, targets: Targets, ratio: Rat
 }
 
 fn outcome_of_note(sound: [i16], rate: SampleRate, targets: Targets, ratio: Ratio) -> Outcome {
-  proved require sound.size >= periods(2, targets, rate)
+  proved require sound.size >= targets.periods(2, rate)
   claim any loudness.note(searched, _, _, _) returned found {
     searched == sound
       and result == outcome_of_stretch(sound[found.from..found.to], rate, targets, ratio)
   }
 
-  full_size = periods(full_search_periods, targets, rate)
-  note = loudness.note(sound, rate, periods(2, targets, rate), full_size)
+  full_size = targets.periods(full_search_periods, rate)
+  note = loudness.note(sound, rate, targets.periods(2, rate), full_size)
   outcome_of_stretch(note.of(sound), rate, targets, ratio)
 }
 
 // Returns the estimate for each end that would be measured by itself.
 fn pitches_at_ends(sound: [i16], rate: SampleRate, targets: Targets, ratio: Ratio) -> List<Hertz> {
   var pitches = List<Hertz>()
-  min_size = periods(full_search_periods, targets, rate)
+  min_size = targets.periods(full_search_periods, rate)
   if sound.size <= min_size { return pitches }
   for end in loudness.ends(sound, rate, min_size) {
     if outcome_of_note(end.of(sound), rate, targets, ratio) is :measured(reading) {
@@ -202,7 +156,7 @@ fn is_another_note(other: Hertz, estimate: Hertz) -> Bool {
 }
 
 fn outcome_of_stretch(samples: [i16], rate: SampleRate, targets: Targets, ratio: Ratio) -> Outcome {
-  proved require samples.size >= periods(2, targets, rate)
+  proved require samples.size >= targets.periods(2, rate)
 
   // It gets the answer that its own curve gives.
   claim any correlation.autocorrelate(its_samples, _, steps) returned curve {
@@ -224,7 +178,7 @@ fn lags_to_search(sample_count: Size, rate: SampleRate, steps: u8, targets: Targ
 
   // A string may be an octave flat, and the hill at twice that period ends before five of the
   // note's. Any two stretches look alike if they're short, so a quarter always has to overlap.
-  wanted = max(periods(5, targets, rate), min_lags)
+  wanted = max(targets.periods(5, rate), min_lags)
   min(wanted * steps, sample_count * steps * 3 / 4)
 }
 
@@ -300,7 +254,7 @@ fn outcome_of_curve(
   found = peaks.find(curve)
   if found.all(peak => peak.correlation < min_correlation) { return :rejected(:no_pitch) }
 
-  longest = periods(2, targets, rate)
+  longest = targets.periods(2, rate)
   prove longest == two_periods
   match peaks.choose(found, ratio) {
     :clear(peak) if not could_be_a_string(peak, longest) => :rejected(:no_pitch)

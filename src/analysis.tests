@@ -1,5 +1,6 @@
 import math { tau }
 import random
+import ./outcomes { Rejection }
 import ./sounds { Tone, at_440 }
 import ./tunings { BuiltIn }
 

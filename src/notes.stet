@@ -4,6 +4,7 @@
 pub type ExactHertz = Decimal(4)
 pub type Hertz = ExactHertz where 1 <= it <= 200_000
 pub type Cents = Decimal(1)
+pub const units_per_hertz = 10_000
 
 // The frequency of the A above middle C, from which the others follow.
 pub type A4 = Tenths where 390 <= it <= 470

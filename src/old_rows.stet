@@ -1,7 +1,7 @@
 // A recording as it was stored when there were only six tunings, and how it's read today.
 import server/store
-import ./analysis { Outcome, Rejection }
 import ./notes { Hertz, TargetHertz }
+import ./outcomes { Outcome, Rejection }
 import ./state { ClassName, FileName, Progress, Recording }
 import ./targets { Reading, Target, Targets }
 

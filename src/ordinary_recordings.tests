@@ -1,8 +1,9 @@
 // Recordings as people make them, with more in the file than one clean note.
 import math
 import random
-import ./analysis { Outcome }
+import ./analysis
 import ./notes { Cents }
+import ./outcomes { Outcome }
 import ./sounds { Pluck, at_440, hiss, mix }
 import ./targets
 import ./tunings { BuiltIn }

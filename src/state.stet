@@ -4,9 +4,9 @@ import server/private_rows { Private }
 import server/saved_state { Tx }
 import server/store
 import ./access { Viewer }
-import ./analysis { Outcome }
 import ./notes { A4 }
 import ./old_rows { RecordingV1 }
+import ./outcomes { Outcome }
 import ./raw { SkipMs }
 import ./targets { Targets }
 import ./tunings { Name, Tuning }

@@ -37,7 +37,7 @@ fn add_tuning(edit state: State, owner: Str, number: Int) {
   state.tunings.put((owner, "t{number}"), Private(owner, BuiltIn.violin.tuning()))
 }
 
-fn reject(edit state: State, number: Int, reason: analysis.Rejection) {
+fn reject(edit state: State, number: Int, reason: outcomes.Rejection) {
   viewer = access.writer_for(saved_state.fake_tx("ann", Moment.epoch()))
   state.record_outcome(viewer, "{number}", :rejected(reason))
 }

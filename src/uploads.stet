@@ -7,10 +7,10 @@ import server/http { Accepted, Reply, Request, Response, SignedIn }
 import server/slots
 import server/verbs { Verbs }
 import ./access { Viewer }
-import ./analysis
 import ./notes { A4 }
 import ./raw { SkipMs }
 import ./recordings { View }
+import ./screening
 import ./state { ClassName, database, FileName, Progress, Recording, State }
 import ./targets { Targets }
 import ./tunings { BuiltIn, Tuning }
@@ -114,7 +114,7 @@ fn recording_of(
 
   // Only a file that's fit to analyze waits, and a short one is rejected here and now.
   claim if succeeds and raw.is_well_formed(file.content) {
-    if analysis.has_two_periods(file.content, targets, skip_ms) {
+    if screening.has_two_periods(file.content, targets, skip_ms) {
       result.progress == :waiting(targets)
     } else {
       result.progress is :answered(:rejected(:too_short))
@@ -133,7 +133,7 @@ fn recording_of(
   }
 
   var progress = Progress.waiting(targets)
-  _ = analysis.screen(file.content, targets, skip_ms) catch reason {
+  _ = screening.screen(file.content, targets, skip_ms) catch reason {
     progress = :answered(:rejected(reason))
   }
 
