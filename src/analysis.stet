@@ -1,5 +1,6 @@
 // From an uploaded file to its reading, or the reason why it has none.
-import ./correlation { Correlation }
+import ./correlation
+import ./curves { Curve, LagRate }
 import ./filter
 import ./loudness
 import ./notes { Hertz }
@@ -11,17 +12,6 @@ import ./targets { Targets }
 
 // Under this, a recording is about as much noise as tone.
 const min_correlation = 0.7
-
-// A high target at a low rate has a period of only 8 samples. So a recording with under 82 samples
-// is oversampled, and a search covers at least 200 lags.
-const min_plain_samples = 82
-const min_lags = 200
-
-// Filtering shortens a stretch, and one with fewer samples than this has none to spare.
-const min_filtered_samples = 200
-
-// A stretch that holds this many periods of the lowest target can be searched in full.
-const full_search_periods = 7
 
 pub fn analyze(file: [u8], targets: Targets, ratio: Ratio, skip_ms: SkipMs = 0) -> Outcome {
   claim if raw.is_well_formed(file) and not has_two_periods(file, targets, skip_ms) {
@@ -126,20 +116,26 @@ fn outcome_of_sound(sound: [i16], rate: SampleRate, targets: Targets, ratio: Rat
 
 fn outcome_of_note(sound: [i16], rate: SampleRate, targets: Targets, ratio: Ratio) -> Outcome {
   proved require sound.size >= targets.periods(2, rate)
+
+  // It gets the answer that its own stretch's curve gives.
   claim any loudness.note(searched, _, _, _) returned found {
-    searched == sound
-      and result == outcome_of_stretch(sound[found.from..found.to], rate, targets, ratio)
+    searched == sound and any curves.of(its_samples, its_rate, its_targets) returned curve {
+      its_samples == sound[found.from..found.to]
+        and its_rate == rate
+        and its_targets == targets
+        and result == outcome_of_curve(curve, targets, ratio)
+    }
   }
 
-  full_size = targets.periods(full_search_periods, rate)
+  full_size = targets.periods(curves.full_search_periods, rate)
   note = loudness.note(sound, rate, targets.periods(2, rate), full_size)
-  outcome_of_stretch(note.of(sound), rate, targets, ratio)
+  outcome_of_curve(curves.of(note.of(sound), rate, targets), targets, ratio)
 }
 
 // Returns the estimate for each end that would be measured by itself.
 fn pitches_at_ends(sound: [i16], rate: SampleRate, targets: Targets, ratio: Ratio) -> List<Hertz> {
   var pitches = List<Hertz>()
-  min_size = targets.periods(full_search_periods, rate)
+  min_size = targets.periods(curves.full_search_periods, rate)
   if sound.size <= min_size { return pitches }
   for end in loudness.ends(sound, rate, min_size) {
     if outcome_of_note(end.of(sound), rate, targets, ratio) is :measured(reading) {
@@ -155,57 +151,18 @@ fn is_another_note(other: Hertz, estimate: Hertz) -> Bool {
   (other.units - estimate.units).abs() * 100 > 5 * estimate.units
 }
 
-fn outcome_of_stretch(samples: [i16], rate: SampleRate, targets: Targets, ratio: Ratio) -> Outcome {
-  proved require samples.size >= targets.periods(2, rate)
-
-  // It gets the answer that its own curve gives.
-  claim any correlation.autocorrelate(its_samples, _, steps) returned curve {
-    its_samples == samples
-      and steps == (if samples.size < 82 { 4 } else { 1 })
-      and is_long_enough(curve.size - peaks.reach, samples.size * steps, rate * steps, targets)
-      and result == outcome_of_curve(curve, samples, rate * steps, targets, ratio)
-  }
-
-  steps: u8 = if samples.size < min_plain_samples { 4 } else { 1 }
-  lags = lags_to_search(samples.size, rate, steps, targets)
-  curve = correlation.autocorrelate(samples, lags + peaks.reach, steps)
-  outcome_of_curve(curve, samples, rate * steps, targets, ratio)
-}
-
-fn lags_to_search(sample_count: Size, rate: SampleRate, steps: u8, targets: Targets) -> Int {
-  claim is_long_enough(result, sample_count * steps, rate * steps, targets)
-  claim 0 <= result <= sample_count * steps * 3 / 4
-
-  // A string may be an octave flat, and the hill at twice that period ends before five of the
-  // note's. Any two stretches look alike if they're short, so a quarter always has to overlap.
-  wanted = max(targets.periods(5, rate), min_lags)
-  min(wanted * steps, sample_count * steps * 3 / 4)
-}
-
-// The search covers five periods of each target, or three quarters of the recording.
-spec fn is_long_enough(lags: Int, sample_count: Int, rate: Int, targets: Targets) -> Bool {
-  lags >= sample_count * 3 / 4
-    or every target in targets.all { lags * target.hertz.units >= 5 * 10_000 * rate }
-}
-
-fn outcome_of_curve(
-  curve: [Correlation],
-  samples: [i16],
-  rate: SampleRate,
-  targets: Targets,
-  ratio: Ratio,
-) -> Outcome {
-  spec tops = peaks.find(curve)
-  spec lifted_tops = peaks.find(curve, 0.4)
-  spec two_periods = (2 * 10_000 * rate).ceil_div(targets.lowest().units)
+fn outcome_of_curve(curve: Curve, targets: Targets, ratio: Ratio) -> Outcome {
+  spec tops = peaks.find(curve.scores)
+  spec lifted_tops = peaks.find(curve.scores, 0.4)
+  spec two_periods = (2 * 10_000 * curve.lag_rate).ceil_div(targets.lowest().units)
 
   // A reading comes from the curve's highest peak, and only if that has no rival.
   claim if result is :measured(reading) {
     peaks.choose(tops, ratio) is :clear(chosen)
-      and peaks.is_unrivaled(chosen, tops, curve, two_periods, ratio)
+      and peaks.is_unrivaled(chosen, tops, curve.scores, two_periods, ratio)
       and peaks.stands_out(chosen, lifted_tops, ratio)
-      and estimate_of(chosen, tops, curve, samples, rate) == reading.estimate
-      and has_pitch_of(reading.estimate, chosen, rate)
+      and estimate_of(chosen, tops, curve) == reading.estimate
+      and has_pitch_of(reading.estimate, chosen, curve.lag_rate)
       and targets.is_nearest(reading.target, reading.estimate)
   }
 
@@ -221,7 +178,11 @@ fn outcome_of_curve(
   claim if result is :measured(_) and peaks.choose(tops, ratio) is :clear(chosen) {
     every lag: Size {
       if 19 * chosen.lag.units <= 10_000_000 * lag <= 21 * chosen.lag.units {
-        not peaks.could_rival(if lag < curve.size { curve[lag] } else { 1.0 }, chosen, ratio)
+        not peaks.could_rival(
+          if lag < curve.scores.size { curve.scores[lag] } else { 1.0 },
+          chosen,
+          ratio,
+        )
       }
     }
   }
@@ -230,9 +191,9 @@ fn outcome_of_curve(
   // outside the tuning's strings.
   claim match peaks.choose(tops, ratio) {
     :clear(chosen) => if chosen.correlation >= 0.7 and chosen.lag.units / 1_000_000 <= two_periods {
-      if peaks.is_unrivaled(chosen, tops, curve, two_periods, ratio)
+      if peaks.is_unrivaled(chosen, tops, curve.scores, two_periods, ratio)
           and peaks.stands_out(chosen, lifted_tops, ratio)
-          and estimate_of(chosen, tops, curve, samples, rate) is some(estimate) {
+          and estimate_of(chosen, tops, curve) is some(estimate) {
         result is :measured(_)
           or (result == :rejected(:no_pitch) and 2 * estimate.units < targets.lowest().units)
           or (result == :rejected(:out_of_range)
@@ -251,17 +212,18 @@ fn outcome_of_curve(
     :no_peak => result == :rejected(:no_pitch)
   }
 
-  found = peaks.find(curve)
+  found = peaks.find(curve.scores)
   if found.all(peak => peak.correlation < min_correlation) { return :rejected(:no_pitch) }
 
-  longest = targets.periods(2, rate)
+  longest = targets.periods(2, curve.lag_rate)
   prove longest == two_periods
   match peaks.choose(found, ratio) {
     :clear(peak) if not could_be_a_string(peak, longest) => :rejected(:no_pitch)
-    :clear(peak) if peaks.is_in_doubt(peak, found, curve, longest, ratio) => :rejected(:ambiguous)
-    :clear(peak) if peaks.has_hidden_rival(peak, curve, ratio) => :rejected(:ambiguous)
+    :clear(peak) if peaks.is_in_doubt(peak, found, curve.scores, longest, ratio) =>
+      :rejected(:ambiguous)
+    :clear(peak) if peaks.has_hidden_rival(peak, curve.scores, ratio) => :rejected(:ambiguous)
     :clear(peak) => {
-      estimate = estimate_of(peak, found, curve, samples, rate) else return :rejected(:ambiguous)
+      estimate = estimate_of(peak, found, curve) else return :rejected(:ambiguous)
       outcome_of_estimate(estimate, targets)
     }
     :no_peak => :rejected(:no_pitch)
@@ -272,23 +234,17 @@ fn outcome_of_curve(
 // A whine or hiss leaves ripples on the curve, and a peak is at the top of the nearest, which can
 // be many cents from the string's period. So the peaks are timed where they are once that's
 // filtered out. Returns none if the chosen one is then weak, or has moved by over 3%.
-fn estimate_of(
-  chosen: Peak,
-  found: [Peak],
-  curve: [Correlation],
-  samples: [i16],
-  rate: SampleRate,
-) -> Hertz? {
-  claim if result is some(estimate) { has_pitch_of(estimate, chosen, rate) }
+fn estimate_of(chosen: Peak, found: [Peak], curve: Curve) -> Hertz? {
+  claim if result is some(estimate) { has_pitch_of(estimate, chosen, curve.lag_rate) }
 
   // Nothing else is refused.
   claim any peaks.highest_near(_, lag, _) returned top {
     lag == chosen.lag
       and if top is some(first) and first.correlation >= 0.7 {
         any frequency(_, timed, _) returned estimate {
-          is_timed_from(estimate, first, timed, rate)
+          is_timed_from(estimate, first, timed, curve.lag_rate)
             and (result == estimate
-              or (result is none and not has_pitch_of(estimate, chosen, rate)))
+              or (result is none and not has_pitch_of(estimate, chosen, curve.lag_rate)))
         }
       } else {
         result is none
@@ -296,28 +252,22 @@ fn estimate_of(
   }
 
   period = chosen.lag.to_int(:half_even)
-  filtered = filtered_curve(curve, samples, period)
+  filtered = curve.filtered(period)
   distance = filter.blur_width(period)
   first = try peaks.highest_near(filtered, chosen.lag, distance)
   if first.correlation < min_correlation { return none }
 
   strong = found.filter(peak => peak.correlation >= 0.9 * chosen.correlation)
   timed = strong.filter_map(peak => peaks.highest_near(filtered, peak.lag, distance))
-  estimate = frequency(first, timed, rate)
-  expected = rate * 10_000_000_000
+  estimate = frequency(first, timed, curve.lag_rate)
+  expected = curve.lag_rate * 10_000_000_000
   has_moved = (estimate.units * chosen.lag.units - expected).abs() * 100 > 3 * expected
   if has_moved { none } else { estimate }
 }
 
-// The estimate is within 3% of the rate over the peak's lag.
-spec fn has_pitch_of(estimate: Hertz, peak: Peak, rate: Int) -> Bool {
-  97 * rate * 100_000_000 <= estimate.units * peak.lag.units <= 103 * rate * 100_000_000
-}
-
-fn filtered_curve(curve: [Correlation], samples: [i16], period: Size) -> List<Correlation> {
-  if samples.size < min_filtered_samples { return curve }
-  signal = filter.around(period, samples)
-  correlation.of_signal(signal, min(curve.size, signal.size))
+// The estimate is within 3% of the lag rate over the peak's lag.
+spec fn has_pitch_of(estimate: Hertz, peak: Peak, lag_rate: Int) -> Bool {
+  97 * lag_rate * 100_000_000 <= estimate.units * peak.lag.units <= 103 * lag_rate * 100_000_000
 }
 
 // A peak's lag only shows roughly whether it's too low, so the estimate settles that.
@@ -335,8 +285,8 @@ fn could_be_a_string(peak: Peak, longest: Int) -> Bool {
 
 // Hiss moves every peak by about as much, which for a low string can be several cents of one
 // period. So this times as many periods as it can, by following the peaks at the first's multiples.
-fn frequency(first: Peak, found: [Peak], rate: SampleRate) -> Hertz {
-  claim is_timed_from(result, first, found, rate)
+fn frequency(first: Peak, found: [Peak], lag_rate: LagRate) -> Hertz {
+  claim is_timed_from(result, first, found, lag_rate)
 
   var cycles = 1, span = first.lag.units
   for peak in found {
@@ -344,7 +294,7 @@ fn frequency(first: Peak, found: [Peak], rate: SampleRate) -> Hertz {
 
     // What's left of a whine can put the peaks so far a few percent out.
     in_periods = F64(peak.lag.units) * F64(cycles) / F64(span)
-    whole = in_periods.round().to_int() else panic("a lag is at least one sample")
+    whole = in_periods.round().to_int() else panic("a lag is at least 1")
     is_multiple = whole > cycles and (in_periods - F64(whole)).abs() <= 0.1
 
     // Each step is small, but many of them mustn't add up to another note.
@@ -355,23 +305,24 @@ fn frequency(first: Peak, found: [Peak], rate: SampleRate) -> Hertz {
     }
   }
 
-  estimate: Hertz = notes.ExactHertz.from_ratio(cycles * rate * 1_000_000, span, :half_even)
-    else panic("a lag is at least one sample")
-  prove is_timing(estimate, cycles, span, first, rate)
+  estimate: Hertz = notes.ExactHertz.from_ratio(cycles * lag_rate * 1_000_000, span, :half_even)
+    else panic("a lag is at least 1")
+  prove is_timing(estimate, cycles, span, first, lag_rate)
   estimate
 }
 
 // The estimate times the chosen peak, or one that's within 3% of a whole number of its lags.
-spec fn is_timed_from(estimate: Hertz, chosen: Peak, found: [Peak], rate: Int) -> Bool {
+spec fn is_timed_from(estimate: Hertz, chosen: Peak, found: [Peak], lag_rate: Int) -> Bool {
   any cycles: Int {
-    is_timing(estimate, cycles, chosen.lag.units, chosen, rate)
-      or any timed in found { is_timing(estimate, cycles, timed.lag.units, chosen, rate) }
+    is_timing(estimate, cycles, chosen.lag.units, chosen, lag_rate) or any timed in found {
+      is_timing(estimate, cycles, timed.lag.units, chosen, lag_rate)
+    }
   }
 }
 
-// To its four places, the estimate has this many cycles in `span` millionths of a sample.
-spec fn is_timing(estimate: Hertz, cycles: Int, span: Int, chosen: Peak, rate: Int) -> Bool {
+// To its four places, the estimate has this many cycles in `span` millionths of a lag.
+spec fn is_timing(estimate: Hertz, cycles: Int, span: Int, chosen: Peak, lag_rate: Int) -> Bool {
   cycles >= 1
     and 97 * cycles * chosen.lag.units <= 100 * span <= 103 * cycles * chosen.lag.units
-    and 2 * (estimate.units * span - cycles * rate * 10_000_000_000).abs() <= span
+    and 2 * (estimate.units * span - cycles * lag_rate * 10_000_000_000).abs() <= span
 }

@@ -1,7 +1,6 @@
 // What a recording is judged against, and how far a pitch is from the nearest of those targets.
 import json { Json }
 import ./notes { Cents, Hertz, TargetHertz }
-import ./raw { SampleRate }
 
 // A string's note as its tuning spells it, and the frequency that it should have.
 pub data Target { note: Text, hertz: TargetHertz }
@@ -19,7 +18,7 @@ pub fn Targets.lowest(self) -> TargetHertz {
 }
 
 // Returns how many samples, or lags, it takes to hold this many periods of the lowest target.
-pub fn Targets.periods(self, count: u8, per_second: SampleRate) -> Int {
+pub fn Targets.periods(self, count: u8, per_second: Size) -> Int {
   (Int(count) * per_second * notes.units_per_hertz).ceil_div(@lowest().units)
 }
 
