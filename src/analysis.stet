@@ -1,7 +1,6 @@
 // From an uploaded file to its reading, or the reason why it has none.
 import ./correlation
-import ./curves { Curve, LagRate }
-import ./filter
+import ./curves { Curve }
 import ./loudness
 import ./notes { Hertz }
 import ./outcomes { Outcome }
@@ -9,9 +8,7 @@ import ./peaks { Peak, Ratio }
 import ./raw { SampleRate, SkipMs }
 import ./screening { has_two_periods }
 import ./targets { Targets }
-
-// Under this, a recording is about as much noise as tone.
-const min_correlation = 0.7
+import ./timing
 
 pub fn analyze(file: [u8], targets: Targets, ratio: Ratio, skip_ms: SkipMs = 0) -> Outcome {
   claim if raw.is_well_formed(file) and not has_two_periods(file, targets, skip_ms) {
@@ -161,8 +158,8 @@ fn outcome_of_curve(curve: Curve, targets: Targets, ratio: Ratio) -> Outcome {
     peaks.choose(tops, ratio) is :clear(chosen)
       and peaks.is_unrivaled(chosen, tops, curve.scores, two_periods, ratio)
       and peaks.stands_out(chosen, lifted_tops, ratio)
-      and estimate_of(chosen, tops, curve) == reading.estimate
-      and has_pitch_of(reading.estimate, chosen, curve.lag_rate)
+      and timing.estimate_of(chosen, tops, curve) == reading.estimate
+      and timing.has_pitch_of(reading.estimate, chosen, curve.lag_rate)
       and targets.is_nearest(reading.target, reading.estimate)
   }
 
@@ -193,7 +190,7 @@ fn outcome_of_curve(curve: Curve, targets: Targets, ratio: Ratio) -> Outcome {
     :clear(chosen) => if chosen.correlation >= 0.7 and chosen.lag.units / 1_000_000 <= two_periods {
       if peaks.is_unrivaled(chosen, tops, curve.scores, two_periods, ratio)
           and peaks.stands_out(chosen, lifted_tops, ratio)
-          and estimate_of(chosen, tops, curve) is some(estimate) {
+          and timing.estimate_of(chosen, tops, curve) is some(estimate) {
         result is :measured(_)
           or (result == :rejected(:no_pitch) and 2 * estimate.units < targets.lowest().units)
           or (result == :rejected(:out_of_range)
@@ -213,7 +210,7 @@ fn outcome_of_curve(curve: Curve, targets: Targets, ratio: Ratio) -> Outcome {
   }
 
   found = peaks.find(curve.scores)
-  if found.all(peak => peak.correlation < min_correlation) { return :rejected(:no_pitch) }
+  if found.all(peak => peak.correlation < peaks.min_correlation) { return :rejected(:no_pitch) }
 
   longest = targets.periods(2, curve.lag_rate)
   prove longest == two_periods
@@ -223,51 +220,12 @@ fn outcome_of_curve(curve: Curve, targets: Targets, ratio: Ratio) -> Outcome {
       :rejected(:ambiguous)
     :clear(peak) if peaks.has_hidden_rival(peak, curve.scores, ratio) => :rejected(:ambiguous)
     :clear(peak) => {
-      estimate = estimate_of(peak, found, curve) else return :rejected(:ambiguous)
+      estimate = timing.estimate_of(peak, found, curve) else return :rejected(:ambiguous)
       outcome_of_estimate(estimate, targets)
     }
     :no_peak => :rejected(:no_pitch)
     :ambiguous => :rejected(:ambiguous)
   }
-}
-
-// A whine or hiss leaves ripples on the curve, and a peak is at the top of the nearest, which can
-// be many cents from the string's period. So the peaks are timed where they are once that's
-// filtered out. Returns none if the chosen one is then weak, or has moved by over 3%.
-fn estimate_of(chosen: Peak, found: [Peak], curve: Curve) -> Hertz? {
-  claim if result is some(estimate) { has_pitch_of(estimate, chosen, curve.lag_rate) }
-
-  // Nothing else is refused.
-  claim any peaks.highest_near(_, lag, _) returned top {
-    lag == chosen.lag
-      and if top is some(first) and first.correlation >= 0.7 {
-        any frequency(_, timed, _) returned estimate {
-          is_timed_from(estimate, first, timed, curve.lag_rate)
-            and (result == estimate
-              or (result is none and not has_pitch_of(estimate, chosen, curve.lag_rate)))
-        }
-      } else {
-        result is none
-      }
-  }
-
-  period = chosen.lag.to_int(:half_even)
-  filtered = curve.filtered(period)
-  distance = filter.blur_width(period)
-  first = try peaks.highest_near(filtered, chosen.lag, distance)
-  if first.correlation < min_correlation { return none }
-
-  strong = found.filter(peak => peak.correlation >= 0.9 * chosen.correlation)
-  timed = strong.filter_map(peak => peaks.highest_near(filtered, peak.lag, distance))
-  estimate = frequency(first, timed, curve.lag_rate)
-  expected = curve.lag_rate * 10_000_000_000
-  has_moved = (estimate.units * chosen.lag.units - expected).abs() * 100 > 3 * expected
-  if has_moved { none } else { estimate }
-}
-
-// The estimate is within 3% of the lag rate over the peak's lag.
-spec fn has_pitch_of(estimate: Hertz, peak: Peak, lag_rate: Int) -> Bool {
-  97 * lag_rate * 100_000_000 <= estimate.units * peak.lag.units <= 103 * lag_rate * 100_000_000
 }
 
 // A peak's lag only shows roughly whether it's too low, so the estimate settles that.
@@ -280,49 +238,5 @@ fn outcome_of_estimate(estimate: Hertz, targets: Targets) -> Outcome {
 fn could_be_a_string(peak: Peak, longest: Int) -> Bool {
   claim result == (peak.correlation >= 0.7 and peak.lag.units / 1_000_000 <= longest)
 
-  peak.correlation >= min_correlation and peak.lag.to_int(:down) <= longest
-}
-
-// Hiss moves every peak by about as much, which for a low string can be several cents of one
-// period. So this times as many periods as it can, by following the peaks at the first's multiples.
-fn frequency(first: Peak, found: [Peak], lag_rate: LagRate) -> Hertz {
-  claim is_timed_from(result, first, found, lag_rate)
-
-  var cycles = 1, span = first.lag.units
-  for peak in found {
-    invariant span == first.lag.units or any timed in found { timed.lag.units == span }
-
-    // What's left of a whine can put the peaks so far a few percent out.
-    in_periods = F64(peak.lag.units) * F64(cycles) / F64(span)
-    whole = in_periods.round().to_int() else panic("a lag is at least 1")
-    is_multiple = whole > cycles and (in_periods - F64(whole)).abs() <= 0.1
-
-    // Each step is small, but many of them mustn't add up to another note.
-    expected = whole * first.lag.units
-    has_strayed = (peak.lag.units - expected).abs() * 100 > 3 * expected
-    if is_multiple and not has_strayed and peak.correlation >= 0.9 * first.correlation {
-      (cycles, span) = (whole, peak.lag.units)
-    }
-  }
-
-  estimate: Hertz = notes.ExactHertz.from_ratio(cycles * lag_rate * 1_000_000, span, :half_even)
-    else panic("a lag is at least 1")
-  prove is_timing(estimate, cycles, span, first, lag_rate)
-  estimate
-}
-
-// The estimate times the chosen peak, or one that's within 3% of a whole number of its lags.
-spec fn is_timed_from(estimate: Hertz, chosen: Peak, found: [Peak], lag_rate: Int) -> Bool {
-  any cycles: Int {
-    is_timing(estimate, cycles, chosen.lag.units, chosen, lag_rate) or any timed in found {
-      is_timing(estimate, cycles, timed.lag.units, chosen, lag_rate)
-    }
-  }
-}
-
-// To its four places, the estimate has this many cycles in `span` millionths of a lag.
-spec fn is_timing(estimate: Hertz, cycles: Int, span: Int, chosen: Peak, lag_rate: Int) -> Bool {
-  cycles >= 1
-    and 97 * cycles * chosen.lag.units <= 100 * span <= 103 * cycles * chosen.lag.units
-    and 2 * (estimate.units * span - cycles * lag_rate * 10_000_000_000).abs() <= span
+  peak.correlation >= peaks.min_correlation and peak.lag.to_int(:down) <= longest
 }

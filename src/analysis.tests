@@ -368,21 +368,6 @@ test "a hissy recording is measured only if it's long enough to rule out the low
   expect_estimate(Tone { ..tone, seconds: 0.03 }, :violin, 10.0)
 }
 
-test "an estimate is timed over many periods, but doesn't follow peaks that drift from the first" {
-  first = Peak { lag: 100, correlation: 1.0, height: 0.5 }
-  expect frequency(first, [first, Peak { ..first, lag: 402 }], 8_040) == 80
-
-  // Each is 0.029 of a period late, by the one before it.
-  var found: List<Peak> = [first]
-  for cycles in 2..=40 {
-    before = found[found.size - 1].lag.units
-    lag = peaks.Lag.units(before * (cycles * 1_000 + 29) / ((cycles - 1) * 1_000))
-    found.push(Peak { ..first, lag })
-  }
-
-  expect 97.08 <= frequency(first, found, 10_000) <= 100
-}
-
 test "the ratio says how close the octaves may be" {
   file = Tone { hertz: 110.0, harmonics: [0.23, 1.0] }.file()
   expect analyze(file, at_440(:cello), 0.95) == :rejected(:ambiguous)

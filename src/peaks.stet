@@ -21,6 +21,9 @@ pub fn read_ratio(text: Str) -> Ratio? { Ratio.of(try Thousandths.read(text)) }
 
 pub data Peak { lag: Lag, correlation: F64, height: Height }
 
+// Under this, a recording is about as much noise as tone.
+pub const min_correlation = 0.7
+
 pub type Choice = clear(Peak) | ambiguous | no_peak
 
 // Takes the highest peak, unless one at half or twice its lag is within the ratio.
