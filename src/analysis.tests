@@ -1,5 +1,6 @@
 import math { tau }
 import random
+import ./notes { Hertz }
 import ./outcomes { Rejection }
 import ./sounds { Tone, at_440 }
 import ./tunings { BuiltIn }
@@ -71,11 +72,12 @@ table range_of(tuning: BuiltIn) -> (Hertz, Hertz) {
 test "exactly 250.0 cents either way is measured, and the next estimate is out of range" {
   tuning = each(BuiltIn.all)
   (low, high) = range_of(tuning)
-  expect outcome_of_estimate(low, at_440(tuning)) is :measured(flat) and flat.report().cents == -250
-  expect outcome_of_estimate(high, at_440(tuning)) is :measured(sharp)
+  expect pitch.match_to_target(low, at_440(tuning)) is :measured(flat)
+    and flat.report().cents == -250
+  expect pitch.match_to_target(high, at_440(tuning)) is :measured(sharp)
     and sharp.report().cents == 250
-  expect outcome_of_estimate(low - 0.0001, at_440(tuning)) == :rejected(:out_of_range)
-  expect outcome_of_estimate(high + 0.0001, at_440(tuning)) == :rejected(:out_of_range)
+  expect pitch.match_to_target(low - 0.0001, at_440(tuning)) == :rejected(:out_of_range)
+  expect pitch.match_to_target(high + 0.0001, at_440(tuning)) == :rejected(:out_of_range)
 }
 
 fn expect_reading(parts: [(F64, F64)], tuning: BuiltIn, note: Str, cents: notes.Cents) {

@@ -6,7 +6,7 @@ pub data Stretch { from: Size, to: Size }
 
 pub fn Stretch.of(self, sound: [i16]) -> [i16] { sound[@from..@to] }
 
-// A note takes a moment to settle, and may begin with a pick's click or end with a button's.
+// A string takes a moment to settle, and may begin with a pick's click or end with a button's.
 const edge_ms = 25
 
 // Leaves out the zeros that the samples begin with, but keeps at least `min_size`.
@@ -30,12 +30,12 @@ pub proof fn more_silence_is_left_out(plain: [i16], late: [i16], min_size: Size)
   claim after_silence(plain, min_size) == after_silence(late, min_size)
 }
 
-// Returns the stretch in which the note is sounding. The quiet beside a note is like no part of it,
+// Returns the stretch in which the string is sounding. The quiet beside it is like no part of it,
 // and would tilt the curve, which moves its peaks and favors the earlier ones.
 //
-// It has at least `min_size` samples, and the note's edges are only left out if it then still has
+// It has at least `min_size` samples, and its edges are only left out if it then still has
 // `full_size`.
-pub fn note(sound: [i16], rate: SampleRate, min_size: Size, full_size: Size) -> Stretch {
+pub fn sounding(sound: [i16], rate: SampleRate, min_size: Size, full_size: Size) -> Stretch {
   proved require 1 <= min_size <= sound.size and min_size <= full_size
   claim result.from + min_size <= result.to <= sound.size
 
@@ -44,11 +44,11 @@ pub fn note(sound: [i16], rate: SampleRate, min_size: Size, full_size: Size) -> 
   start = loud.from + onset(energy[loud.from..=loud.from + min_size])
   edge = raw.samples_in(edge_ms, rate)
 
-  // A low note has few periods, and is timed better with its fading end, unless it was cut off.
+  // A low string has few periods, and is timed better with its fading end, unless it was cut off.
   fading_end = min(start + 3 * full_size, position_of(0.999, energy))
   to = max(max(loud.to - edge, fading_end), min(start + min_size, sound.size))
 
-  // A note that dies quickly has little to spare.
+  // A sound that dies quickly has little to spare.
   spare = min((loud.to - start) / 8, to - start - full_size)
   Stretch { from: min(start + spare.clamp(0, edge), to - min_size), to }
 }

@@ -9,15 +9,15 @@ expect after_silence([0, 0, 0], 2) == [0, 0]
 // At 8,000 Hz, an edge is 200 samples.
 fn tone(count: Size) -> List<i16> { sounds.sine(200.0, count, rate: 8_000) }
 
-test "a note is found between silences, whatever their offset, and its edges are left out" {
+test "a tone is found between silences, whatever their offset, and its edges are left out" {
   offset: i16 = each(0, -9_000)
   sound = (zeros(4_000) + tone(8_000) + zeros(4_000)).map(sample => sample + offset)
-  found = note(sound, 8_000, 80, 280)
+  found = sounding(sound, 8_000, 80, 280)
   expect 4_200 <= found.from <= 4_210 and 11_750 <= found.to <= 11_800
 }
 
-test "a note that's too short to search in full keeps its edges" {
-  found = note(zeros(4_000) + tone(280), 8_000, 80, 280)
+test "a tone that's too short to search in full keeps its edges" {
+  found = sounding(zeros(4_000) + tone(280), 8_000, 80, 280)
   expect 4_000 <= found.from <= 4_005 and found.to >= 4_275
 }
 
@@ -27,9 +27,12 @@ test "the ends go by energy, so neither is in the silence" {
   expect 20_000 < first.from < first.to < 21_300 and 26_700 < last.from < last.to < 28_000
 }
 
-test "any sound has a note and ends that are long enough" (start: [i16; 3], rest: List<i16>) {
+test "any sound has a sounding stretch and ends that are long enough" (
+  start: [i16; 3],
+  rest: List<i16>,
+) {
   sound = start[..] + rest
-  for found in ends(sound, 8_000, 3) + [note(sound, 8_000, 3, 10)] {
+  for found in ends(sound, 8_000, 3) + [sounding(sound, 8_000, 3, 10)] {
     expect found.of(sound).size >= 3
   }
 }
