@@ -1,8 +1,9 @@
 import math { tau }
 import random
+import ./checks { cents_above, is_in_tune, measured_hertz, reads_as, shown, shows }
 import ./notes { Hertz }
 import ./outcomes { Rejection }
-import ./sounds { Tone, at_440 }
+import ./sounds { Tone, at_440, hertz_of }
 import ./tunings { BuiltIn }
 
 fn outcome_of(tone: Tone, tuning: BuiltIn) -> Outcome {
@@ -16,23 +17,11 @@ fn answer_for(tone: Tone, tuning: BuiltIn) -> Text {
   }
 }
 
-fn hertz_of(note: Str, cents: Int = 0) -> F64 {
-  F64(notes.target_hertz(note, 0, 440).units) / 1e4 * (2.0).pow(F64(cents) / 1_200.0)
-}
-
-fn expect_estimate(tone: Tone, tuning: BuiltIn, within_cents: F64) {
-  outcome = outcome_of(tone, tuning)
-  expect outcome is :measured(reading)
-    and (1_200.0 * (F64(reading.estimate.units) / 1e4 / tone.hertz).log2()).abs() <= within_cents
-}
-
 test "each string of each tuning is named, and its cents are right" {
   (tuning, rate, cents) = (each(BuiltIn.all), each(8_000, 44_100), each(-70, 0, 13))
   for note in tuning.notes {
     outcome = outcome_of(Tone { hertz: hertz_of(note, cents), rate, seconds: 0.2 }, tuning)
-    expect outcome is :measured(reading)
-      and reading.target.note == note
-      and reading.report().cents.units == cents * 10
+    expect shown(outcome) == "{note} {cents}.0"
   }
 }
 
@@ -53,7 +42,7 @@ test "a clean tone is measured to 250 cents outside the strings, and is out of r
 ) {
   tone = Tone { hertz: hertz_of(tuning.notes[0], cents), seconds: 0.3, seed }
   if -250 <= cents <= cents_spanned(tuning) + 250 {
-    expect_estimate(tone, tuning, 0.2)
+    expect reads_as(outcome_of(tone, tuning), tone.hertz, 0.2)
   } else {
     expect outcome_of(tone, tuning) == :rejected(:out_of_range)
   }
@@ -82,9 +71,7 @@ test "exactly 250.0 cents either way is measured, and the next estimate is out o
 
 fn expect_reading(parts: [(F64, F64)], tuning: BuiltIn, note: Str, cents: notes.Cents) {
   outcome = analyze(sounds.sines(parts), at_440(tuning), peaks.default_ratio)
-  expect outcome is :measured(reading)
-    and reading.report().note == note
-    and (reading.report().cents - cents).abs() <= 0.2
+  expect shows(outcome, note, cents, within: 0.2)
 }
 
 fn expect_rejected(parts: [(F64, F64)], tuning: BuiltIn, reason: Rejection) {
@@ -119,12 +106,12 @@ test "any other reason comes before being out of range" {
 
 test "a string that dies away in hiss is measured to half a cent" {
   (hertz, rate) = (each(81.9, 147.2, 331.0), each(8_000, 48_000, 192_000))
-  expect_estimate(Tone { hertz, rate, seconds: 0.5, noise: 0.05, decay: 3.0 }, :guitar, 0.5)
+  expect reads_as(outcome_of(dying_in_hiss(hertz, rate, 1), :guitar), hertz, 0.5)
 }
 
 test "a violin's G isn't taken for the octave above, though its fundamental is weak" {
   harmonics: List<F64> = [each(0.0, 0.1), 1.0, 0.5, 0.6, 0.3]
-  expect_estimate(Tone { hertz: 196.0, harmonics }, :violin, 0.1)
+  expect reads_as(outcome_of(Tone { hertz: 196.0, harmonics }, :violin), 196.0, 0.1)
 }
 
 test "a guitar's E isn't taken for the B that's its strong third harmonic" {
@@ -186,13 +173,13 @@ fn expect_fair_outcome(tone: Tone, tuning: BuiltIn) -> Verdict {
     return :at_harmonic
   }
 
-  :measured(reading) = outcome else {
+  hertz = measured_hertz(outcome) else {
     expect outcome == :rejected(:ambiguous) and nearly_repeats_early(tone)
     return :refused
   }
 
-  times = F64(reading.estimate.units) / 1e4 / tone.hertz
-  if (1_200.0 * times.log2()).abs() <= 0.5 { return :right }
+  if reads_as(outcome, tone.hertz, 0.5) { return :right }
+  times = hertz / tone.hertz
   expect times > 1.9 and likeness(tone, 1.0 / times) >= 0.97
   :at_harmonic
 }
@@ -257,8 +244,7 @@ test "of 1,500 strings in a rumble, none is read under its pitch, and half are s
     tone = drawn_in_rumble(tuning, seed)
     outcome = outcome_of(tone, tuning)
     if outcome == :rejected(:out_of_range) { out_of_range += 1 }
-    :measured(reading) = outcome else continue
-    cents = 1_200.0 * (F64(reading.estimate.units) / 1e4 / tone.hertz).log2()
+    cents = cents_above(outcome, tone.hertz) else continue
     if cents < -50.0 { too_low += 1 }
     if cents.abs() <= 5.0 { right += 1 }
   }
@@ -280,8 +266,7 @@ test "a string with hum or another string under it is never read far outside its
     for other in strings + [50.0, 60.0] {
       for level in [0.4, 1.0] {
         tone = Tone { hertz, harmonics: [1.0], rumble: level, rumble_hertz: other, seconds: 0.3 }
-        :measured(reading) = outcome_of(tone, tuning) else continue
-        estimate = F64(reading.estimate.units) / 1e4
+        estimate = measured_hertz(outcome_of(tone, tuning)) else continue
         expect strings[0] / margin <= estimate <= strings[strings.size - 1] * margin
       }
     }
@@ -297,14 +282,9 @@ test "a quiet neighbor makes 13 of 17 strings ambiguous, and the rest are read r
       (played, neighbor) = (tuning.notes[i], tuning.notes[i - 1])
       file = sounds.sines([(hertz_of(played), 6_000.0), (hertz_of(neighbor), 1_200.0)])
       tried += 1
-      match analyze(file, at_440(tuning), peaks.default_ratio) {
-        :measured(reading) =>
-          expect reading.target.note == played and reading.report().cents.abs() <= 1
-        :rejected(reason) => {
-          expect reason is :ambiguous
-          ambiguous += 1
-        }
-      }
+      outcome = analyze(file, at_440(tuning), peaks.default_ratio)
+      expect outcome == :rejected(:ambiguous) or is_in_tune(outcome, played, 1)
+      if outcome is :rejected(_) { ambiguous += 1 }
     }
   }
 
@@ -367,7 +347,7 @@ test "a string that's nearly an octave flat is out of range in hiss, unless it h
 test "a hissy recording is measured only if it's long enough to rule out the lower octave" {
   tone = Tone { hertz: 196.0, rate: 44_100, noise: 0.2 }
   expect outcome_of(Tone { ..tone, seconds: 0.011 }, :violin) == :rejected(:ambiguous)
-  expect_estimate(Tone { ..tone, seconds: 0.03 }, :violin, 10.0)
+  expect reads_as(outcome_of(Tone { ..tone, seconds: 0.03 }, :violin), tone.hertz, 10.0)
 }
 
 test "the ratio says how close the octaves may be" {
@@ -380,7 +360,7 @@ test "exactly two periods of the lowest note are measured, and a sample less is 
   (tuning, rate) = (each(BuiltIn.all), each(8_000, 44_100, 192_000))
   lowest = hertz_of(tuning.notes[0])
   tone = Tone { hertz: lowest * each(0.9, 1.0, 1.5), rate, seconds: 2.0 / lowest }
-  expect_estimate(tone, tuning, 3.0)
+  expect reads_as(outcome_of(tone, tuning), tone.hertz, 3.0)
 
   file = tone.file()
   expect analyze(file, at_440(tuning), 0.94) is :measured(_)
@@ -457,9 +437,7 @@ test "any samples get an answer" (pattern: List<i16>, repeats: u8, padding: u8) 
 test "a thump hides a string's pitch, unless it's skipped" {
   file = sounds.after_thump(110.0)
   expect analyze(file, at_440(:guitar), 0.95) == :rejected(:no_pitch)
-  expect analyze(file, at_440(:guitar), 0.95, skip_ms: 300) is :measured(reading)
-    and reading.target.note == "A2"
-    and reading.report().cents == 0
+  expect shown(analyze(file, at_440(:guitar), 0.95, skip_ms: 300)) == "A2 0.0"
 }
 
 fn full_scale_noise(count: Size, seed: Int) -> List<i16> {
@@ -478,9 +456,7 @@ test "silence, noise or another note in the skipped part makes no difference, to
     analyze(file, at_440(:violin), 0.95, skip_ms: 250)
   })
 
-  expect outcomes[0] is :measured(reading)
-    and reading.target.note == "A4"
-    and reading.report().cents == 7.9
+  expect shown(outcomes[0]) == "A4 7.9"
   expect outcomes.all(outcome => outcome == outcomes[0])
 }
 
@@ -520,17 +496,16 @@ fn targets_at(pitches: [F64]) -> Targets {
   }
 }
 
+fn outcome_against(tone: Tone, pitches: [F64]) -> Outcome {
+  analyze(tone.file(), targets_at(pitches), peaks.default_ratio)
+}
+
 const lowest_target = 26.89
 const highest_target = 956.4309
 
 // One of `count` + 1 pitches, at equal intervals from `low` to `high`.
 fn pitch_between(low: F64, high: F64, step: Int, count: Int) -> F64 {
   (low * (high / low).pow(F64(step) / F64(count)) * 1e4).round() / 1e4
-}
-
-fn expect_accuracy(tone: Tone, pitches: [F64], within_cents: F64) {
-  expect analyze(tone.file(), targets_at(pitches), peaks.default_ratio) is :measured(reading)
-    and (1_200.0 * (F64(reading.estimate.units) / 1e4 / tone.hertz).log2()).abs() <= within_cents
 }
 
 test "a clean tone is measured to 0.2 cents at any target, alone or with the furthest from it" {
@@ -540,9 +515,13 @@ test "a clean tone is measured to 0.2 cents at any target, alone or with the fur
     target = pitch_between(lowest_target, highest_target, seed, 40)
     for off in [0.87, 1.0, 1.15] {
       tone = Tone { hertz: target * off, rate, seconds: 0.3, seed }
-      expect_accuracy(tone, [target], 0.2)
+      expect reads_as(outcome_against(tone, [target]), tone.hertz, 0.2)
       if seed % 4 == 0 {
-        expect_accuracy(tone, [highest_target, target, lowest_target], 0.2)
+        expect reads_as(
+          outcome_against(tone, [highest_target, target, lowest_target]),
+          tone.hertz,
+          0.2,
+        )
       }
     }
   }
@@ -552,7 +531,7 @@ test "a clean tone is measured to 0.2 cents at any target, alone or with the fur
 test "a high string at the lowest rate is measured to 0.2 cents" {
   for seed in 0..=200 {
     hertz = pitch_between(860.0, 900.0, seed, 200)
-    expect_accuracy(Tone { hertz, seconds: 0.3, seed }, [880.0], 0.2)
+    expect reads_as(outcome_against(Tone { hertz, seconds: 0.3, seed }, [880.0]), hertz, 0.2)
   }
 }
 
@@ -563,7 +542,7 @@ test "two periods of any target are measured to 3 cents, and a sample less is to
   for seed in 0..=400 {
     hertz = pitch_between(lowest_target, highest_target, seed, 400)
     tone = Tone { hertz, rate, seconds: 2.0 / hertz, seed }
-    expect_accuracy(tone, [hertz], 3.0)
+    expect reads_as(outcome_against(tone, [hertz]), tone.hertz, 3.0)
 
     file = tone.file()
     expect analyze(file[..file.size - 2], targets_at([hertz]), 0.95) == :rejected(:too_short)
@@ -574,7 +553,7 @@ test "the highest strings are measured to 3 cents at every length, oversampled o
   hertz = each(850.0, 880.0, 895.0, highest_target, 1_100.0)
   for count in 19..=100 {
     tone = Tone { hertz, seconds: (F64(count) - 0.5) / 8_000.0, seed: count }
-    expect_accuracy(tone, [850.0, highest_target], 3.0)
+    expect reads_as(outcome_against(tone, [850.0, highest_target]), tone.hertz, 3.0)
   }
 }
 
@@ -613,15 +592,16 @@ test "a string that dies away in hiss is measured to half a cent at any target" 
   (low, high) = each((lowest_target, 60.0), (60.0, highest_target))
   for seed in 0..=100 {
     hertz = pitch_between(low, high, seed, 100)
-    expect_accuracy(dying_in_hiss(hertz, rate, seed), [hertz], 0.5)
+    expect reads_as(outcome_against(dying_in_hiss(hertz, rate, seed), [hertz]), hertz, 0.5)
   }
 }
 
 test "a built-in tuning's lowest string is measured to half a cent in hiss" {
   set_time_limit(120s)
   tuning = each(BuiltIn.all)
+  hertz = hertz_of(tuning.notes[0])
   for seed in 0..200 {
-    expect_estimate(dying_in_hiss(hertz_of(tuning.notes[0]), 8_000, seed), tuning, 0.5)
+    expect reads_as(outcome_of(dying_in_hiss(hertz, 8_000, seed), tuning), hertz, 0.5)
   }
 }
 

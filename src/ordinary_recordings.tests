@@ -2,20 +2,13 @@
 import math
 import random
 import ./analysis
-import ./notes { Cents }
+import ./checks { is_in_tune, measured_hertz, reads_as, shown, shows }
 import ./outcomes { Outcome }
-import ./sounds { Pluck, at_440, hiss, mix }
-import ./targets
+import ./sounds { Pluck, at_440, hertz_of, hiss, mix }
 import ./tunings { BuiltIn }
 
 fn outcome_of(sound: [F64], tuning: BuiltIn, rate: Int = 44_100) -> Outcome {
   analysis.analyze(sounds.recording_of(sound, rate), at_440(tuning), 0.95)
-}
-
-fn is_in_tune(outcome: Outcome, note: Str, within: Cents) -> Bool {
-  outcome is :measured(reading)
-    and reading.target.note == note
-    and reading.report().cents.abs() <= within
 }
 
 test "a stop button's click doesn't get a violin's string read as a lower one" {
@@ -36,24 +29,17 @@ test "a burst of noise at the end doesn't get a guitar's high E read as a lower 
 
 fn between(edit rng: random.Rng, low: F64, high: F64) -> F64 { low + (high - low) * rng.float() }
 
-fn hertz_of(target: targets.Target) -> F64 { F64(target.hertz.units) / 1e4 }
-
 // One of the tuning's strings, up to 30 cents out. Its kth harmonic is at 1/k, give or take 4 dB.
 fn drawn_pluck(edit rng: random.Rng, tuning: BuiltIn, rate: Int) -> Pluck {
-  target = rng.choice(at_440(tuning).all) else panic("a tuning has strings")
+  note = rng.choice(tuning.notes) else panic("a tuning has strings")
   Pluck {
-    hertz: hertz_of(target) * (between(edit rng, -30.0, 30.0) / 1_200.0).exp2(),
+    hertz: hertz_of(note) * (between(edit rng, -30.0, 30.0) / 1_200.0).exp2(),
     rate,
     seconds: between(edit rng, 0.7, 1.5),
     harmonics: List.filled_by(6, k => 2_000.0 * (10.0).pow(rng.normal() / 5.0) / F64(k + 1)),
     phase: rng.float(),
     decay: between(edit rng, 0.0, 6.0),
   }
-}
-
-fn reads_as(outcome: Outcome, pluck: Pluck, within_cents: F64) -> Bool {
-  outcome is :measured(reading)
-    and (1_200.0 * (F64(reading.estimate.units) / 1e4 / pluck.hertz).log2()).abs() <= within_cents
 }
 
 // The click lasts up to 20 ms, rings or crackles, and has up to half of the recording's energy.
@@ -84,10 +70,10 @@ test "wherever a click is, a string gets its own reading or none" {
 
     sound = mix(string, click.map(level => gain * level) + List.filled(after, 0.0))
     outcome = outcome_of(sound, tuning, rate)
-    if outcome is :rejected(_) or reads_as(outcome, pluck, 1.0) { continue }
+    if outcome is :rejected(_) or reads_as(outcome, pluck.hertz, 1.0) { continue }
 
     // README.md gives this limit: a loud ring in the middle of a note can move its cents.
-    expect place == "anywhere" and rings and reads_as(outcome, pluck, 20.0)
+    expect place == "anywhere" and rings and reads_as(outcome, pluck.hertz, 20.0)
     out_of_tune += 1
   }
 
@@ -114,16 +100,14 @@ test "a string that's plucked twice, has vibrato or drifts is measured" {
   expect is_in_tune(outcome_of(vibrato, :violin), "A4", 2)
 
   drifting = sounds.file_of(44_100, sounds.sine(430.0) + sounds.sine(440.0))
-  expect analysis.analyze(drifting, at_440(:violin), 0.95) is :measured(reading)
-    and reading.target.note == "A4"
-    and -21 <= reading.report().cents <= -19
+  expect shows(analysis.analyze(drifting, at_440(:violin), 0.95), "A4", -20, within: 1)
 }
 
 test "no two strings of a tuning get a reading in turn, even if one is half as loud" {
   set_time_limit(120s)
   (tuning, decay, gain) = (each(BuiltIn.all), each(0.0, 3.0), each(0.5, 1.0, 2.0))
-  strings = at_440(tuning).all.map(target => {
-    Pluck { hertz: hertz_of(target), rate: 8_000, seconds: 1.0, decay }.sound()
+  strings = tuning.notes.map(note => {
+    Pluck { hertz: hertz_of(note), rate: 8_000, seconds: 1.0, decay }.sound()
   })
 
   for i, first in strings {
@@ -144,11 +128,11 @@ test "one string is one note, however it's plucked again, shaken or started shar
     again = Pluck { ..pluck, phase: rng.float() }.sound()
     gain = between(edit rng, 0.3, 2.0)
     twice = pluck.sound() + again.map(level => gain * level)
-    expect reads_as(outcome_of(twice, tuning, rate), pluck, 10.0)
+    expect reads_as(outcome_of(twice, tuning, rate), pluck.hertz, 10.0)
 
     cents = between(edit rng, 5.0, 50.0)
     for bent in [Pluck { ..pluck, vibrato: cents }, Pluck { ..pluck, sharp: cents }] {
-      expect reads_as(outcome_of(bent.sound(), tuning, rate), pluck, cents)
+      expect reads_as(outcome_of(bent.sound(), tuning, rate), pluck.hertz, cents)
     }
   }
 }
@@ -191,7 +175,7 @@ test "in any whine over it, a string gets its own reading or none, and nearly al
     hertz = between(edit rng, min(10.0 * pluck.hertz, 3_000.0), 0.45 * F64(rate))
     amplitude = (0.1 * rng.float() * math.dot(string, string) / F64(string.size)).sqrt()
     outcome = outcome_of(mix(string, whine(hertz, amplitude, rate, string.size)), tuning, rate)
-    expect outcome is :rejected(_) or reads_as(outcome, pluck, 1.0)
+    expect outcome is :rejected(_) or reads_as(outcome, pluck.hertz, 1.0)
     if outcome is :measured(_) { measured += 1 }
   }
 
@@ -211,7 +195,7 @@ test "in any hiss, a string's reading is within 3 cents" {
     deviation = (rng.float() / 3.0 * math.dot(string, string) / F64(string.size)).sqrt()
     expect reads_as(
       outcome_of(mix(string, hiss(deviation, string.size, seed)), tuning, rate),
-      pluck,
+      pluck.hertz,
       3.0,
     )
   }
@@ -281,7 +265,7 @@ test "no wait gets a string read as another, or a cent from its reading without 
   for seed in 0..900 {
     var rng = random.new(seed)
     (tuning, rate) = (BuiltIn.all[seed % BuiltIn.all.size], 8_000)
-    var pluck = drawn_for_wait(edit rng, tuning, rate)
+    pluck = drawn_for_wait(edit rng, tuning, rate)
     string = pluck.sound()
     note = mix(string, hiss(30.0, string.size, seed))
     var wait = hiss(30.0, sounds.count_in(1.5 * rng.float().powi(2), rate), ~seed)
@@ -290,9 +274,8 @@ test "no wait gets a string read as another, or a cent from its reading without 
     }
 
     plain = outcome_of(note, tuning, rate)
-    if plain is :measured(reading) { pluck.hertz = F64(reading.estimate.units) / 1e4 }
     late = outcome_of(wait + note, tuning, rate)
-    expect late is :rejected(_) or reads_as(late, pluck, 1.0)
+    expect late is :rejected(_) or reads_as(late, measured_hertz(plain) else pluck.hertz, 1.0)
     if plain is :measured(_) and late is :rejected(_) { newly_refused += 1 }
   }
 
@@ -305,10 +288,10 @@ test "a wait doesn't get a note that's too short to judge read as another" {
   for seed in 0..900 {
     var rng = random.new(seed)
     (tuning, rate) = (BuiltIn.all[seed % BuiltIn.all.size], 8_000)
-    seconds = 2.0 * rng.float() / hertz_of(at_440(tuning).all[0])
+    seconds = 2.0 * rng.float() / hertz_of(tuning.notes[0])
     pluck = Pluck { ..drawn_for_wait(edit rng, tuning, rate), seconds, rise: 0.0 }
     outcome = outcome_of(hiss(deviation, 800, seed) + pluck.sound(), tuning, rate)
-    expect outcome is :rejected(_) or reads_as(outcome, pluck, 30.0)
+    expect outcome is :rejected(_) or reads_as(outcome, pluck.hertz, 30.0)
   }
 }
 
@@ -332,14 +315,6 @@ test "a whine that's only a few times a dull string's pitch moves it by under 2 
     sound = mix(string.sound(), whine(F64(hertz), 1_100.0, 22_050, 6_615))
     outcome = outcome_of(sound, :violin, 22_050)
     expect outcome is :rejected(_) or is_in_tune(outcome, "E5", 2)
-  }
-}
-
-// The note and the cents as they're shown, or the reason.
-fn shown(outcome: Outcome) -> Text {
-  match outcome {
-    :measured(reading) => "{reading.report().note} {reading.report().cents}"
-    :rejected(reason) => reason.name
   }
 }
 

@@ -7,6 +7,11 @@ import ./tunings { BuiltIn }
 
 pub fn at_440(tuning: BuiltIn) -> Targets { tuning.tuning().targets(notes.standard_a4) }
 
+// The pitch of a note, or of one that's this many cents above it.
+pub fn hertz_of(note: Str, cents: Int = 0) -> F64 {
+  F64(notes.target_hertz(note, 0, 440).units) / 1e4 * (2.0).pow(F64(cents) / 1_200.0)
+}
+
 pub fn file_of(rate: Int, samples: [i16]) -> List<u8> {
   var file = copy "STRG".bytes
   file.put_le32(u32(rate))
