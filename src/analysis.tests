@@ -1,17 +1,14 @@
 import math { tau }
 import random
-import ./checks { cents_above, is_in_tune, measured_hertz, reads_as, shown, shows }
+import ./checks {
+  cents_above, is_in_tune, measured_hertz, outcome_against, outcome_of, reads_as, shown, shows,
+}
 import ./notes { Hertz }
-import ./outcomes { Rejection }
-import ./sounds { Tone, at_440, hertz_of }
+import ./sounds { Sound, Tone, at_440, hertz_of, of_samples, silence, sine }
 import ./tunings { BuiltIn }
 
-fn outcome_of(tone: Tone, tuning: BuiltIn) -> Outcome {
-  analyze(tone.file(), at_440(tuning), peaks.default_ratio)
-}
-
-fn answer_for(tone: Tone, tuning: BuiltIn) -> Text {
-  match outcome_of(tone, tuning) {
+fn answer_for(sound: Sound, tuning: BuiltIn) -> Text {
+  match outcome_of(sound, tuning) {
     :measured(reading) => "{reading.estimate.to_int(:half_even)} Hz"
     :rejected(reason) => reason.name
   }
@@ -20,7 +17,7 @@ fn answer_for(tone: Tone, tuning: BuiltIn) -> Text {
 test "each string of each tuning is named, and its cents are right" {
   (tuning, rate, cents) = (each(BuiltIn.all), each(8_000, 44_100), each(-70, 0, 13))
   for note in tuning.notes {
-    outcome = outcome_of(Tone { hertz: hertz_of(note, cents), rate, seconds: 0.2 }, tuning)
+    outcome = outcome_of(Tone { hertz: hertz_of(note, cents), rate, seconds: 0.2 }.sound(), tuning)
     expect shown(outcome) == "{note} {cents}.0"
   }
 }
@@ -42,9 +39,9 @@ test "a clean tone is measured to 250 cents outside the strings, and is out of r
 ) {
   tone = Tone { hertz: hertz_of(tuning.notes[0], cents), seconds: 0.3, seed }
   if -250 <= cents <= cents_spanned(tuning) + 250 {
-    expect reads_as(outcome_of(tone, tuning), tone.hertz, 0.2)
+    expect reads_as(outcome_of(tone.sound(), tuning), tone.hertz, 0.2)
   } else {
-    expect outcome_of(tone, tuning) == :rejected(:out_of_range)
+    expect outcome_of(tone.sound(), tuning) == :rejected(:out_of_range)
   }
 }
 
@@ -69,54 +66,50 @@ test "exactly 250.0 cents either way is measured, and the next estimate is out o
   expect pitch.match_to_target(high + 0.0001, at_440(tuning)) == :rejected(:out_of_range)
 }
 
-fn expect_reading(parts: [(F64, F64)], tuning: BuiltIn, note: Str, cents: notes.Cents) {
-  outcome = analyze(sounds.sines(parts), at_440(tuning), peaks.default_ratio)
-  expect shows(outcome, note, cents, within: 0.2)
-}
-
-fn expect_rejected(parts: [(F64, F64)], tuning: BuiltIn, reason: Rejection) {
-  expect analyze(sounds.sines(parts), at_440(tuning), peaks.default_ratio) == :rejected(reason)
-}
-
 test "a violin is measured to just outside its G and its E, and anywhere between two strings" {
-  expect_reading([(169.8, 6_000.0)], :violin, "G3", -248.4)
-  expect_rejected([(169.5, 6_000.0)], :violin, :out_of_range)
-  expect_reading([(761.0, 6_000.0)], :violin, "E5", 248.5)
-  expect_rejected([(762.5, 6_000.0)], :violin, :out_of_range)
-  expect_reading([(355.0, 6_000.0)], :violin, "D4", 328.4)
+  expect shows(outcome_of(sine(169.8).sound(), :violin), "G3", -248.4, within: 0.2)
+  expect outcome_of(sine(169.5).sound(), :violin) == :rejected(:out_of_range)
+  expect shows(outcome_of(sine(761.0).sound(), :violin), "E5", 248.5, within: 0.2)
+  expect outcome_of(sine(762.5).sound(), :violin) == :rejected(:out_of_range)
+  expect shows(outcome_of(sine(355.0).sound(), :violin), "D4", 328.4, within: 0.2)
 
   // These are over 250 cents from the outer strings too, but on the inside.
-  expect_reading([(235.0, 6_000.0)], :violin, "G3", 314.2)
-  expect_reading([(550.0, 6_000.0)], :violin, "E5", -313.7)
+  expect shows(outcome_of(sine(235.0).sound(), :violin), "G3", 314.2, within: 0.2)
+  expect shows(outcome_of(sine(550.0).sound(), :violin), "E5", -313.7, within: 0.2)
 }
 
 test "each tuning has its own range" {
-  expect_rejected([(60.0, 6_000.0)], :guitar, :out_of_range)
-  expect_rejected([(60.0, 6_000.0)], :guitar_drop_d, :out_of_range)
-  expect_reading([(60.0, 6_000.0)], :cello, "C2", -149.4)
-  expect_rejected([(659.2551, 6_000.0)], :cello, :out_of_range)
-  expect_reading([(73.4162, 6_000.0)], :guitar, "E2", -200.0)
+  expect outcome_of(sine(60.0).sound(), :guitar) == :rejected(:out_of_range)
+  expect outcome_of(sine(60.0).sound(), :guitar_drop_d) == :rejected(:out_of_range)
+  expect shows(outcome_of(sine(60.0).sound(), :cello), "C2", -149.4, within: 0.2)
+  expect outcome_of(sine(659.2551).sound(), :cello) == :rejected(:out_of_range)
+  expect shows(outcome_of(sine(73.4162).sound(), :guitar), "E2", -200.0, within: 0.2)
 }
 
 test "any other reason comes before being out of range" {
-  expect_rejected([(90.0, 6_000.0)], :violin, :no_pitch)
-  expect_rejected([(320.0, 6_000.0), (160.0, 900.0)], :violin, :ambiguous)
-  expect_rejected([(1_600.0, 6_000.0), (800.0, 900.0)], :violin, :ambiguous)
+  expect outcome_of(sine(90.0).sound(), :violin) == :rejected(:no_pitch)
+  expect outcome_of(sine(320.0).sound().with_sine(160.0, 900.0), :violin) == :rejected(:ambiguous)
+  expect outcome_of(sine(1_600.0).sound().with_sine(800.0, 900.0), :violin) == :rejected(:ambiguous)
 }
 
 test "a string that dies away in hiss is measured to half a cent" {
   (hertz, rate) = (each(81.9, 147.2, 331.0), each(8_000, 48_000, 192_000))
-  expect reads_as(outcome_of(dying_in_hiss(hertz, rate, 1), :guitar), hertz, 0.5)
+  expect reads_as(outcome_of(dying_in_hiss(hertz, rate, 1).sound(), :guitar), hertz, 0.5)
 }
 
 test "a violin's G isn't taken for the octave above, though its fundamental is weak" {
-  harmonics: List<F64> = [each(0.0, 0.1), 1.0, 0.5, 0.6, 0.3]
-  expect reads_as(outcome_of(Tone { hertz: 196.0, harmonics }, :violin), 196.0, 0.1)
+  harmonics: List<F64> = [each(0.0, 400.0), 4_000.0, 2_000.0, 2_400.0, 1_200.0]
+  expect reads_as(outcome_of(Tone { hertz: 196.0, harmonics }.sound(), :violin), 196.0, 0.1)
 }
 
 test "a guitar's E isn't taken for the B that's its strong third harmonic" {
-  tone = Tone { hertz: 82.4069, rate: each(8_000, 44_100), harmonics: [0.15, 0.15, 1.0, 0.1] }
-  expect outcome_of(tone, :guitar) == :rejected(:ambiguous)
+  tone = Tone {
+    hertz: 82.4069,
+    rate: each(8_000, 44_100),
+    harmonics: [600.0, 600.0, 4_000.0, 400.0],
+  }
+
+  expect outcome_of(tone.sound(), :guitar) == :rejected(:ambiguous)
 }
 
 test "as the fundamental fades under a harmonic, there's doubt between the two answers" {
@@ -124,12 +117,18 @@ test "as the fundamental fades under a harmonic, there's doubt between the two a
   var answers = List<Text>()
   for percent in reverse 0..=100 by 4 {
     var harmonics = List.filled(number, 0.0)
-    (harmonics[0], harmonics[number - 1]) = (F64(percent) / 100.0, 1.0)
-    answers.push(answer_for(Tone { hertz: 110.0, harmonics }, :guitar))
+    (harmonics[0], harmonics[number - 1]) = (40.0 * F64(percent), 4_000.0)
+    answers.push(answer_for(Tone { hertz: 110.0, harmonics }.sound(), :guitar))
   }
 
   answers.dedup()
   expect answers == ["110 Hz", "ambiguous", if number == 3 { "330 Hz" } else { "out_of_range" }]
+}
+
+// Scales harmonics so that together they're as loud as one of 4,000.
+fn evened(levels: [F64]) -> List<F64> {
+  loudness = math.dot(levels, levels).sqrt()
+  levels.map(level => 4_000.0 * level / loudness)
 }
 
 // A string within a quarter tone of one of the tuning's notes. It has twelve harmonics, the kth at
@@ -138,8 +137,7 @@ fn drawn_string(tuning: BuiltIn, seed: Int) -> Tone {
   var rng = random.new(seed)
   hertz = hertz_of(tuning.notes[rng.below(tuning.notes.size)], rng.between(-50, 50))
   levels = List.filled_by(12, k => (10.0).pow(8.0 * rng.normal() / 20.0) / F64(k + 1))
-  loudness = math.dot(levels, levels).sqrt()
-  Tone { hertz, rate: 22_050, harmonics: levels.map(level => level / loudness), seed }
+  Tone { hertz, rate: 22_050, harmonics: evened(levels), seed }
 }
 
 // How alike the tone is to itself after this share of its period. It's worked out from the
@@ -167,7 +165,7 @@ type Verdict = right | refused | at_harmonic
 // Only a tone that nearly repeats within its period may be refused, and only one that all but does
 // may be taken for a harmonic.
 fn expect_fair_outcome(tone: Tone, tuning: BuiltIn) -> Verdict {
-  outcome = outcome_of(tone, tuning)
+  outcome = outcome_of(tone.sound(), tuning)
   if outcome == :rejected(:out_of_range) {
     expect repeats_above_range(tone, tuning)
     return :at_harmonic
@@ -204,9 +202,10 @@ test "a string of any timbre gets a fair outcome" (tuning: BuiltIn, seed: Int) {
   _ = expect_fair_outcome(drawn_string(tuning, seed), tuning)
 }
 
-// The answers for this tone as a rumble grows from nothing to twice its loudest harmonic.
+// The answers for this tone as a rumble at 8 Hz grows from nothing to twice its loudest harmonic.
 fn answers_in_rumble(tone: Tone, tuning: BuiltIn) -> Set<Text> {
-  Set.of(List.filled_by(101, i => answer_for(Tone { ..tone, rumble: F64(i) / 50.0 }, tuning)))
+  string = tone.sound()
+  Set.of(List.filled_by(101, i => answer_for(string.with_sine(8.0, 80.0 * F64(i)), tuning)))
 }
 
 test "a violin's A isn't taken for the octave below as a rumble grows" {
@@ -215,24 +214,24 @@ test "a violin's A isn't taken for the octave below as a rumble grows" {
 }
 
 test "a rumble doesn't get an ambiguous tone measured" {
-  expect answers_in_rumble(Tone { hertz: 220.0, seconds: 0.5, harmonics: [0.23, 1.0] }, :violin)
-    == Set.of(["ambiguous", "no_pitch"])
+  expect answers_in_rumble(
+    Tone { hertz: 220.0, seconds: 0.5, harmonics: [920.0, 4_000.0] },
+    :violin,
+  ) == Set.of(["ambiguous", "no_pitch"])
 }
 
-// The rumble is from a fiftieth to a fifth of the lowest note, and up to half again as loud as the
-// string, which may be dull or bright.
-fn drawn_in_rumble(tuning: BuiltIn, seed: Int) -> Tone {
-  var rng = random.new(~seed), tone = drawn_string(tuning, seed)
+// Returns the string's pitch, and the sound. The rumble is from a fiftieth to a fifth of the lowest
+// note, and up to half again as loud as the string, which may be dull or bright.
+fn drawn_in_rumble(tuning: BuiltIn, seed: Int) -> (F64, Sound) {
+  var rng = random.new(~seed)
+  tone = drawn_string(tuning, seed)
   tilt = 2.0 * rng.float() - 1.0
   levels = List.filled_by(tone.harmonics.size, k => tone.harmonics[k] * F64(k + 1).pow(tilt))
-  loudness = math.dot(levels, levels).sqrt()
-  Tone {
-    ..tone,
-    rate: rng.choice([8_000, 22_050]) else panic("there are two"),
-    harmonics: levels.map(level => level / loudness),
-    rumble: 1.5 * rng.float(),
-    rumble_hertz: hertz_of(tuning.notes[0]) * (0.02 + 0.18 * rng.float()),
-  }
+  rate = rng.choice([8_000, 22_050]) else panic("there are two")
+  amplitude = 6_000.0 * rng.float()
+  hertz = hertz_of(tuning.notes[0]) * (0.02 + 0.18 * rng.float())
+  string = Tone { ..tone, rate, harmonics: evened(levels) }.sound()
+  (tone.hertz, string.with_sine(hertz, amplitude))
 }
 
 // A string makes no sound under its fundamental, so a reading there is never right.
@@ -241,10 +240,10 @@ test "of 1,500 strings in a rumble, none is read under its pitch, and half are s
   var too_low = 0, right = 0, out_of_range = 0
   for seed in 0..1_500 {
     tuning = BuiltIn.all[seed % BuiltIn.all.size]
-    tone = drawn_in_rumble(tuning, seed)
-    outcome = outcome_of(tone, tuning)
+    (hertz, sound) = drawn_in_rumble(tuning, seed)
+    outcome = outcome_of(sound, tuning)
     if outcome == :rejected(:out_of_range) { out_of_range += 1 }
-    cents = cents_above(outcome, tone.hertz) else continue
+    cents = cents_above(outcome, hertz) else continue
     if cents < -50.0 { too_low += 1 }
     if cents.abs() <= 5.0 { right += 1 }
   }
@@ -263,10 +262,11 @@ test "a string with hum or another string under it is never read far outside its
   strings = tuning.notes.map(note => hertz_of(note))
   margin = (2.0).pow(250.05 / 1_200.0)
   for hertz in strings {
+    string = Tone { hertz, harmonics: [4_000.0], seconds: 0.3 }.sound()
     for other in strings + [50.0, 60.0] {
-      for level in [0.4, 1.0] {
-        tone = Tone { hertz, harmonics: [1.0], rumble: level, rumble_hertz: other, seconds: 0.3 }
-        estimate = measured_hertz(outcome_of(tone, tuning)) else continue
+      for amplitude in [1_600.0, 4_000.0] {
+        outcome = outcome_of(string.with_sine(other, amplitude), tuning)
+        estimate = measured_hertz(outcome) else continue
         expect strings[0] / margin <= estimate <= strings[strings.size - 1] * margin
       }
     }
@@ -280,9 +280,9 @@ test "a quiet neighbor makes 13 of 17 strings ambiguous, and the rest are read r
   for tuning in BuiltIn.all.filter(it => it is not :guitar_drop_d) {
     for i in 1..tuning.notes.size {
       (played, neighbor) = (tuning.notes[i], tuning.notes[i - 1])
-      file = sounds.sines([(hertz_of(played), 6_000.0), (hertz_of(neighbor), 1_200.0)])
+      sound = sine(hertz_of(played)).sound().with_sine(hertz_of(neighbor), 1_200.0)
       tried += 1
-      outcome = analyze(file, at_440(tuning), peaks.default_ratio)
+      outcome = outcome_of(sound, tuning)
       expect outcome == :rejected(:ambiguous) or is_in_tune(outcome, played, 1)
       if outcome is :rejected(_) { ambiguous += 1 }
     }
@@ -292,25 +292,30 @@ test "a quiet neighbor makes 13 of 17 strings ambiguous, and the rest are read r
 }
 
 test "a loud neighbor or hum still misleads, if together they repeat within the range" {
-  expect_reading([(hertz_of("B3"), 6_000.0), (hertz_of("E4"), 6_000.0)], :guitar, "E2", -2.0)
-  expect_reading([(hertz_of("D3"), 6_000.0), (60.0, 2_400.0)], :cello, "C2", 200.3)
-  expect_reading([(hertz_of("G2"), 6_000.0), (50.0, 2_400.0)], :bass, "A1", -199.3)
-  expect_reading([(hertz_of("G3"), 6_000.0), (60.0, 2_400.0)], :guitar_drop_d, "D2", -204.0)
-  expect_reading([(hertz_of("D3"), 6_000.0), (60.0, 2_400.0)], :guitar, "E2", -199.2)
+  cases: List<(BuiltIn, Str, F64, F64, Str, notes.Cents)> = [
+    (:guitar, "B3", hertz_of("E4"), 6_000.0, "E2", -2.0),
+    (:cello, "D3", 60.0, 2_400.0, "C2", 200.3),
+    (:bass, "G2", 50.0, 2_400.0, "A1", -199.3),
+    (:guitar_drop_d, "G3", 60.0, 2_400.0, "D2", -204.0),
+    (:guitar, "D3", 60.0, 2_400.0, "E2", -199.2),
+  ]
+  for (tuning, played, other_hertz, other_amplitude, note, cents) in cases {
+    sound = sine(hertz_of(played)).sound().with_sine(other_hertz, other_amplitude)
+    expect shows(outcome_of(sound, tuning), note, cents, within: 0.2)
+  }
 }
 
 test "silence before and after the note makes no difference" {
-  silence = List<i16>.filled(4_000, 0)
-  samples = silence + Tone { hertz: 442.0, seconds: 0.5 }.samples() + silence
-  expect analyze(sounds.file_of(8_000, samples), at_440(:violin), 0.95) is :measured(reading)
-    and (reading.report().cents - 7.9).abs() <= 0.1
+  quiet = silence(4_000, 8_000)
+  sound = quiet.then(Tone { hertz: 442.0, seconds: 0.5 }.sound()).then(quiet)
+  expect shows(outcome_of(sound, :violin), "A4", 7.9, within: 0.1)
 }
 
 test "as the lower octave fades, the answer is the lower, then ambiguous, and then the upper" {
   var answers = List<Text>()
   for percent in reverse 0..60 {
-    tone = Tone { hertz: 110.0, harmonics: [F64(percent) / 100.0, 1.0] }
-    answers.push(answer_for(tone, :cello))
+    tone = Tone { hertz: 110.0, harmonics: [40.0 * F64(percent), 4_000.0] }
+    answers.push(answer_for(tone.sound(), :cello))
   }
 
   answers.dedup()
@@ -324,14 +329,13 @@ test "an ambiguous tone is ambiguous however short its recording is" {
     hertz: 97.9989,
     rate: 44_100,
     seconds: 0.02,
-    harmonics: [0.23, 1.0],
+    harmonics: [920.0, 4_000.0],
     seed: each(1, 2),
   }
 
-  samples = tone.samples()
-  for count in 451..=samples.size {
-    expect analyze(sounds.file_of(44_100, samples[..count]), at_440(:violin), 0.95)
-      == :rejected(:ambiguous)
+  sound = tone.sound()
+  for count in 451..=sound.levels.size {
+    expect outcome_of(sound.first(count), :violin) == :rejected(:ambiguous)
   }
 }
 
@@ -339,77 +343,76 @@ test "an ambiguous tone is ambiguous however short its recording is" {
 test "a string that's nearly an octave flat is out of range in hiss, unless it has a lower octave" {
   tuning = each(BuiltIn.all)
   hertz = hertz_of(tuning.notes[0], -1_190)
-  expect outcome_of(Tone { hertz, seconds: 1.0, noise: 0.2 }, tuning) == :rejected(:out_of_range)
-  expect outcome_of(Tone { hertz: hertz / 2.0, seconds: 1.0, harmonics: [0.15, 1.0] }, tuning)
-    == :rejected(:ambiguous)
+  expect outcome_of(Tone { hertz, seconds: 1.0, hiss: 800.0 }.sound(), tuning)
+    == :rejected(:out_of_range)
+  expect outcome_of(
+    Tone { hertz: hertz / 2.0, seconds: 1.0, harmonics: [600.0, 4_000.0] }.sound(),
+    tuning,
+  ) == :rejected(:ambiguous)
 }
 
 test "a hissy recording is measured only if it's long enough to rule out the lower octave" {
-  tone = Tone { hertz: 196.0, rate: 44_100, noise: 0.2 }
-  expect outcome_of(Tone { ..tone, seconds: 0.011 }, :violin) == :rejected(:ambiguous)
-  expect reads_as(outcome_of(Tone { ..tone, seconds: 0.03 }, :violin), tone.hertz, 10.0)
+  sound = Tone { hertz: 196.0, rate: 44_100, seconds: 0.03, hiss: 800.0 }.sound()
+  expect outcome_of(sound.first(486), :violin) == :rejected(:ambiguous)
+  expect reads_as(outcome_of(sound, :violin), 196.0, 10.0)
 }
 
 test "the ratio says how close the octaves may be" {
-  file = Tone { hertz: 110.0, harmonics: [0.23, 1.0] }.file()
-  expect analyze(file, at_440(:cello), 0.95) == :rejected(:ambiguous)
-  expect analyze(file, at_440(:cello), 0.98) is :measured(reading) and reading.target.note == "G2"
+  sound = Tone { hertz: 110.0, harmonics: [920.0, 4_000.0] }.sound()
+  expect outcome_of(sound, :cello, ratio: 0.95) == :rejected(:ambiguous)
+  expect outcome_of(sound, :cello, ratio: 0.98) is :measured(reading)
+    and reading.target.note == "G2"
 }
+
+// How long two periods of this pitch last, rounded up to a sample.
+fn two_periods(hertz: F64, rate: Int) -> F64 { (2.0 / hertz * F64(rate)).ceil() / F64(rate) }
 
 test "exactly two periods of the lowest note are measured, and a sample less is too short" {
   (tuning, rate) = (each(BuiltIn.all), each(8_000, 44_100, 192_000))
   lowest = hertz_of(tuning.notes[0])
-  tone = Tone { hertz: lowest * each(0.9, 1.0, 1.5), rate, seconds: 2.0 / lowest }
-  expect reads_as(outcome_of(tone, tuning), tone.hertz, 3.0)
-
-  file = tone.file()
-  expect analyze(file, at_440(tuning), 0.94) is :measured(_)
-  expect analyze(file[..file.size - 2], at_440(tuning), 0.95) == :rejected(:too_short)
+  tone = Tone { hertz: lowest * each(0.9, 1.0, 1.5), rate, seconds: two_periods(lowest, rate) }
+  sound = tone.sound()
+  expect reads_as(outcome_of(sound, tuning), tone.hertz, 3.0)
+  expect outcome_of(sound, tuning, ratio: 0.94) is :measured(_)
+  expect outcome_of(sound.first(sound.levels.size - 1), tuning) == :rejected(:too_short)
 }
 
 test "a malformed file is rejected, with the reason" {
   expect analyze("RIFF1234", at_440(:violin), 0.95) == :rejected(:bad_header)
   expect analyze(sounds.file_of(0, []), at_440(:violin), 0.95) == :rejected(:bad_sample_rate)
-  expect analyze(Tone { hertz: 440.0 }.file() + [0], at_440(:violin), 0.95)
+  expect analyze(Tone { hertz: 440.0 }.sound().file() + [0], at_440(:violin), 0.95)
     == :rejected(:partial_sample)
 }
 
 test "silence, hiss and a tone far under the lowest string have no pitch" {
-  expect outcome_of(Tone { hertz: 440.0, harmonics: [] }, :violin) == :rejected(:no_pitch)
-  expect outcome_of(Tone { hertz: each(20.0, 60.0, 95.0) }, :violin) == :rejected(:no_pitch)
-  hiss = Tone {
-    hertz: 440.0,
-    harmonics: [],
-    noise: 1.0,
-    seconds: each(0.011, 0.1),
-    seed: each(0..10),
-  }
-
-  expect outcome_of(hiss, :violin) == :rejected(:no_pitch)
+  expect outcome_of(silence(800, 8_000), :violin) == :rejected(:no_pitch)
+  expect outcome_of(Tone { hertz: each(20.0, 60.0, 95.0) }.sound(), :violin) == :rejected(:no_pitch)
+  noise = Sound { rate: 8_000, levels: sounds.hiss(4_000.0, each(88, 800), each(0..10)) }
+  expect outcome_of(noise, :violin) == :rejected(:no_pitch)
 }
 
 test "two clicks that are just over an octave under the lowest string have no pitch" {
   var samples = List<i16>.filled(166, 0)
   (samples[5], samples[88]) = (1, 1)
-  expect analyze(sounds.file_of(8_000, samples), at_440(:violin), 0.95) == :rejected(:no_pitch)
+  expect outcome_of(of_samples(samples, 8_000), :violin) == :rejected(:no_pitch)
 }
 
 test "out of range turns to no pitch exactly an octave under the lowest string" {
   (tuning, rate) = (each(BuiltIn.all), each(8_000, 44_100))
   tone = Tone { hertz: hertz_of(tuning.notes[0], -1_199), rate, seconds: 0.5 }
-  expect outcome_of(tone, tuning) == :rejected(:out_of_range)
-  expect outcome_of(Tone { ..tone, hertz: hertz_of(tuning.notes[0], -1_201) }, tuning)
+  expect outcome_of(tone.sound(), tuning) == :rejected(:out_of_range)
+  expect outcome_of(Tone { ..tone, hertz: hertz_of(tuning.notes[0], -1_201) }.sound(), tuning)
     == :rejected(:no_pitch)
 }
 
 test "a click has no pitch, wherever it is" {
   var samples = List<i16>.filled(100, 0)
   samples[each(0..100)] = 32_767
-  expect analyze(sounds.file_of(8_000, samples), at_440(:violin), 0.95) == :rejected(:no_pitch)
+  expect outcome_of(of_samples(samples, 8_000), :violin) == :rejected(:no_pitch)
 }
 
 // Its samples add up to 1, so the silence around it has almost no energy once the mean is removed.
-fn crackle_between_silences(seed: Int) -> List<u8> {
+fn crackle_between_silences(seed: Int) -> Sound {
   var rng = random.new(seed), samples = List<i16>.filled(2_999, 0)
   samples.push(1)
   for _ in 0..1_000 {
@@ -418,44 +421,41 @@ fn crackle_between_silences(seed: Int) -> List<u8> {
   }
 
   samples.grow_to(8_000, 0)
-  sounds.file_of(192_000, samples)
+  of_samples(samples, 192_000)
 }
 
 // With this seed, rounding once made a correlation of four million, and the analysis panicked.
 test "a loud crackle between silences has no pitch" {
-  expect analyze(crackle_between_silences(7_184), at_440(:guitar), 0.95) == :rejected(:no_pitch)
+  expect outcome_of(crackle_between_silences(7_184), :guitar) == :rejected(:no_pitch)
 }
 
 test "any samples get an answer" (pattern: List<i16>, repeats: u8, padding: u8) {
   var samples = List<i16>.filled(padding, 0)
   for _ in 0..repeats { samples.extend(pattern) }
-  if analyze(sounds.file_of(8_000, samples), at_440(:violin), 0.95) is :measured(reading) {
+  if outcome_of(of_samples(samples, 8_000), :violin) is :measured(reading) {
     expect 169.6 <= reading.report().estimate_hz <= 761.7
   }
 }
 
 test "a thump hides a string's pitch, unless it's skipped" {
-  file = sounds.after_thump(110.0)
-  expect analyze(file, at_440(:guitar), 0.95) == :rejected(:no_pitch)
-  expect shown(analyze(file, at_440(:guitar), 0.95, skip_ms: 300)) == "A2 0.0"
+  sound = sounds.after_thump(110.0)
+  expect outcome_of(sound, :guitar) == :rejected(:no_pitch)
+  expect shown(outcome_of(sound, :guitar, skip_ms: 300)) == "A2 0.0"
 }
 
-fn full_scale_noise(count: Size, seed: Int) -> List<i16> {
+fn full_scale_noise(count: Size, seed: Int, rate: Int) -> Sound {
   var rng = random.new(seed)
-  List.filled_by(count, _ => i16(rng.between(-32_768, 32_767)))
+  Sound { rate, levels: List.filled_by(count, _ => F64(rng.between(-32_768, 32_767))) }
 }
 
 test "silence, noise or another note in the skipped part makes no difference, to the last place" {
   starts = [
-    List<i16>.filled(2_756, 0),
-    full_scale_noise(2_756, 1),
-    sounds.sine(220.0, count: 2_756, rate: 11_025),
+    silence(2_756, 11_025),
+    full_scale_noise(2_756, 1, 11_025),
+    Tone { ..sine(220.0), rate: 11_025 }.sound().first(2_756),
   ]
-  outcomes = starts.map(start => {
-    file = sounds.file_of(11_025, start + sounds.sine(442.0, count: 11_025, rate: 11_025))
-    analyze(file, at_440(:violin), 0.95, skip_ms: 250)
-  })
-
+  string = Tone { ..sine(442.0), rate: 11_025 }.sound()
+  outcomes = starts.map(start => outcome_of(start.then(string), :violin, skip_ms: 250))
   expect shown(outcomes[0]) == "A4 7.9"
   expect outcomes.all(outcome => outcome == outcomes[0])
 }
@@ -468,36 +468,21 @@ test "skipping gives the answer that trimming the file by hand does" (
   kept: KeptCount,
   seed: u8,
 ) {
-  (rate, targets) = (8_000 + Int(seed), targets_at([highest_target]))
-  trimmed = Tone { hertz: 950.0, rate, noise: 0.02, seed }.samples()[..kept]
-  file = sounds.file_of(rate, full_scale_noise(rate * skip_ms / 1_000, seed) + trimmed)
-  expect analyze(file, targets, 0.95, skip_ms)
-    == analyze(sounds.file_of(rate, trimmed), targets, 0.95)
+  rate = 8_000 + Int(seed)
+  trimmed = Tone { hertz: 950.0, rate, hiss: 80.0, seed }.sound().first(kept)
+  whole = full_scale_noise(rate * skip_ms / 1_000, seed, rate).then(trimmed)
+  expect outcome_against(whole, [highest_target], skip_ms)
+    == outcome_against(trimmed, [highest_target])
 }
 
 // Two periods of a violin's G are 113 samples. The skips are 2,756.25 samples, and 2,877.525.
 test "a skip is rounded down to a sample, and has to leave two periods" {
   (skip_ms, skipped) = each((250, 2_756), (261, 2_877))
-  samples = sounds.sine(442.0, count: skipped + 113, rate: 11_025)
-  expect analyze(sounds.file_of(11_025, samples), at_440(:violin), 0.95, skip_ms) is :measured(_)
+  sound = Tone { ..sine(442.0), rate: 11_025 }.sound()
+  expect outcome_of(sound.first(skipped + 113), :violin, skip_ms: skip_ms) is :measured(_)
   for count in [skipped + 112, skipped + 1, skipped, skipped - 1, 0] {
-    expect analyze(sounds.file_of(11_025, samples[..count]), at_440(:violin), 0.95, skip_ms)
-      == :rejected(:too_short)
+    expect outcome_of(sound.first(count), :violin, skip_ms: skip_ms) == :rejected(:too_short)
   }
-}
-
-// The rest are about README.md's accuracy, for any target that a tuning can have.
-fn targets_at(pitches: [F64]) -> Targets {
-  Targets {
-    all: pitches.map(hertz => targets.Target {
-      note: "{hertz}",
-      hertz: notes.ExactHertz.from_float(hertz, :half_even) else panic("it's finite"),
-    }),
-  }
-}
-
-fn outcome_against(tone: Tone, pitches: [F64]) -> Outcome {
-  analyze(tone.file(), targets_at(pitches), peaks.default_ratio)
 }
 
 const lowest_target = 26.89
@@ -515,10 +500,10 @@ test "a clean tone is measured to 0.2 cents at any target, alone or with the fur
     target = pitch_between(lowest_target, highest_target, seed, 40)
     for off in [0.87, 1.0, 1.15] {
       tone = Tone { hertz: target * off, rate, seconds: 0.3, seed }
-      expect reads_as(outcome_against(tone, [target]), tone.hertz, 0.2)
+      expect reads_as(outcome_against(tone.sound(), [target]), tone.hertz, 0.2)
       if seed % 4 == 0 {
         expect reads_as(
-          outcome_against(tone, [highest_target, target, lowest_target]),
+          outcome_against(tone.sound(), [highest_target, target, lowest_target]),
           tone.hertz,
           0.2,
         )
@@ -531,7 +516,11 @@ test "a clean tone is measured to 0.2 cents at any target, alone or with the fur
 test "a high string at the lowest rate is measured to 0.2 cents" {
   for seed in 0..=200 {
     hertz = pitch_between(860.0, 900.0, seed, 200)
-    expect reads_as(outcome_against(Tone { hertz, seconds: 0.3, seed }, [880.0]), hertz, 0.2)
+    expect reads_as(
+      outcome_against(Tone { hertz, seconds: 0.3, seed }.sound(), [880.0]),
+      hertz,
+      0.2,
+    )
   }
 }
 
@@ -541,48 +530,43 @@ test "two periods of any target are measured to 3 cents, and a sample less is to
   rate = each(8_000, 11_025, 44_100)
   for seed in 0..=400 {
     hertz = pitch_between(lowest_target, highest_target, seed, 400)
-    tone = Tone { hertz, rate, seconds: 2.0 / hertz, seed }
-    expect reads_as(outcome_against(tone, [hertz]), tone.hertz, 3.0)
-
-    file = tone.file()
-    expect analyze(file[..file.size - 2], targets_at([hertz]), 0.95) == :rejected(:too_short)
+    sound = Tone { hertz, rate, seconds: two_periods(hertz, rate), seed }.sound()
+    expect reads_as(outcome_against(sound, [hertz]), hertz, 3.0)
+    expect outcome_against(sound.first(sound.levels.size - 1), [hertz]) == :rejected(:too_short)
   }
 }
 
 test "the highest strings are measured to 3 cents at every length, oversampled or not" {
   hertz = each(850.0, 880.0, 895.0, highest_target, 1_100.0)
   for count in 19..=100 {
-    tone = Tone { hertz, seconds: (F64(count) - 0.5) / 8_000.0, seed: count }
-    expect reads_as(outcome_against(tone, [850.0, highest_target]), tone.hertz, 3.0)
+    tone = Tone { hertz, seconds: F64(count) / 8_000.0, seed: count }
+    expect reads_as(outcome_against(tone.sound(), [850.0, highest_target]), tone.hertz, 3.0)
   }
 }
 
 test "oversampling doesn't give a pitch to a moment of silence, hiss or a click" {
   at = each(0, 1, 8, 16)
   for count in 17..=82 {
-    var click = List<i16>.filled(count, 0)
-    expect analyze(sounds.file_of(8_000, click), targets_at([highest_target]), 0.95)
-      == :rejected(:no_pitch)
+    var click = silence(count, 8_000)
+    expect outcome_against(click, [highest_target]) == :rejected(:no_pitch)
 
-    click[at] = 32_767
-    hiss = Tone { hertz: 0.0, harmonics: [], noise: 1.0, seed: count }.samples()
-    for samples in [click[..], hiss[..count]] {
-      expect analyze(sounds.file_of(8_000, samples), targets_at([highest_target]), 0.95)
-        is :rejected(_)
+    click.levels[at] = 32_767.0
+    noise = Sound { rate: 8_000, levels: sounds.hiss(4_000.0, count, count) }
+    for sound in [click, noise] {
+      expect outcome_against(sound, [highest_target]) is :rejected(_)
     }
   }
 }
 
 test "any few samples get an answer at the highest target" (start: [i16; 17], rest: List<i16>) {
-  file = sounds.file_of(8_000, start[..] + rest)
-  match analyze(file, targets_at([highest_target]), 0.95) {
+  match outcome_against(of_samples(start[..] + rest, 8_000), [highest_target]) {
     :measured(reading) => expect 827.8 <= reading.estimate <= 1_105.1
     :rejected(reason) => expect reason is :no_pitch | :ambiguous | :out_of_range
   }
 }
 
 fn dying_in_hiss(hertz: F64, rate: Int, seed: Int) -> Tone {
-  Tone { hertz, rate, seconds: 0.5, noise: 0.05, decay: 3.0, seed }
+  Tone { hertz, rate, seconds: 0.5, hiss: 200.0, decay: 3.0, seed }
 }
 
 // Hiss moves a low string's peaks the most, so most of these are low.
@@ -592,7 +576,7 @@ test "a string that dies away in hiss is measured to half a cent at any target" 
   (low, high) = each((lowest_target, 60.0), (60.0, highest_target))
   for seed in 0..=100 {
     hertz = pitch_between(low, high, seed, 100)
-    expect reads_as(outcome_against(dying_in_hiss(hertz, rate, seed), [hertz]), hertz, 0.5)
+    expect reads_as(outcome_against(dying_in_hiss(hertz, rate, seed).sound(), [hertz]), hertz, 0.5)
   }
 }
 
@@ -601,7 +585,7 @@ test "a built-in tuning's lowest string is measured to half a cent in hiss" {
   tuning = each(BuiltIn.all)
   hertz = hertz_of(tuning.notes[0])
   for seed in 0..200 {
-    expect reads_as(outcome_of(dying_in_hiss(hertz, 8_000, seed), tuning), hertz, 0.5)
+    expect reads_as(outcome_of(dying_in_hiss(hertz, 8_000, seed).sound(), tuning), hertz, 0.5)
   }
 }
 
@@ -609,8 +593,11 @@ test "a built-in tuning gives the same answer as its strings in reverse order, t
   tuning = each(BuiltIn.all)
   reversed = Targets { all: at_440(tuning).all.reversed() }
   (low, high) = (hertz_of(tuning.notes[0]), hertz_of(tuning.notes[tuning.notes.size - 1]))
-  for tone in [dying_in_hiss(low, 44_100, 1), Tone { hertz: high, seconds: 2.0 / low }] {
-    outcome = outcome_of(tone, tuning)
-    expect outcome is :measured(_) and outcome == analyze(tone.file(), reversed, 0.95)
+  for tone in [
+    dying_in_hiss(low, 44_100, 1),
+    Tone { hertz: high, seconds: two_periods(low, 8_000) },
+  ] {
+    outcome = outcome_of(tone.sound(), tuning)
+    expect outcome is :measured(_) and outcome == analyze(tone.sound().file(), reversed, 0.95)
   }
 }

@@ -1,6 +1,25 @@
-// How the tests judge what the analysis says.
+// How the tests have a sound analyzed, and judge the answer.
+import ./analysis
 import ./notes { Cents }
 import ./outcomes { Outcome }
+import ./peaks { Ratio }
+import ./raw { SkipMs }
+import ./sounds { Sound }
+import ./tunings { BuiltIn }
+
+pub fn outcome_of(
+  sound: Sound,
+  tuning: BuiltIn,
+  ratio: Ratio = peaks.default_ratio,
+  skip_ms: SkipMs = 0,
+) -> Outcome {
+  analysis.analyze(sound.file(), sounds.at_440(tuning), ratio, skip_ms)
+}
+
+// The same, for a tuning whose targets are these pitches.
+pub fn outcome_against(sound: Sound, pitches: [F64], skip_ms: SkipMs = 0) -> Outcome {
+  analysis.analyze(sound.file(), sounds.targets_at(pitches), peaks.default_ratio, skip_ms)
+}
 
 pub fn measured_hertz(outcome: Outcome) -> F64? {
   :measured(reading) = outcome else return none

@@ -1,9 +1,10 @@
-import ./sounds
+import ./sounds { Tone, sine }
 
 // How much louder a sine at this multiple of the pitch comes out than one at the pitch.
 fn gain_at(multiple: F64, period: Size) -> F64 {
   [gain, at_pitch] = [multiple, 1.0].map(times => {
-    filtered = around(period, sounds.sine(times, count: 100 * period, rate: period))
+    tone = Tone { ..sine(times), rate: period, seconds: 100.0 }
+    filtered = around(period, tone.sound().samples())
     math.dot(filtered, filtered).sqrt()
   }) else panic("there are two")
 

@@ -1,4 +1,4 @@
-import ./sounds
+import ./sounds { Tone, sine }
 
 fn zeros(count: Size) -> List<i16> { List.filled(count, 0) }
 
@@ -7,7 +7,9 @@ expect after_silence([0, 0, 0, 0, 7], 2) == [0, 7]
 expect after_silence([0, 0, 0], 2) == [0, 0]
 
 // At 8,000 Hz, an edge is 200 samples.
-fn tone(count: Size) -> List<i16> { sounds.sine(200.0, count, rate: 8_000) }
+fn tone(count: Size) -> List<i16> {
+  Tone { ..sine(200.0), rate: 8_000 }.sound().first(count).samples()
+}
 
 test "a tone is found between silences, whatever their offset, and its edges are left out" {
   offset: i16 = each(0, -9_000)

@@ -11,7 +11,7 @@ import server/scenarios {
 }
 import server/two_worlds
 import server/verbs { Verbs }
-import ./sounds { Tone }
+import ./sounds { Tone, silence, sine }
 
 fn with_server(scenario: fn()) { scenarios.run(main, settings: ["WORKERS=2"], scenario) }
 
@@ -25,9 +25,9 @@ fn log_in(name: Str) -> TestClient {
 }
 
 // By default, it's a violin's A that's eight cents sharp.
-data File { field: Text = "violin", name: Text = "a.raw", bytes: List<u8> = tone(442.038) }
+data File { field: Text = "violin", name: Text = "a.raw", bytes: List<u8> = short_tone(442.038) }
 
-fn tone(hertz: F64) -> List<u8> { Tone { hertz, seconds: 0.04 }.file() }
+fn short_tone(hertz: F64) -> List<u8> { Tone { hertz, seconds: 0.04 }.sound().file() }
 
 // The boundary is fixed, so that a retry is the same request. Each of `a4` is an `a4_hz` field,
 // and each of `skip` is a `skip_ms` field.
@@ -131,14 +131,16 @@ fn count_with(client: TestClient, status: Str) -> Int {
   client.get("/recordings").body.count("\"status\":\"{status}\"")
 }
 
-fn faint_lower_octave() -> List<u8> { Tone { hertz: 220.0, harmonics: [0.23, 1.0] }.file() }
+fn faint_lower_octave() -> List<u8> {
+  Tone { hertz: 220.0, harmonics: [920.0, 4_000.0] }.sound().file()
+}
 
 test "an upload returns before its readings appear" with scenarios {
   with_server(() => {
     ann = sign_up("ann")
     files = [
       File {},
-      File { field: "guitar", bytes: tone(109.0) },
+      File { field: "guitar", bytes: short_tone(109.0) },
       File { bytes: faint_lower_octave() },
     ]
     expect upload(ann, "", files).body.count(`"status":"waiting"`) == 3
@@ -285,7 +287,7 @@ test "an account that leaves with a backlog takes its recordings with it" with s
   with_server(() => {
     school = sign_up("school")
     set_disk_fault(:slow(100ms))
-    file = File { name: "a pupil's name", bytes: concat([tone(440.0), "her sounds"]) }
+    file = File { name: "a pupil's name", bytes: concat([short_tone(440.0), "her sounds"]) }
     _ = upload(school, "", List.filled(50, file))
     traces = ["a pupil's name", "her sounds"]
     expect traces.all(text => count_files_containing(text) > 0)
@@ -313,7 +315,7 @@ test "a class's sheet has its readings and rejections, and nobody else's" with s
   with_server(() => {
     (ann, bo) = (sign_up("ann"), sign_up("bo"))
     _ = upload(ann, "Year 5/6", [
-      File { field: "guitar", name: "Zoë, low A", bytes: tone(109.0) },
+      File { field: "guitar", name: "Zoë, low A", bytes: short_tone(109.0) },
       File { name: "=1+1", bytes: faint_lower_octave() },
     ])
 
@@ -356,8 +358,8 @@ test "an in-tune string with hum or another string under it isn't called a fifth
   with_server(() => {
     ann = sign_up("ann")
     _ = upload(ann, "", [
-      File { field: "guitar", bytes: sounds.sines([(110.0, 6_000.0), (50.0, 2_400.0)]) },
-      File { field: "violin", bytes: sounds.sines([(440.0, 6_000.0), (293.6648, 3_000.0)]) },
+      File { field: "guitar", bytes: sine(110.0).sound().with_sine(50.0, 2_400.0).file() },
+      File { field: "violin", bytes: sine(440.0).sound().with_sine(293.6648, 3_000.0).file() },
     ])
 
     expect becomes_true(1s, () => count_with(ann, "waiting") == 0)
@@ -406,7 +408,7 @@ test "a stored reading stays however far out it is, and a waiting recording gets
     with scenarios {
   scenarios.run(either_release, settings: ["RELEASE=earlier"], () => {
     ann = sign_up("ann")
-    file = File { bytes: sounds.sines([(150.0, 6_000.0)]) }
+    file = File { bytes: sine(150.0).sound().file() }
     id = upload(ann, "", [file, file]).text_at("recordings.0.id")
     expect ann.post("/measure/{id}", "").status() == 204
 
@@ -430,7 +432,7 @@ test "when accounts upload at once, each recording shows its own cents, in JSON 
     clients = [sign_up("ann"), sign_up("bo"), sign_up("cy")]
     cents = [[-0.4, 0.0, 31.7], [0.4, -100.0, 9.9], [-12.3, 250.5, -1.0]]
     statuses = simulate(only: [], () => tasks.map_index(3, i => {
-      files = cents[i].map(off => File { bytes: tone(440.0 * (2.0).pow(off / 1_200.0)) })
+      files = cents[i].map(off => File { bytes: short_tone(440.0 * (2.0).pow(off / 1_200.0)) })
       upload(clients[i], "", files).status()
     }))
 
@@ -448,7 +450,7 @@ test "when accounts upload at once, each recording shows its own cents, in JSON 
   })
 }
 
-fn sine(field: Str, hertz: F64) -> File { File { field, bytes: sounds.sines([(hertz, 6_000.0)]) } }
+fn sine_file(field: Str, hertz: F64) -> File { File { field, bytes: sine(hertz).sound().file() } }
 
 // Waits for all of the client's answers, and gives each as its note, target and cents, or its
 // reason.
@@ -462,7 +464,7 @@ fn answers(client: TestClient) -> List<Text> {
 test "a4_hz applies to every file in its form, and is 440 if it's missing or empty" with scenarios {
   with_server(() => {
     ann = sign_up("ann")
-    files = [sine("violin", 442.0), sine("violin", 440.0), sine("cello", 65.7037)]
+    files = [sine_file("violin", 442.0), sine_file("violin", 440.0), sine_file("cello", 65.7037)]
     expect upload(ann, "", files, a4: ["442"]).body.count(`"a4_hz":442.0,`) == 3
     expect upload(ann, "", files[..1]).json_at("recordings.0.a4_hz") == "440.0"
     expect upload(ann, "", files[..1], a4: [""]).json_at("recordings.0.a4_hz") == "440.0"
@@ -496,7 +498,7 @@ test "any other text field is ignored, even one that's named for a tuning" with 
 test "a4_hz has a column in the sheet, in a rejected row too" with scenarios {
   with_server(() => {
     ann = sign_up("ann")
-    _ = upload(ann, "", [sine("violin", 415.3), File { bytes: [] }], a4: ["415.3"])
+    _ = upload(ann, "", [sine_file("violin", 415.3), File { bytes: [] }], a4: ["415.3"])
     wait(1s)
     lines = ann.get("/readings.csv").body.lines().map(line => Text(line))
     expect lines[0].ends_with(",cents,reason,a4_hz,skip_ms")
@@ -507,7 +509,7 @@ test "a4_hz has a column in the sheet, in a rejected row too" with scenarios {
 test "the nearest note, the range and the shortest recording all follow a4_hz" with scenarios {
   with_server(() => {
     (baroque, modern) = (sign_up("baroque"), sign_up("modern"))
-    files = [sine("violin", 161.0), sine("violin", 720.0), sine("violin", 350.0)]
+    files = [sine_file("violin", 161.0), sine_file("violin", 720.0), sine_file("violin", 350.0)]
     _ = upload(baroque, "", files, a4: ["415"])
     _ = upload(modern, "", files)
     expect answers(baroque) == ["G3 184.8615 -239.3", "out_of_range", "A4 415.0000 -294.9"]
@@ -698,11 +700,11 @@ test "a file is measured against the tuning of mine that its field names" with s
     _ = save_tuning(ann, "ukulele", "G4 C4 E4 A4")
     _ = save_tuning(ann, "bass5", "B0 E1 A1 D2 G2")
     _ = upload(ann, "", [
-      sine("half_down", 77.7817),
-      sine("ukulele", 230.0),
-      sine("ukulele", 220.0),
-      sine("bass5", 30.8677),
-      sine("bass", 30.8677),
+      sine_file("half_down", 77.7817),
+      sine_file("ukulele", 230.0),
+      sine_file("ukulele", 220.0),
+      sine_file("bass5", 30.8677),
+      sine_file("bass", 30.8677),
     ])
 
     expect answers(ann)
@@ -714,7 +716,7 @@ test "a low E in hiss gets the same reading as bass and as a saved copy of it" w
   with_server(() => {
     ann = sign_up("ann")
     _ = save_tuning(ann, "my_bass", "G2 D2 A1 E1")
-    bytes = Tone { hertz: 41.2034, rate: 44_100, seconds: 1.0, noise: 0.2 }.file()
+    bytes = Tone { hertz: 41.2034, rate: 44_100, seconds: 1.0, hiss: 800.0 }.sound().file()
     _ = upload(ann, "", [File { field: "bass", bytes }, File { field: "my_bass", bytes }])
     expect answers(ann).all(answer => answer.starts_with("E1 41.2034 "))
 
@@ -727,7 +729,7 @@ test "a string's offset moves its target, at the form's a4_hz" with scenarios {
   with_server(() => {
     ann = sign_up("ann")
     _ = ann.put("/tunings/pure", pure_body)
-    files = [sine("pure", 196.4444), sine("violin", 196.4444), sine("pure", 663.0)]
+    files = [sine_file("pure", 196.4444), sine_file("violin", 196.4444), sine_file("pure", 663.0)]
     _ = upload(ann, "", files, a4: ["442"])
     expect answers(ann) == ["G3 196.4456 0.0", "G3 196.8886 -3.9", "E5 663.0172 0.0"]
   })
@@ -737,7 +739,7 @@ test "the shortest recording that any tuning takes gets its reading" with scenar
   with_server(() => {
     ann = sign_up("ann")
     _ = ann.put("/tunings/top", `{"strings":[{"note":"A5","offset":30}]}`)
-    bytes = Tone { hertz: 956.4309, harmonics: [1.0] }.file()
+    bytes = Tone { hertz: 956.4309, harmonics: [4_000.0] }.sound().file()
     files = [16, 17].map(count => File { field: "top", bytes: bytes[..8 + 2 * count] })
     _ = upload(ann, "", files, a4: ["470"])
     expect answers(ann) == ["too_short", "A5 956.4309 0.0"]
@@ -753,7 +755,7 @@ test "a waiting recording keeps its targets when its tuning is replaced and dele
     set_disk_fault(:slow(100ms))
     _ = upload(ann, "", List.filled(20, File {}))
 
-    files = [sine("open", 221.0)]
+    files = [sine_file("open", 221.0)]
     first = upload(ann, "", files, a4: ["442"]).text_at("recordings.0.id")
     expect save_tuning(ann, "open", "D2 G2 D3 G3 B3 D4").status() == 200
     second = upload(ann, "", files, a4: ["442"]).text_at("recordings.0.id")
@@ -774,7 +776,7 @@ test "a form that races a change to its tuning gets one version of it, for all o
   with_server(() => {
     ann = sign_up("ann")
     _ = save_tuning(ann, "open", "A3")
-    files = List.filled(2, File { field: "open", bytes: tone(220.0) })
+    files = List.filled(2, File { field: "open", bytes: short_tone(220.0) })
     statuses = simulate(only: [], () => tasks.map_index(3, i => match i {
       0 => upload(ann, "", files).status()
       1 => save_tuning(ann, "open", "B3").status()
@@ -801,7 +803,7 @@ test "someone else's tuning is as unknown to an upload as one that nobody has" w
     expect refused.body == upload(shop, "", [File { field: "nobodys" }]).body
 
     _ = save_tuning(shop, "half_down", "D#2")
-    for client in [school, shop] { _ = upload(client, "", [sine("half_down", 77.7817)]) }
+    for client in [school, shop] { _ = upload(client, "", [sine_file("half_down", 77.7817)]) }
     expect answers(school) == ["Eb2 77.7817 0.0"] and answers(shop) == ["D#2 77.7817 0.0"]
   })
 }
@@ -818,7 +820,9 @@ test "a sheet marks a tuning's name only if a spreadsheet would convert it" with
   })
 }
 
-fn thumped(field: Str, hertz: F64) -> File { File { field, bytes: sounds.after_thump(hertz) } }
+fn thumped(field: Str, hertz: F64) -> File {
+  File { field, bytes: sounds.after_thump(hertz).file() }
+}
 
 test "skip_ms leaves out a thump, and is 0 if it's missing or empty" with scenarios {
   with_server(() => {
@@ -842,8 +846,8 @@ test "skip_ms applies to every file in its form, and to no other form" with scen
   with_server(() => {
     (ann, bo) = (sign_up("ann"), sign_up("bo"))
     files = [
-      File { bytes: sounds.file_of(44_100, sounds.sine(430.0) + sounds.sine(440.0)) },
-      File { bytes: sounds.file_of(44_100, sounds.sine(440.0) + List.filled(44_100, 0)) },
+      File { bytes: sine(430.0).sound().then(sine(440.0).sound()).file() },
+      File { bytes: sine(440.0).sound().then(silence(44_100)).file() },
     ]
     statuses = tasks.map_index(2, i => {
       reply = if i == 0 { upload(ann, "", files, skip: ["1000"]) } else { upload(bo, "", files) }
@@ -858,7 +862,7 @@ test "skip_ms applies to every file in its form, and to no other form" with scen
 
 test "skip_ms is the sheet's last column, and a skip doesn't hide a malformed file" with scenarios {
   with_server(() => {
-    (ann, good) = (sign_up("ann"), sounds.after_thump(110.0))
+    (ann, good) = (sign_up("ann"), sounds.after_thump(110.0).file())
     copies: List<List<u8>> = [good, concat(["RIFF", good[4..]]), good[..good.size - 1]]
     _ = upload(ann, "", copies.map(bytes => File { field: "guitar", bytes }), skip: ["300"])
     expect answers(ann) == ["A2 110.0000 0.0", "bad_header", "partial_sample"]
@@ -872,7 +876,7 @@ test "skip_ms is the sheet's last column, and a skip doesn't hide a malformed fi
 test "a form with a bad skip_ms, or two, is refused whole" with scenarios {
   with_server(() => {
     ann = sign_up("ann")
-    long = File { bytes: sounds.file_of(44_100, sounds.sine(440.0, count: 12 * 44_100)) }
+    long = File { bytes: Tone { ..sine(440.0), seconds: 12.0 }.sound().file() }
     for values in ["10001", "-1", "0.5", "300.0", "0300", "300ms", "300&300", "300&", "&"] {
       reply = upload(ann, "", [long, File {}], skip: values.split('&').list())
       expect reply.status() == 400 and reply.text_at("error") == "bad_skip"
@@ -902,10 +906,8 @@ test "a file that the skip leaves too short is rejected at once, and the others 
     with scenarios {
   with_server(() => {
     ann = sign_up("ann")
-    files = [22_050, 44_100, 44_550, 44_551].map(count => File {
-      bytes: sounds.file_of(44_100, sounds.sine(440.0, count)),
-    })
-
+    sound = Tone { ..sine(440.0), seconds: 2.0 }.sound()
+    files = [22_050, 44_100, 44_550, 44_551].map(count => File { bytes: sound.first(count).file() })
     expect upload(ann, "", files, skip: ["1000"]).body.count(`"reason":"too_short"`) == 3
     expect answers(ann) == ["too_short", "too_short", "too_short", "A4 440.0000 0.0"]
   })

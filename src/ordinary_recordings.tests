@@ -99,7 +99,7 @@ test "a string that's plucked twice, has vibrato or drifts is measured" {
   vibrato = Pluck { hertz: 440.0, decay: 0.0, vibrato: 15.0 }.sound()
   expect is_in_tune(outcome_of(vibrato, :violin), "A4", 2)
 
-  drifting = sounds.file_of(44_100, sounds.sine(430.0) + sounds.sine(440.0))
+  drifting = sounds.sine(430.0).sound().then(sounds.sine(440.0).sound()).file()
   expect shows(analysis.analyze(drifting, at_440(:violin), 0.95), "A4", -20, within: 1)
 }
 
@@ -230,7 +230,7 @@ test "a quiet moment doesn't get a string with a strong harmonic read as another
 
 // The sine's first sample is zero.
 test "silence counts toward two periods, and has no pitch by itself" {
-  sine = sounds.sine(82.4069, count: 1_071).map(sample => F64(sample))
+  sine = sounds.sine(82.4069).sound().first(1_071).levels
   expect is_in_tune(outcome_of(sine, :guitar), "E2", 3)
   expect outcome_of(sine[..1_070], :guitar) == :rejected(:too_short)
   expect outcome_of(after_wait([]), :guitar) == :rejected(:no_pitch)

@@ -1,11 +1,21 @@
-// Recordings and targets for the tests.
+// Recordings and targets for the tests. Every level and amplitude is on the scale of a sample,
+// where 32,767 is the loudest.
 import math { tau }
 import random
 import ./notes
-import ./targets { Targets }
+import ./targets { Target, Targets }
 import ./tunings { BuiltIn }
 
 pub fn at_440(tuning: BuiltIn) -> Targets { tuning.tuning().targets(notes.standard_a4) }
+
+pub fn targets_at(pitches: [F64]) -> Targets {
+  Targets {
+    all: pitches.map(hertz => Target {
+      note: "{hertz}",
+      hertz: notes.ExactHertz.from_float(hertz, :half_even) else panic("it's finite"),
+    }),
+  }
+}
 
 // The pitch of a note, or of one that's this many cents above it.
 pub fn hertz_of(note: Str, cents: Int = 0) -> F64 {
@@ -19,70 +29,89 @@ pub fn file_of(rate: Int, samples: [i16]) -> List<u8> {
   file
 }
 
-// `harmonics` has each one's amplitude, from the fundamental up. `noise` and `rumble` are on the
-// same scale, and `decay` is how many times a second the tone falls by a factor of e.
+// Its levels aren't rounded or clipped until it's recorded.
+pub data Sound { rate: Int, levels: List<F64> }
+
+pub fn Sound.samples(self) -> List<i16> {
+  @levels.map(level => i16(level.round().to_int_clamped(-32_768, 32_767)))
+}
+
+pub fn Sound.file(self) -> List<u8> { file_of(@rate, @samples()) }
+
+pub fn Sound.first(self, count: Size) -> Sound { Sound { rate: @rate, levels: @levels[..count] } }
+
+pub fn Sound.then(self, next: Sound) -> Sound {
+  require next.rate == @rate
+
+  Sound { rate: @rate, levels: @levels + next.levels }
+}
+
+// Both at once. The two end together.
+pub fn Sound.plus(self, other: Sound) -> Sound {
+  require other.rate == @rate
+
+  var levels = copy @levels
+  for i, level in other.levels { levels[@levels.size - other.levels.size + i] += level }
+  Sound { rate: @rate, levels }
+}
+
+// Adds a steady sine throughout, such as a rumble, hum, a whine or another string.
+pub fn Sound.with_sine(self, hertz: F64, amplitude: F64) -> Sound {
+  seconds = F64(@levels.size) / F64(@rate)
+  @plus(Tone { ..sine(hertz, amplitude), rate: @rate, seconds }.sound())
+}
+
+pub fn of_samples(samples: [i16], rate: Int) -> Sound {
+  Sound { rate, levels: samples.map(sample => F64(sample)) }
+}
+
+pub fn silence(count: Size, rate: Int = 44_100) -> Sound {
+  Sound { rate, levels: List.filled(count, 0.0) }
+}
+
+// By default, it's a moment of a steady string at the lowest rate.
 pub data Tone {
   hertz: F64,
   rate: Int = 8_000,
   seconds: F64 = 0.1,
-  harmonics: List<F64> = [1.0, 0.5, 0.33, 0.25, 0.2, 0.17],
-  noise: F64 = 0.0,
-  rumble: F64 = 0.0,
-  rumble_hertz: F64 = 8.0,
-  decay: F64 = 0.0,
-  seed: Int = 1,
+
+  // Each one's amplitude, from the fundamental up.
+  harmonics: List<F64> = [4_000.0, 2_000.0, 1_320.0, 1_000.0, 800.0, 680.0],
+  phase: F64? = none,  // where all of them start, in turns, or none to draw each one's
+  decay: F64 = 0.0,    // how many times a second it falls by a factor of e
+  hiss: F64 = 0.0,     // the deviation of a hiss that doesn't fall with it
+  seed: Int = 1,       // for the phases, and then the hiss
 }
 
-pub fn Tone.samples(self) -> List<i16> {
-  var rng = random.new(@seed), samples = List<i16>()
-  phases = @harmonics.map(_ => tau * rng.float())
-  count = (@seconds * F64(@rate)).ceil().to_int() else panic("it's finite")
-  for i in 0..count {
+pub fn Tone.sound(self) -> Sound {
+  var rng = random.new(@seed), levels = List<F64>()
+  phases = @harmonics.map(_ => @phase else rng.float())
+  for i in 0..count_in(@seconds, @rate) {
     time = F64(i) / F64(@rate)
+    cycles = @hertz * time
     var level = 0.0
     for k, amplitude in @harmonics {
       // A recorder filters out what's too high for its rate.
-      hertz = @hertz * F64(k + 1)
-      if hertz < 0.45 * F64(@rate) { level += amplitude * (tau * hertz * time + phases[k]).sin() }
+      if @hertz * F64(k + 1) < 0.45 * F64(@rate) {
+        level += amplitude * (tau * (cycles * F64(k + 1) + phases[k])).sin()
+      }
     }
 
-    level = level * (-@decay * time).exp() + @noise * rng.normal()
-    level += @rumble * (tau * @rumble_hertz * time).sin()
-    samples.push(i16((4_000.0 * level).round().to_int_clamped(-32_768, 32_767)))
+    level *= (-@decay * time).exp()
+    levels.push(if @hiss > 0.0 { level + @hiss * rng.normal() } else { level })
   }
 
-  samples
+  Sound { rate: @rate, levels }
 }
 
-pub fn Tone.file(self) -> List<u8> { file_of(@rate, @samples()) }
-
-// One second at 44,100 Hz, of sines that start at zero. Each has its frequency and its amplitude.
-pub fn sines(parts: [(F64, F64)]) -> List<u8> {
-  samples = List.filled_by(44_100, i => {
-    var level = 0.0
-    for (hertz, amplitude) in parts { level += amplitude * (tau * hertz * F64(i) / 44_100.0).sin() }
-    i16(level.round().to_int() else panic("it's finite"))
-  })
-
-  file_of(44_100, samples)
-}
-
-// A sine that starts at zero.
-pub fn sine(
-  hertz: F64,
-  count: Size = 44_100,
-  amplitude: F64 = 6_000.0,
-  rate: Int = 44_100,
-) -> List<i16> {
-  List.filled_by(count, i => {
-    level = amplitude * (tau * hertz * F64(i) / F64(rate)).sin()
-    i16(level.round().to_int() else panic("it's finite"))
-  })
+// One second of a sine that starts at zero.
+pub fn sine(hertz: F64, amplitude: F64 = 6_000.0) -> Tone {
+  Tone { hertz, rate: 44_100, seconds: 1.0, harmonics: [amplitude], phase: 0.0 }
 }
 
 // A recorder is put down for 0.3 s, and then there's a second of the tone.
-pub fn after_thump(hertz: F64) -> List<u8> {
-  file_of(44_100, sine(20.0, count: 13_230, amplitude: 30_000.0) + sine(hertz))
+pub fn after_thump(hertz: F64) -> Sound {
+  Tone { ..sine(20.0, 30_000.0), seconds: 0.3 }.sound().then(sine(hertz).sound())
 }
 
 // A note whose harmonics all start at the same `phase`, in turns. It comes up to strength in a
