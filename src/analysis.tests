@@ -4,7 +4,7 @@ import ./checks {
   cents_above, is_in_tune, measured_hertz, outcome_against, outcome_of, reads_as, shown, shows,
 }
 import ./notes { Hertz }
-import ./sounds { Sound, Tone, at_440, hertz_of, of_samples, silence, sine }
+import ./sounds { Sound, Tone, at_440, hertz_of, hiss, of_samples, silence, sine }
 import ./tunings { BuiltIn }
 
 fn answer_for(sound: Sound, tuning: BuiltIn) -> Text {
@@ -334,7 +334,7 @@ test "an ambiguous tone is ambiguous however short its recording is" {
   }
 
   sound = tone.sound()
-  for count in 451..=sound.levels.size {
+  for count in 451..=sound.count() {
     expect outcome_of(sound.first(count), :violin) == :rejected(:ambiguous)
   }
 }
@@ -374,7 +374,7 @@ test "exactly two periods of the lowest note are measured, and a sample less is 
   sound = tone.sound()
   expect reads_as(outcome_of(sound, tuning), tone.hertz, 3.0)
   expect outcome_of(sound, tuning, ratio: 0.94) is :measured(_)
-  expect outcome_of(sound.first(sound.levels.size - 1), tuning) == :rejected(:too_short)
+  expect outcome_of(sound.first(sound.count() - 1), tuning) == :rejected(:too_short)
 }
 
 test "a malformed file is rejected, with the reason" {
@@ -387,7 +387,7 @@ test "a malformed file is rejected, with the reason" {
 test "silence, hiss and a tone far under the lowest string have no pitch" {
   expect outcome_of(silence(800, 8_000), :violin) == :rejected(:no_pitch)
   expect outcome_of(Tone { hertz: each(20.0, 60.0, 95.0) }.sound(), :violin) == :rejected(:no_pitch)
-  noise = Sound { rate: 8_000, levels: sounds.hiss(4_000.0, each(88, 800), each(0..10)) }
+  noise = hiss(4_000.0, each(88, 800), seed: each(0..10), rate: 8_000)
   expect outcome_of(noise, :violin) == :rejected(:no_pitch)
 }
 
@@ -532,7 +532,7 @@ test "two periods of any target are measured to 3 cents, and a sample less is to
     hertz = pitch_between(lowest_target, highest_target, seed, 400)
     sound = Tone { hertz, rate, seconds: two_periods(hertz, rate), seed }.sound()
     expect reads_as(outcome_against(sound, [hertz]), hertz, 3.0)
-    expect outcome_against(sound.first(sound.levels.size - 1), [hertz]) == :rejected(:too_short)
+    expect outcome_against(sound.first(sound.count() - 1), [hertz]) == :rejected(:too_short)
   }
 }
 
@@ -551,7 +551,7 @@ test "oversampling doesn't give a pitch to a moment of silence, hiss or a click"
     expect outcome_against(click, [highest_target]) == :rejected(:no_pitch)
 
     click.levels[at] = 32_767.0
-    noise = Sound { rate: 8_000, levels: sounds.hiss(4_000.0, count, count) }
+    noise = hiss(4_000.0, count, seed: count, rate: 8_000)
     for sound in [click, noise] {
       expect outcome_against(sound, [highest_target]) is :rejected(_)
     }

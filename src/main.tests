@@ -484,7 +484,7 @@ test "any other text field is ignored, even one that's named for a tuning" with 
     part = "--b\r\ncontent-disposition: form-data; name="
     body = concat([
       "{part}\"violin\"; filename=\"a.raw\"\r\n\r\n",
-      sounds.recording_of(sounds.Pluck { hertz: 442.0 }.sound()),
+      sounds.pluck(442.0).sound().file(),
       "\r\n{part}\"a4\"\r\n\r\n442\r\n{part}\"cello\"\r\n\r\nhello\r\n--b--\r\n",
     ])
 

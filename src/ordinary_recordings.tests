@@ -1,28 +1,22 @@
 // Recordings as people make them, with more in the file than one clean note.
 import math
 import random
-import ./analysis
-import ./checks { is_in_tune, measured_hertz, reads_as, shown, shows }
-import ./outcomes { Outcome }
-import ./sounds { Pluck, at_440, hertz_of, hiss, mix }
+import ./checks { is_in_tune, measured_hertz, outcome_of, reads_as, shown, shows }
+import ./sounds { Bend, Sound, Tone, hertz_of, hiss, pluck, silence, sine }
 import ./tunings { BuiltIn }
-
-fn outcome_of(sound: [F64], tuning: BuiltIn, rate: Int = 44_100) -> Outcome {
-  analysis.analyze(sounds.recording_of(sound, rate), at_440(tuning), 0.95)
-}
 
 test "a stop button's click doesn't get a violin's string read as a lower one" {
   (hertz, note) = each((440.0, "A4"), (659.2551, "E5"))
-  string = Pluck { hertz }.sound().map(level => level / 2.0)
-  click = Pluck { hertz: 3_000.0, harmonics: [30_000.0], decay: 1_000.0 }.sound()
-  outcome = outcome_of(mix(string, click[..132]), :violin)
+  string = pluck(hertz).sound().times(0.5)
+  click = Tone { ..pluck(3_000.0), harmonics: [30_000.0], decay: 1_000.0 }.sound()
+  outcome = outcome_of(string.plus(click.first(132)), :violin)
   expect outcome is :rejected(_) or is_in_tune(outcome, note, 1)
 }
 
 test "a burst of noise at the end doesn't get a guitar's high E read as a lower string" {
-  string = Pluck { hertz: 329.6276 }.sound()
+  string = pluck(329.6276).sound()
   for seed in 0..100 {
-    outcome = outcome_of(mix(string, hiss(12_000.0, 441, seed)), :guitar)
+    outcome = outcome_of(string.plus(hiss(12_000.0, 441, seed)), :guitar)
     expect outcome is :rejected(_) or is_in_tune(outcome, "E4", 1)
   }
 }
@@ -30,10 +24,10 @@ test "a burst of noise at the end doesn't get a guitar's high E read as a lower 
 fn between(edit rng: random.Rng, low: F64, high: F64) -> F64 { low + (high - low) * rng.float() }
 
 // One of the tuning's strings, up to 30 cents out. Its kth harmonic is at 1/k, give or take 4 dB.
-fn drawn_pluck(edit rng: random.Rng, tuning: BuiltIn, rate: Int) -> Pluck {
+fn drawn_pluck(edit rng: random.Rng, tuning: BuiltIn, rate: Int) -> Tone {
   note = rng.choice(tuning.notes) else panic("a tuning has strings")
-  Pluck {
-    hertz: hertz_of(note) * (between(edit rng, -30.0, 30.0) / 1_200.0).exp2(),
+  Tone {
+    ..pluck(hertz_of(note) * (between(edit rng, -30.0, 30.0) / 1_200.0).exp2()),
     rate,
     seconds: between(edit rng, 0.7, 1.5),
     harmonics: List.filled_by(6, k => 2_000.0 * (10.0).pow(rng.normal() / 5.0) / F64(k + 1)),
@@ -50,70 +44,70 @@ test "wherever a click is, a string gets its own reading or none" {
   for seed in 0..600 {
     var rng = random.new(seed)
     (tuning, rate) = (BuiltIn.all[seed % BuiltIn.all.size], 16_000)
-    pluck = drawn_pluck(edit rng, tuning, rate)
-    (string, count) = (pluck.sound(), rng.between(16, 320))
+    tone = drawn_pluck(edit rng, tuning, rate)
+    (string, count) = (tone.sound(), rng.between(16, 320))
     rings = rng.below(2) == 1
     click = if not rings {
-      hiss(1.0, count, seed)
+      hiss(1.0, count, seed, rate)
     } else {
       ring = between(edit rng, 1_000.0, 5_000.0)
-      Pluck { hertz: ring, rate, seconds: 0.02, harmonics: [1.0], decay: 500.0 }.sound()
+      Tone { ..pluck(ring), rate, seconds: 0.02, harmonics: [1.0], decay: 500.0 }.sound()
     }
 
-    gain = (rng.float() * math.dot(string, string) / math.dot(click, click)).sqrt()
-    room = string.size - click.size
+    gain = (rng.float() * string.energy() / click.energy()).sqrt()
+    room = string.count() - click.count()
     after = match place {
       "start" => room
       "end" => 0
       else => rng.below(room)
     }
 
-    sound = mix(string, click.map(level => gain * level) + List.filled(after, 0.0))
-    outcome = outcome_of(sound, tuning, rate)
-    if outcome is :rejected(_) or reads_as(outcome, pluck.hertz, 1.0) { continue }
+    sound = string.plus(click.times(gain).then(silence(after, rate)))
+    outcome = outcome_of(sound, tuning)
+    if outcome is :rejected(_) or reads_as(outcome, tone.hertz, 1.0) { continue }
 
     // README.md gives this limit: a loud ring in the middle of a note can move its cents.
-    expect place == "anywhere" and rings and reads_as(outcome, pluck.hertz, 20.0)
+    expect place == "anywhere" and rings and reads_as(outcome, tone.hertz, 20.0)
     out_of_tune += 1
   }
 
   expect out_of_tune <= 4
 }
 
-fn second_of(hertz: F64) -> List<F64> { Pluck { hertz, seconds: 1.0 }.sound() }
+fn second_of(hertz: F64) -> Sound { Tone { ..pluck(hertz), seconds: 1.0 }.sound() }
 
 test "two strings in turn are ambiguous, and aren't read as a third" {
-  expect outcome_of(second_of(329.6276) + second_of(246.9417), :guitar) == :rejected(:ambiguous)
-  expect outcome_of(second_of(659.2551) + second_of(440.0), :violin) == :rejected(:ambiguous)
-  expect outcome_of(second_of(220.0) + second_of(146.8324), :cello) == :rejected(:ambiguous)
+  expect outcome_of(second_of(329.6276).then(second_of(246.9417)), :guitar) == :rejected(:ambiguous)
+  expect outcome_of(second_of(659.2551).then(second_of(440.0)), :violin) == :rejected(:ambiguous)
+  expect outcome_of(second_of(220.0).then(second_of(146.8324)), :cello) == :rejected(:ambiguous)
 }
 
 test "the second of two strings is measured if the first is skipped" {
-  file = sounds.recording_of(second_of(329.6276) + second_of(246.9417))
-  expect is_in_tune(analysis.analyze(file, at_440(:guitar), 0.95, skip_ms: 1_000), "B3", 0.5)
+  sound = second_of(329.6276).then(second_of(246.9417))
+  expect is_in_tune(outcome_of(sound, :guitar, skip_ms: 1_000), "B3", 0.5)
 }
 
 test "a string that's plucked twice, has vibrato or drifts is measured" {
-  expect is_in_tune(outcome_of(second_of(329.6276) + second_of(329.6276), :guitar), "E4", 1)
+  expect is_in_tune(outcome_of(second_of(329.6276).then(second_of(329.6276)), :guitar), "E4", 1)
 
-  vibrato = Pluck { hertz: 440.0, decay: 0.0, vibrato: 15.0 }.sound()
+  vibrato = Tone { ..pluck(440.0), decay: 0.0, bend: Bend { vibrato: 15.0 } }.sound()
   expect is_in_tune(outcome_of(vibrato, :violin), "A4", 2)
 
-  drifting = sounds.sine(430.0).sound().then(sounds.sine(440.0).sound()).file()
-  expect shows(analysis.analyze(drifting, at_440(:violin), 0.95), "A4", -20, within: 1)
+  drifting = sine(430.0).sound().then(sine(440.0).sound())
+  expect shows(outcome_of(drifting, :violin), "A4", -20, within: 1)
 }
 
 test "no two strings of a tuning get a reading in turn, even if one is half as loud" {
   set_time_limit(120s)
   (tuning, decay, gain) = (each(BuiltIn.all), each(0.0, 3.0), each(0.5, 1.0, 2.0))
   strings = tuning.notes.map(note => {
-    Pluck { hertz: hertz_of(note), rate: 8_000, seconds: 1.0, decay }.sound()
+    Tone { ..pluck(hertz_of(note)), rate: 8_000, seconds: 1.0, decay }.sound()
   })
 
   for i, first in strings {
     for j, second in strings {
       if i == j { continue }
-      expect outcome_of(first + second.map(level => gain * level), tuning, 8_000) is :rejected(_)
+      expect outcome_of(first.then(second.times(gain)), tuning) is :rejected(_)
     }
   }
 }
@@ -124,25 +118,21 @@ test "one string is one note, however it's plucked again, shaken or started shar
   for seed in 0..300 {
     var rng = random.new(seed)
     (tuning, rate) = (BuiltIn.all[seed % BuiltIn.all.size], 8_000)
-    pluck = drawn_pluck(edit rng, tuning, rate)
-    again = Pluck { ..pluck, phase: rng.float() }.sound()
+    tone = drawn_pluck(edit rng, tuning, rate)
+    again = Tone { ..tone, phase: rng.float() }.sound()
     gain = between(edit rng, 0.3, 2.0)
-    twice = pluck.sound() + again.map(level => gain * level)
-    expect reads_as(outcome_of(twice, tuning, rate), pluck.hertz, 10.0)
+    twice = tone.sound().then(again.times(gain))
+    expect reads_as(outcome_of(twice, tuning), tone.hertz, 10.0)
 
     cents = between(edit rng, 5.0, 50.0)
-    for bent in [Pluck { ..pluck, vibrato: cents }, Pluck { ..pluck, sharp: cents }] {
-      expect reads_as(outcome_of(bent.sound(), tuning, rate), pluck.hertz, cents)
+    for bend in [Bend { vibrato: cents }, Bend { sharp: cents }] {
+      expect reads_as(outcome_of(Tone { ..tone, bend }.sound(), tuning), tone.hertz, cents)
     }
   }
 }
 
-fn whine(hertz: F64, amplitude: F64, rate: Int, count: Size) -> List<F64> {
-  List.filled_by(count, i => amplitude * (math.tau * hertz * F64(i) / F64(rate)).sin())
-}
-
-fn in_whine(hertz: F64, whine_hertz: F64, amplitude: F64) -> List<F64> {
-  mix(Pluck { hertz }.sound(), whine(whine_hertz, amplitude, 44_100, 88_200))
+fn in_whine(hertz: F64, whine_hertz: F64, amplitude: F64) -> Sound {
+  pluck(hertz).sound().with_sine(whine_hertz, amplitude)
 }
 
 test "a faint whine doesn't put a string out of tune" {
@@ -152,9 +142,8 @@ test "a faint whine doesn't put a string out of tune" {
 }
 
 test "heavy hiss never puts a violin's G over 3 cents out, and seldom over one" {
-  string = Pluck { hertz: 195.9977, rate: 8_000, seconds: 1.0, harmonics: [6_000.0] }.sound()
-  outcomes =
-    List.filled_by(300, seed => outcome_of(mix(string, hiss(1_000.0, 8_000, seed)), :violin, 8_000))
+  string = Tone { ..pluck(195.9977), rate: 8_000, seconds: 1.0, harmonics: [6_000.0] }.sound()
+  outcomes = List.filled_by(300, seed => outcome_of(string.with_hiss(1_000.0, seed), :violin))
   expect outcomes.all(outcome => outcome is :rejected(_) or is_in_tune(outcome, "G3", 3))
   expect outcomes.count(outcome => is_in_tune(outcome, "G3", 1)) >= 270
 }
@@ -168,14 +157,14 @@ test "in any whine over it, a string gets its own reading or none, and nearly al
   for seed in 0..200 {
     var rng = random.new(seed)
     tuning = BuiltIn.all[seed % BuiltIn.all.size]
-    var pluck = drawn_pluck(edit rng, tuning, rate)
-    if rng.below(2) == 0 { pluck.harmonics = [6_000.0] }
+    var tone = drawn_pluck(edit rng, tuning, rate)
+    if rng.below(2) == 0 { tone.harmonics = [6_000.0] }
 
-    string = pluck.sound()
-    hertz = between(edit rng, min(10.0 * pluck.hertz, 3_000.0), 0.45 * F64(rate))
-    amplitude = (0.1 * rng.float() * math.dot(string, string) / F64(string.size)).sqrt()
-    outcome = outcome_of(mix(string, whine(hertz, amplitude, rate, string.size)), tuning, rate)
-    expect outcome is :rejected(_) or reads_as(outcome, pluck.hertz, 1.0)
+    string = tone.sound()
+    hertz = between(edit rng, min(10.0 * tone.hertz, 3_000.0), 0.45 * F64(rate))
+    amplitude = (0.1 * rng.float() * string.energy() / F64(string.count())).sqrt()
+    outcome = outcome_of(string.with_sine(hertz, amplitude), tuning)
+    expect outcome is :rejected(_) or reads_as(outcome, tone.hertz, 1.0)
     if outcome is :measured(_) { measured += 1 }
   }
 
@@ -188,22 +177,18 @@ test "in any hiss, a string's reading is within 3 cents" {
   for seed in 0..900 {
     var rng = random.new(seed)
     (tuning, rate) = (BuiltIn.all[seed % BuiltIn.all.size], 8_000)
-    var pluck = drawn_pluck(edit rng, tuning, rate)
-    if rng.below(2) == 0 { pluck.harmonics = [6_000.0] }
+    var tone = drawn_pluck(edit rng, tuning, rate)
+    if rng.below(2) == 0 { tone.harmonics = [6_000.0] }
 
-    string = pluck.sound()
-    deviation = (rng.float() / 3.0 * math.dot(string, string) / F64(string.size)).sqrt()
-    expect reads_as(
-      outcome_of(mix(string, hiss(deviation, string.size, seed)), tuning, rate),
-      pluck.hertz,
-      3.0,
-    )
+    string = tone.sound()
+    deviation = (rng.float() / 3.0 * string.energy() / F64(string.count())).sqrt()
+    expect reads_as(outcome_of(string.with_hiss(deviation, seed), tuning), tone.hertz, 3.0)
   }
 }
 
-fn after_wait(sound: [F64]) -> List<F64> { List.filled(22_050, 0.0) + sound }
+fn after_wait(sound: Sound) -> Sound { silence(22_050).then(sound) }
 
-fn sudden(hertz: F64) -> Pluck { Pluck { hertz, phase: 0.25, decay: 5.0 } }
+fn sudden(hertz: F64) -> Tone { Tone { ..pluck(hertz), phase: 0.25, decay: 5.0 } }
 
 test "a low string is in tune after a quiet moment" {
   expect is_in_tune(outcome_of(after_wait(sudden(41.2034).sound()), :bass), "E1", 0.5)
@@ -212,50 +197,49 @@ test "a low string is in tune after a quiet moment" {
 }
 
 test "a bass's E that takes a moment to rise is in tune, with a wait or without, and in hiss" {
-  note = Pluck { ..sudden(41.2034), rise: each(0.0, 0.005) }.sound()
-  sound = if each(true, false) { after_wait(note) } else { note }
-  expect is_in_tune(outcome_of(mix(sound, hiss(each(0.0, 30.0), sound.size, 1)), :bass), "E1", 1)
+  string = Tone { ..sudden(41.2034), rise: each(0.0, 0.005) }.sound()
+  sound = if each(true, false) { after_wait(string) } else { string }
+  expect is_in_tune(outcome_of(sound.with_hiss(each(0.0, 30.0), 1), :bass), "E1", 1)
 }
 
 test "a quiet moment doesn't get a string with a strong harmonic read as another" {
-  low_e = Pluck { hertz: 82.4069, harmonics: [1_000.0, 0.0, 6_000.0] }
+  low_e = Tone { ..pluck(82.4069), harmonics: [1_000.0, 0.0, 6_000.0] }
   guitar = outcome_of(after_wait(low_e.sound()), :guitar)
   expect guitar == :rejected(:ambiguous) or is_in_tune(guitar, "E2", 0.5)
 
   (fundamental, decay) = each((1_200.0, 5.0), (1_500.0, 10.0))
-  bass_e = Pluck { hertz: 41.2034, harmonics: [fundamental, 6_000.0], decay }
+  bass_e = Tone { ..pluck(41.2034), harmonics: [fundamental, 6_000.0], decay }
   bass = outcome_of(after_wait(bass_e.sound()), :bass)
   expect bass == :rejected(:ambiguous) or is_in_tune(bass, "E1", 0.5)
 }
 
 // The sine's first sample is zero.
 test "silence counts toward two periods, and has no pitch by itself" {
-  sine = sounds.sine(82.4069).sound().first(1_071).levels
-  expect is_in_tune(outcome_of(sine, :guitar), "E2", 3)
-  expect outcome_of(sine[..1_070], :guitar) == :rejected(:too_short)
-  expect outcome_of(after_wait([]), :guitar) == :rejected(:no_pitch)
+  low_e = sine(82.4069).sound()
+  expect is_in_tune(outcome_of(low_e.first(1_071), :guitar), "E2", 3)
+  expect outcome_of(low_e.first(1_070), :guitar) == :rejected(:too_short)
+  expect outcome_of(silence(22_050), :guitar) == :rejected(:no_pitch)
 }
 
 test "what's skipped of the wait makes no difference to a low string, to the last place" {
-  rest = List.filled(22_050 - 13_230, 0.0) + sudden(41.2034).sound()
+  rest = silence(22_050 - 13_230).then(sudden(41.2034).sound())
   outcomes = [0.0, 12_000.0].map(deviation => {
-    file = sounds.recording_of(hiss(deviation, 13_230, 1) + rest)
-    analysis.analyze(file, at_440(:bass), 0.95, skip_ms: 300)
+    outcome_of(hiss(deviation, 13_230, 1).then(rest), :bass, skip_ms: 300)
   })
 
   expect is_in_tune(outcomes[0], "E1", 0.5) and outcomes[1] == outcomes[0]
 }
 
 // It may rise slowly or die quickly, and half of these have most of their power in one harmonic.
-fn drawn_for_wait(edit rng: random.Rng, tuning: BuiltIn, rate: Int) -> Pluck {
-  var pluck = drawn_pluck(edit rng, tuning, rate)
-  pluck.rise = 0.05 * rng.float().powi(2)
-  pluck.decay *= 2.0
+fn drawn_for_wait(edit rng: random.Rng, tuning: BuiltIn, rate: Int) -> Tone {
+  var tone = drawn_pluck(edit rng, tuning, rate)
+  tone.rise = 0.05 * rng.float().powi(2)
+  tone.decay *= 2.0
   if rng.below(2) == 0 {
-    pluck.harmonics[rng.between(1, 3)] = between(edit rng, 5_000.0, 16_000.0)
+    tone.harmonics[rng.between(1, 3)] = between(edit rng, 5_000.0, 16_000.0)
   }
 
-  pluck
+  tone
 }
 
 // The wait is up to 1.5 s of faint hiss, and may begin with the click of the record button.
@@ -265,17 +249,16 @@ test "no wait gets a string read as another, or a cent from its reading without 
   for seed in 0..900 {
     var rng = random.new(seed)
     (tuning, rate) = (BuiltIn.all[seed % BuiltIn.all.size], 8_000)
-    pluck = drawn_for_wait(edit rng, tuning, rate)
-    string = pluck.sound()
-    note = mix(string, hiss(30.0, string.size, seed))
-    var wait = hiss(30.0, sounds.count_in(1.5 * rng.float().powi(2), rate), ~seed)
+    tone = drawn_for_wait(edit rng, tuning, rate)
+    string = tone.sound().with_hiss(30.0, seed)
+    var wait = hiss(30.0, sounds.count_in(1.5 * rng.float().powi(2), rate), ~seed, rate)
     if seed % 5 == 0 {
-      wait = hiss(3_000.0, 40, seed) + hiss(30.0, 1_600, seed) + wait
+      wait = hiss(3_000.0, 40, seed, rate).then(hiss(30.0, 1_600, seed, rate)).then(wait)
     }
 
-    plain = outcome_of(note, tuning, rate)
-    late = outcome_of(wait + note, tuning, rate)
-    expect late is :rejected(_) or reads_as(late, measured_hertz(plain) else pluck.hertz, 1.0)
+    plain = outcome_of(string, tuning)
+    late = outcome_of(wait.then(string), tuning)
+    expect late is :rejected(_) or reads_as(late, measured_hertz(plain) else tone.hertz, 1.0)
     if plain is :measured(_) and late is :rejected(_) { newly_refused += 1 }
   }
 
@@ -289,86 +272,83 @@ test "a wait doesn't get a note that's too short to judge read as another" {
     var rng = random.new(seed)
     (tuning, rate) = (BuiltIn.all[seed % BuiltIn.all.size], 8_000)
     seconds = 2.0 * rng.float() / hertz_of(tuning.notes[0])
-    pluck = Pluck { ..drawn_for_wait(edit rng, tuning, rate), seconds, rise: 0.0 }
-    outcome = outcome_of(hiss(deviation, 800, seed) + pluck.sound(), tuning, rate)
-    expect outcome is :rejected(_) or reads_as(outcome, pluck.hertz, 30.0)
+    tone = Tone { ..drawn_for_wait(edit rng, tuning, rate), seconds, rise: 0.0 }
+    outcome = outcome_of(hiss(deviation, 800, seed, rate).then(tone.sound()), tuning)
+    expect outcome is :rejected(_) or reads_as(outcome, tone.hertz, 30.0)
   }
 }
 
 test "a low note that's cut off is measured without the quiet after it" {
   (seconds, phase) = (each(0.1, 0.2, 0.4, 1.0), each(0.0, 0.25))
-  note = Pluck { hertz: 41.2034, seconds, phase, decay: 1.0 }.sound()
-  expect is_in_tune(outcome_of(note + hiss(each(0.0, 30.0), 22_050, 1), :bass), "E1", 0.5)
+  string = Tone { ..pluck(41.2034), seconds, phase, decay: 1.0 }.sound()
+  expect is_in_tune(outcome_of(string.then(hiss(each(0.0, 30.0), 22_050, 1)), :bass), "E1", 0.5)
 }
 
 // README.md gives these limits.
 test "a much quieter string is passed over, and so is one between two plucks of another" {
   (e, b) = (second_of(329.6276), second_of(246.9417))
-  expect is_in_tune(outcome_of(e + b.map(level => level / 4.0), :guitar), "E4", 0.5)
-  expect is_in_tune(outcome_of(e + b.map(level => 0.9 * level) + e, :guitar), "E4", 0.5)
+  expect is_in_tune(outcome_of(e.then(b.times(0.25)), :guitar), "E4", 0.5)
+  expect is_in_tune(outcome_of(e.then(b.times(0.9)).then(e), :guitar), "E4", 0.5)
 }
 
 // The filter lets much of these through, so each peak is still a few percent out.
 test "a whine that's only a few times a dull string's pitch moves it by under 2 cents" {
-  string = Pluck { hertz: 659.2551, rate: 22_050, seconds: 0.3, harmonics: [5_000.0], decay: 0.0 }
+  string = Tone { ..pluck(659.2551), rate: 22_050, seconds: 0.3, harmonics: [5_000.0], decay: 0.0 }
   for hertz in 3_000..4_500 by 5 {
-    sound = mix(string.sound(), whine(F64(hertz), 1_100.0, 22_050, 6_615))
-    outcome = outcome_of(sound, :violin, 22_050)
+    outcome = outcome_of(string.sound().with_sine(F64(hertz), 1_100.0), :violin)
     expect outcome is :rejected(_) or is_in_tune(outcome, "E5", 2)
   }
 }
 
-fn halved(sound: [F64]) -> List<F64> { sound.map(level => level / 2.0) }
-
 test "a string that dies away and is plucked again is measured from the louder pluck" {
-  (first, second) = (Pluck { hertz: 440.0 }.sound(), Pluck { hertz: 442.0 }.sound())
-  expect shown(outcome_of(halved(first) + second, :violin)) == "A4 7.9"
-  expect shown(outcome_of(first + halved(second), :violin)) == "A4 0.0"
+  (first, second) = (pluck(440.0).sound(), pluck(442.0).sound())
+  expect shown(outcome_of(first.times(0.5).then(second), :violin)) == "A4 7.9"
+  expect shown(outcome_of(first.then(second.times(0.5)), :violin)) == "A4 0.0"
 }
 
 // README.md gives this limit.
 test "a ringing thump that's much louder than the string is read as one, unless it's skipped" {
-  thump = Pluck { hertz: 80.0, seconds: 0.3, harmonics: [30_000.0], decay: 20.0 }.sound()
-  string = Pluck { hertz: 329.6276 }.sound()
-  expect shown(outcome_of(thump + string, :guitar)) == "ambiguous"
+  thump = Tone { ..pluck(80.0), seconds: 0.3, harmonics: [30_000.0], decay: 20.0 }.sound()
+  string = pluck(329.6276).sound()
+  expect shown(outcome_of(thump.then(string), :guitar)) == "ambiguous"
 
-  faint = thump + halved(string)
+  faint = thump.then(string.times(0.5))
   expect shown(outcome_of(faint, :guitar)) == "E2 -51.3"
-  expect shown(analysis.analyze(sounds.recording_of(faint), at_440(:guitar), 0.95, skip_ms: 300))
-    == "E4 0.0"
+  expect shown(outcome_of(faint, :guitar, skip_ms: 300)) == "E4 0.0"
 }
 
 test "a low string is in tune between two waits, though the recorder adds an offset" {
-  sound = after_wait(Pluck { hertz: 41.2034 }.sound()) + after_wait([])
-  expect shown(outcome_of(sound.map(level => level + 900.0), :bass)) == "E1 0.0"
+  var sound = after_wait(pluck(41.2034).sound()).then(silence(22_050))
+  for edit level in sound.levels { level += 900.0 }
+  expect shown(outcome_of(sound, :bass)) == "E1 0.0"
 }
 
 test "a bowed string that swells and dies is in tune after a wait" {
-  var bowed = Pluck { hertz: 65.4064, decay: 0.0 }.sound()
-  for i, edit level in bowed { level *= (math.pi * F64(i) / 88_200.0).sin() }
+  var bowed = Tone { ..pluck(65.4064), decay: 0.0 }.sound()
+  for i, edit level in bowed.levels { level *= (math.pi * F64(i) / 88_200.0).sin() }
   expect shown(outcome_of(after_wait(bowed), :cello)) == "C2 0.0"
 }
 
 test "two pitches in turn are ambiguous, even a semitone apart" {
-  expect shown(outcome_of(second_of(440.0) + second_of(466.1638), :violin)) == "ambiguous"
+  expect shown(outcome_of(second_of(440.0).then(second_of(466.1638)), :violin)) == "ambiguous"
 }
 
 // README.md gives the limits in the next three tests.
 test "hum by itself is read as a low string, if the tuning has one near it" {
-  hum = whine(60.0, 100.0, 44_100, 44_100)
+  hum = sine(60.0, 100.0).sound()
   expect shown(outcome_of(hum, :cello)) == "C2 -149.4"
   expect shown(outcome_of(hum, :violin)) == "no_pitch"
 }
 
 test "faint hum makes a string ambiguous if the recorder is left running" {
-  string = Pluck { hertz: 97.9989, seconds: 10.0, decay: 2.0 }.sound()
-  sound = mix(string, whine(50.0, 200.0, 44_100, string.size))
+  string = Tone { ..pluck(97.9989), seconds: 10.0, decay: 2.0 }.sound()
+  sound = string.with_sine(50.0, 200.0)
   expect shown(outcome_of(sound, :bass)) == "ambiguous"
-  expect shown(outcome_of(sound[..88_200], :bass)) == "G2 0.0"
+  expect shown(outcome_of(sound.first(88_200), :bass)) == "G2 0.0"
 }
 
 test "a ratio of 1 lets a doubtful octave through" {
-  sound = Pluck { hertz: 41.2034, harmonics: [1_055.0, 6_000.0] }.sound()
+  sound = Tone { ..pluck(41.2034), harmonics: [1_055.0, 6_000.0] }.sound()
   expect shown(outcome_of(sound, :bass)) == "ambiguous"
-  expect shown(analysis.analyze(sounds.recording_of(sound), at_440(:bass), 1)) == "D2 200.0"
+  expect shown(outcome_of(sound, :bass, ratio: 1)) == "D2 200.0"
 }
