@@ -33,8 +33,8 @@ pub proof fn more_silence_is_left_out(plain: [i16], late: [i16], min_size: Size)
 // Returns the stretch in which the string is sounding. The quiet beside it is like no part of it,
 // and would tilt the curve, which moves its peaks and favors the earlier ones.
 //
-// It has at least `min_size` samples, and its edges are only left out if it then still has
-// `full_size`.
+// That's the loud part less an edge at each end, if there's plenty of it. A shorter sound gives up
+// less, since a full search takes `full_size` samples, and any search takes `min_size`.
 pub fn sounding(sound: [i16], rate: SampleRate, min_size: Size, full_size: Size) -> Stretch {
   proved require 1 <= min_size <= sound.size and min_size <= full_size
   claim result.from + min_size <= result.to <= sound.size
@@ -44,13 +44,33 @@ pub fn sounding(sound: [i16], rate: SampleRate, min_size: Size, full_size: Size)
   start = loud.from + onset(energy[loud.from..=loud.from + min_size])
   edge = raw.samples_in(edge_ms, rate)
 
-  // A low string has few periods, and is timed better with its fading end, unless it was cut off.
-  fading_end = min(start + 3 * full_size, position_of(0.999, energy))
-  to = max(max(loud.to - edge, fading_end), min(start + min_size, sound.size))
+  to = max(loud.to - edge, fading_end(energy, start, full_size))
+  if to - start < min_size { return shortest_from(start, min_size, sound.size) }
 
-  // A sound that dies quickly has little to spare.
-  spare = min((loud.to - start) / 8, to - start - full_size)
-  Stretch { from: min(start + spare.clamp(0, edge), to - min_size), to }
+  // The first edge mustn't cost a full search, or much of a sound that dies quickly.
+  spare = min(to - start - full_size, (loud.to - start) / min_edges_in_loud_part)
+  Stretch { from: start + spare.clamp(0, edge), to }
+}
+
+// A sound that dies quickly is clearest at its start, so it loses at most an eighth there.
+const min_edges_in_loud_part = 8
+
+// A stretch that's this many times what a full search takes has enough periods without its fade.
+const ample_full_sizes = 3
+
+// Once this share of the energy has gone by, the string has died or been stopped.
+const sounded_share = 0.999
+
+// A low string has few periods, and is timed better with its fading end. Returns how far that's
+// worth following: until there are enough periods, but not into the quiet after the string.
+fn fading_end(energy: [F64], start: Size, full_size: Size) -> Size {
+  min(start + ample_full_sizes * full_size, position_of(sounded_share, energy))
+}
+
+// Returns `min_size` samples that begin at `start`, or earlier if the sound ends too soon.
+fn shortest_from(start: Size, min_size: Size, sound_size: Size) -> Stretch {
+  from = min(start, sound_size - min_size)
+  Stretch { from, to: from + min_size }
 }
 
 // Finds the runs of positions whose next `window` samples have at least a third of the sound's
@@ -76,6 +96,14 @@ fn onset(energy: [F64]) -> Size {
   powers.find_where(power => power >= loudest / 4.0) else panic("the loudest has")
 }
 
+// A part of a sound, by the share of its energy that has gone by where it begins and ends.
+data Shares { from: F64, to: F64 }
+
+// The outermost 2% may be the noise before or after the playing. Going in to 15% lets a second
+// string fill most of an end, if it has a tenth of the energy.
+const first_end = Shares { from: 0.02, to: 0.15 }
+const last_end = Shares { from: 0.85, to: 0.98 }
+
 // Returns a stretch near each end of the sound, of at least `min_size` samples. They go by shares
 // of its energy and not of its time, so that neither is in the quiet before or after the playing.
 pub fn ends(sound: [i16], rate: SampleRate, min_size: Size) -> List<Stretch> {
@@ -84,9 +112,9 @@ pub fn ends(sound: [i16], rate: SampleRate, min_size: Size) -> List<Stretch> {
 
   energy = running_energy(sound)
   edge = raw.samples_in(edge_ms, rate)
-  [(0.02, 0.15), (0.85, 0.98)].map(((first, last)) => {
-    from = min(position_of(first, energy) + edge, sound.size - min_size)
-    Stretch { from, to: max(position_of(last, energy), from + min_size) }
+  [first_end, last_end].map(shares => {
+    shortest = shortest_from(position_of(shares.from, energy) + edge, min_size, sound.size)
+    Stretch { from: shortest.from, to: max(position_of(shares.to, energy), shortest.to) }
   })
 }
 
