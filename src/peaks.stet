@@ -3,8 +3,9 @@ import ./correlation { Correlation }
 import ./interpolation { interpolate, Position }
 
 // These are exact, so that the rule about octaves doesn't hang on how floats round.
-pub type Lag = Position where 1 <= it <= 1_000_000  // in samples
+pub type Lag = Position where 1 <= it <= 1_000_000  // in samples, unless they're oversampled
 pub type Height = Decimal(6) where 0 <= it <= 1_000
+pub const units_per_lag = 1_000_000
 
 // Whatever repeats after one period also repeats after two, so a clean tone correlates as well at
 // each multiple of its period. A peak's height is its correlation times this for each octave of
@@ -263,7 +264,7 @@ fn hill_tops(curve: [Correlation], floor: Correlation) -> List<Int> {
 fn peak_near(curve: [Correlation], top: Int) -> Peak {
   claim is_peak_near(result, curve, top)
 
-  var lag = Lag.units(top * 1_000_000), correlation: F64 = curve[top], step = 500_000
+  var lag = Lag.units(top * units_per_lag), correlation: F64 = curve[top], step = units_per_lag / 2
   while step > 100 {
     invariant step >= 0 and (lag.units - top * 1_000_000).abs() + 2 * step <= 1_000_000 and step > 0
     invariant (lag.units == top * 1_000_000 and correlation == curve[top])

@@ -4,9 +4,26 @@ import ./filter
 import ./notes { Hertz }
 import ./peaks { Peak }
 
+// An estimate stays this near its peak's pitch, which is about half a semitone. That's one rule in
+// two places: `frequency` follows no peak that would break it, and `estimate_of` refuses an
+// estimate that the filter has still moved too far.
+const max_percent_moved = 3
+
+fn has_moved(found: Int, expected: Int) -> Bool {
+  (found - expected).abs() * 100 > max_percent_moved * expected
+}
+
+// A string repeats nearly as well after several periods as after one, so a much weaker peak is
+// something else. A peak is only timed if it passes this both before the filter and after it.
+const min_share_of_first = 0.9
+
+fn is_nearly_as_strong(peak: Peak, first: Peak) -> Bool {
+  peak.correlation >= min_share_of_first * first.correlation
+}
+
 // A whine or hiss leaves ripples on the curve, and a peak is at the top of the nearest, which can
 // be many cents from the string's period. So the peaks are timed where they are once that's
-// filtered out. Returns none if the chosen one is then weak, or has moved by over 3%.
+// filtered out. Returns none if the chosen one is then weak, or has moved.
 pub fn estimate_of(chosen: Peak, found: [Peak], curve: Curve) -> Hertz? {
   claim if result is some(estimate) { has_pitch_of(estimate, chosen, curve.lag_rate) }
 
@@ -30,18 +47,25 @@ pub fn estimate_of(chosen: Peak, found: [Peak], curve: Curve) -> Hertz? {
   first = try peaks.highest_near(filtered, chosen.lag, distance)
   if first.correlation < peaks.min_correlation { return none }
 
-  strong = found.filter(peak => peak.correlation >= 0.9 * chosen.correlation)
+  strong = found.filter(peak => is_nearly_as_strong(peak, chosen))
   timed = strong.filter_map(peak => peaks.highest_near(filtered, peak.lag, distance))
   estimate = frequency(first, timed, curve.lag_rate)
-  expected = curve.lag_rate * 10_000_000_000
-  has_moved = (estimate.units * chosen.lag.units - expected).abs() * 100 > 3 * expected
-  if has_moved { none } else { estimate }
+
+  // A frequency times its own period, in lags, is the lag rate.
+  expected = curve.lag_rate * notes.units_per_hertz * peaks.units_per_lag
+  if has_moved(estimate.units * chosen.lag.units, expected) { none } else { estimate }
 }
 
-// The estimate is within 3% of the lag rate over the peak's lag.
+// The estimate is within 3% of the lag rate over the peak's lag. A hertz is 10,000 units, and a lag
+// is 1,000,000.
 pub spec fn has_pitch_of(estimate: Hertz, peak: Peak, lag_rate: Int) -> Bool {
-  97 * lag_rate * 100_000_000 <= estimate.units * peak.lag.units <= 103 * lag_rate * 100_000_000
+  exact = lag_rate * 10_000 * 1_000_000
+  97 * exact <= 100 * (estimate.units * peak.lag.units) <= 103 * exact
 }
+
+// How far from a whole number of periods a peak may be, in periods. What's left of a whine can put
+// the peaks before it a few percent out.
+const multiple_tolerance = 0.1
 
 // Hiss moves every peak by about as much, which for a low string can be several cents of one
 // period. So this times as many periods as it can, by following the peaks at the first's multiples.
@@ -52,21 +76,22 @@ fn frequency(first: Peak, found: [Peak], lag_rate: LagRate) -> Hertz {
   for peak in found {
     invariant span == first.lag.units or any timed in found { timed.lag.units == span }
 
-    // What's left of a whine can put the peaks so far a few percent out.
     in_periods = F64(peak.lag.units) * F64(cycles) / F64(span)
     whole = in_periods.round().to_int() else panic("a lag is at least 1")
-    is_multiple = whole > cycles and (in_periods - F64(whole)).abs() <= 0.1
+    is_multiple = whole > cycles and (in_periods - F64(whole)).abs() <= multiple_tolerance
 
     // Each step is small, but many of them mustn't add up to another note.
-    expected = whole * first.lag.units
-    has_strayed = (peak.lag.units - expected).abs() * 100 > 3 * expected
-    if is_multiple and not has_strayed and peak.correlation >= 0.9 * first.correlation {
+    has_strayed = has_moved(peak.lag.units, whole * first.lag.units)
+    if is_multiple and not has_strayed and is_nearly_as_strong(peak, first) {
       (cycles, span) = (whole, peak.lag.units)
     }
   }
 
-  estimate: Hertz = notes.ExactHertz.from_ratio(cycles * lag_rate * 1_000_000, span, :half_even)
-    else panic("a lag is at least 1")
+  estimate: Hertz = notes.ExactHertz.from_ratio(
+    cycles * lag_rate * peaks.units_per_lag,
+    span,
+    :half_even,
+  ) else panic("a lag is at least 1")
   prove is_timing(estimate, cycles, span, first, lag_rate)
   estimate
 }
@@ -84,5 +109,5 @@ spec fn is_timed_from(estimate: Hertz, chosen: Peak, found: [Peak], lag_rate: In
 spec fn is_timing(estimate: Hertz, cycles: Int, span: Int, chosen: Peak, lag_rate: Int) -> Bool {
   cycles >= 1
     and 97 * cycles * chosen.lag.units <= 100 * span <= 103 * cycles * chosen.lag.units
-    and 2 * (estimate.units * span - cycles * lag_rate * 10_000_000_000).abs() <= span
+    and 2 * (estimate.units * span - cycles * lag_rate * 10_000 * 1_000_000).abs() <= span
 }
