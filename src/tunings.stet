@@ -26,6 +26,9 @@ fn is_well_formed(name: Str) -> Bool {
     and name.bytes.all(byte => byte is 'a'..='z' | '0'..='9' | '_')
 }
 
+// `skip_ms` is a form's field too, but it came after saved tunings, so an account may already have
+// one of that name. They can't be confused, since a tuning's field holds a file and the skip is
+// text.
 fn is_reserved(name: Str) -> Bool {
   BuiltIn.from_name(name) is not none or name is "class" | "a4_hz"
 }

@@ -1,6 +1,6 @@
 // The route that takes recordings, as a form with any number of files. Each file's field is named
 // for its tuning, so that one form can hold a whole orchestra.
-import error
+import error { Sentence }
 import json { Json }
 import multipart
 import server/http { Accepted, Reply, Request, Response, SignedIn }
@@ -38,45 +38,40 @@ fn class_of(form: multipart.Form) -> ClassName? {
   error.check_field("class", ClassName.of(name), "must have at most 100 bytes")
 }
 
-fn a4_of(form: multipart.Form) -> A4 {
-  a4 = match form.fields.get_all("a4_hz") {
-    [] | [""] => some(notes.standard_a4)
-    [text] => notes.read_a4(text)
-    else => none
-  }
-
-  a4 else fail bad_a4()
+// The text fields that say how all of a form's files are measured. Each case is its field's name.
+table Setting | code: Sentence | rule: Sentence {
+  a4_hz       | "bad_a4"       | "from 390 to 470 with at most one decimal"
+  skip_ms     | "bad_skip"     | "a whole number from 0 to 10000 with no leading zero"
 }
 
-fn bad_a4() -> error.Error {
-  error.bad_request(
-    "A form may have one a4_hz, from 390 to 470 with at most one decimal.",
-    code: "bad_a4",
-  )
+fn Setting.refusal(self) -> error.Error {
+  error.bad_request("A form may have one {self}, {@rule}.", code: @code)
+}
+
+// A setting that's missing or blank has its default. One that's sent twice is refused.
+fn Setting.value_in<T>(self, form: multipart.Form, parse: fn(Str) -> T?, take default: T) -> T {
+  match form.fields.get_all(@name) {
+    [] | [""] => default
+    [text] => parse(text) else fail @refusal()
+    else => fail @refusal()
+  }
+}
+
+fn a4_of(form: multipart.Form) -> A4 {
+  Setting.a4_hz.value_in<A4>(form, notes.read_a4, default: notes.standard_a4)
 }
 
 fn skip_of(form: multipart.Form) -> SkipMs {
-  skip_ms: SkipMs? = match form.fields.get_all("skip_ms") {
-    [] | [""] => some(0)
-    [text] => raw.read_skip_ms(text)
-    else => none
-  }
-
-  skip_ms else fail bad_skip()
-}
-
-fn bad_skip() -> error.Error {
-  error.bad_request(
-    "A form may have one skip_ms, a whole number from 0 to 10000 with no leading zero.",
-    code: "bad_skip",
-  )
+  Setting.skip_ms.value_in<SkipMs>(form, raw.read_skip_ms, default: 0)
 }
 
 // The library refuses a field that isn't UTF-8 before we see it.
 fn read_form(form: http.Later<multipart.Form>) -> multipart.Form {
   form.read() catch e {
-    if e.status == 400 and error.field_of(e) == "a4_hz" { fail bad_a4() }
-    if e.status == 400 and error.field_of(e) == "skip_ms" { fail bad_skip() }
+    if e.status == 400 and Setting.from_name(error.field_of(e)) is some(setting) {
+      fail setting.refusal()
+    }
+
     fail e
   }
 }
