@@ -13,7 +13,7 @@ import ./raw { SampleRate, SkipMs }
 import ./screening { has_two_periods }
 import ./targets { Targets }
 
-pub fn analyze(file: [u8], targets: Targets, ratio: Ratio, skip_ms: SkipMs = 0) -> Outcome {
+pub fn analyze(file: [u8], targets: Targets, ratio: Ratio, skip_ms: SkipMs) -> Outcome {
   claim if raw.is_well_formed(file) and not has_two_periods(file, targets, skip_ms) {
     result == :rejected(:too_short) and correlation.autocorrelate never called
   }
@@ -100,8 +100,8 @@ pub proof fn leading_silence_is_ignored(plain: [u8], late: [u8], targets: Target
     late[at] == if at < 8 { plain[at] } else if at < 8 + added { 0 } else { plain[at - added] }
   }
 
-  claim if analyze(plain, targets, ratio) returns of_plain {
-    if analyze(late, targets, ratio) returns of_late { of_plain == of_late }
+  claim if analyze(plain, targets, ratio, 0) returns of_plain {
+    if analyze(late, targets, ratio, 0) returns of_late { of_plain == of_late }
   }
 
   prove raw.stated_rate(late) == raw.stated_rate(plain)

@@ -378,9 +378,10 @@ test "exactly two periods of the lowest note are measured, and a sample less is 
 }
 
 test "a malformed file is rejected, with the reason" {
-  expect analyze("RIFF1234", at_440(:violin), 0.95) == :rejected(:bad_header)
-  expect analyze(sounds.file_of(0, []), at_440(:violin), 0.95) == :rejected(:bad_sample_rate)
-  expect analyze(Tone { hertz: 440.0 }.sound().file() + [0], at_440(:violin), 0.95)
+  expect analyze("RIFF1234", at_440(:violin), 0.95, skip_ms: 0) == :rejected(:bad_header)
+  expect analyze(sounds.file_of(0, []), at_440(:violin), 0.95, skip_ms: 0)
+    == :rejected(:bad_sample_rate)
+  expect analyze(Tone { hertz: 440.0 }.sound().file() + [0], at_440(:violin), 0.95, skip_ms: 0)
     == :rejected(:partial_sample)
 }
 
@@ -598,6 +599,7 @@ test "a built-in tuning gives the same answer as its strings in reverse order, t
     Tone { hertz: high, seconds: two_periods(low, 8_000) },
   ] {
     outcome = outcome_of(tone.sound(), tuning)
-    expect outcome is :measured(_) and outcome == analyze(tone.sound().file(), reversed, 0.95)
+    expect outcome is :measured(_)
+      and outcome == analyze(tone.sound().file(), reversed, 0.95, skip_ms: 0)
   }
 }

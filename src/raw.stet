@@ -38,7 +38,7 @@ pub fn read_header(file: [u8]) -> Header {
 }
 
 // Returns the samples that follow the header, apart from the first `skipped`.
-pub fn read_samples(file: [u8], skipped: Size = 0) -> List<i16> {
+pub fn read_samples(file: [u8], skipped: Size) -> List<i16> {
   proved require file.size >= header_size
   claim are_samples_of(result, file, skipped)
 

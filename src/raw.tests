@@ -5,14 +5,14 @@ test "a file that's written by hand is read" {
     'S', 'T', 'R', 'G', 0x44, 0xac, 0, 0, 1, 0, 0xff, 0xff, 0, 0x80, 0xff, 0x7f, 0x34, 0x12,
   ]
   expect read_header(file) == Header { rate: 44_100, sample_count: 5 }
-  expect read_samples(file) == [1, -1, -32_768, 32_767, 0x1234]
+  expect read_samples(file, skipped: 0) == [1, -1, -32_768, 32_767, 0x1234]
   expect read_samples(file, skipped: 3) == [32_767, 0x1234]
   expect read_samples(file, skipped: each(5, 6)).is_empty()
 }
 
 test "every sample reads back" {
   samples = List.filled_by(65_536, i => i16(i - 32_768))
-  expect read_samples(sounds.file_of(8_000, samples)) == samples
+  expect read_samples(sounds.file_of(8_000, samples), skipped: 0) == samples
 }
 
 test "a malformed file is refused, with the reason" {
