@@ -11,47 +11,14 @@ import server/scenarios {
 }
 import server/two_worlds
 import server/verbs { Verbs }
+import ./scenes/client {
+  File, SheetRow, answers, count_with, faint_lower_octave, log_in, post_form, save_tuning,
+  sheet_rows, short_tone, sign_up, sine_file, text_part, thumped, upload, built_in_names,
+  tuning_names,
+}
 import ./sounds { Tone, silence, sine }
 
 fn with_server(scenario: fn()) { scenarios.run(main, settings: ["WORKERS=2"], scenario) }
-
-fn sign_up(name: Str) -> TestClient {
-  as_user(name).with_login(anonymous().post("/join", "name={name}&password={name}+password", :form))
-}
-
-fn log_in(name: Str) -> TestClient {
-  as_user(name)
-    .with_login(anonymous().post("/login", "name={name}&password={name}+password", :form))
-}
-
-// By default, it's a violin's A that's eight cents sharp.
-data File { field: Text = "violin", name: Text = "a.raw", bytes: List<u8> = short_tone(442.038) }
-
-fn short_tone(hertz: F64) -> List<u8> { Tone { hertz, seconds: 0.04 }.sound().file() }
-
-// The boundary is fixed, so that a retry is the same request. Each of `a4` is an `a4_hz` field,
-// and each of `skip` is a `skip_ms` field.
-fn upload(
-  client: TestClient,
-  class: Str,
-  files: [File],
-  a4: [Str] = [],
-  skip: [Str] = [],
-) -> Reply {
-  part = "--boundary\r\ncontent-disposition: form-data; name="
-  var body = concat(["{part}\"class\"\r\n\r\n{class}\r\n"])
-  for file in files {
-    body.extend("{part}\"{file.field}\"; filename=\"{file.name}\"\r\n\r\n")
-    body.extend(file.bytes)
-    body.extend("\r\n")
-  }
-
-  for value in a4 { body.extend("{part}\"a4_hz\"\r\n\r\n{value}\r\n") }
-  for value in skip { body.extend("{part}\"skip_ms\"\r\n\r\n{value}\r\n") }
-  body.extend("--boundary--\r\n")
-  client.with_header("content-type", "multipart/form-data; boundary=boundary")
-    .call_with_bytes("POST", "/recordings", body)
-}
 
 test "an upload is saved once for each idempotency key, and survives a crash" with scenarios {
   with_server(() => {
@@ -125,14 +92,6 @@ test "a name can be used twice, a page has 1 to 1,000, and a class is matched ex
     expect headings.ends_with(",skip_ms")
     expect ann.get("/readings.csv?class=year+5").body.lines() == [headings]
   })
-}
-
-fn count_with(client: TestClient, status: Str) -> Int {
-  client.get("/recordings").body.count("\"status\":\"{status}\"")
-}
-
-fn faint_lower_octave() -> List<u8> {
-  Tone { hertz: 220.0, harmonics: [920.0, 4_000.0] }.sound().file()
 }
 
 test "an upload returns before its readings appear" with scenarios {
@@ -300,17 +259,6 @@ test "an account that leaves with a backlog takes its recordings with it" with s
   })
 }
 
-data SheetRow is csv.Csv {
-  class: Text,
-  name: Text,
-  status: Text,
-  note: Text,
-  target_hz: Text,
-  estimate_hz: Text,
-  cents: Text,
-  reason: Text,
-}
-
 test "a class's sheet has its readings and rejections, and nobody else's" with scenarios {
   with_server(() => {
     (ann, bo) = (sign_up("ann"), sign_up("bo"))
@@ -348,7 +296,7 @@ test "a class's sheet has its readings and rejections, and nobody else's" with s
       },
     ]
 
-    expect csv.decode<SheetRow>(ann.get("/readings.csv").body, ',').size == 3
+    expect sheet_rows(ann).size == 3
     expect csv.decode<SheetRow>(ann.get("/readings.csv?class=Year").body, ',').is_empty()
   })
 }
@@ -364,7 +312,7 @@ test "an in-tune string with hum or another string under it isn't called a fifth
 
     expect becomes_true(1s, () => count_with(ann, "waiting") == 0)
     listed = ann.get("/recordings")
-    rows = csv.decode<SheetRow>(ann.get("/readings.csv").body, ',')
+    rows = sheet_rows(ann)
     expect rows.size == 2
     for at, row in rows {
       expect [row.note, row.target_hz, row.estimate_hz, row.cents].join("") == ""
@@ -419,7 +367,7 @@ test "a stored reading stays however far out it is, and a waiting recording gets
     stored = `{"note":"G3","target_hz":195.9977,"estimate_hz":150.0000,"cents":-463.0}`
     expect ann.get("/recordings/{id}").json_at("reading") == stored
     expect ann.get("/recordings").json_at("recordings.0.reading") == stored
-    rows = csv.decode<SheetRow>(ann.get("/readings.csv").body, ',')
+    rows = sheet_rows(ann)
     expect rows.map(row => "{row.note},{row.cents},{row.reason}")
       == ["G3,-463.0,", ",,out_of_range", ",,out_of_range"]
   })
@@ -440,24 +388,13 @@ test "when accounts upload at once, each recording shows its own cents, in JSON 
     wait(1s)
     for i, client in clients {
       listed = client.get("/recordings")
-      rows = csv.decode<SheetRow>(client.get("/readings.csv").body, ',')
+      rows = sheet_rows(client)
       expect rows.map(row => row.cents) == cents[i].map(off => off.to_fixed(1))
       for at, row in rows {
         expect listed.json_at("recordings.{at}.reading")
           == "\{\"note\":\"A4\",\"target_hz\":440.0000,\"estimate_hz\":{row.estimate_hz},\"cents\":{row.cents}}"
       }
     }
-  })
-}
-
-fn sine_file(field: Str, hertz: F64) -> File { File { field, bytes: sine(hertz).sound().file() } }
-
-// Waits for all of the client's answers, and gives each as its note, target and cents, or its
-// reason.
-fn answers(client: TestClient) -> List<Text> {
-  expect becomes_true(1m, () => count_with(client, "waiting") == 0)
-  csv.decode<SheetRow>(client.get("/readings.csv").body, ',').map(row => {
-    if row.reason == "" { "{row.note} {row.target_hz} {row.cents}" } else { row.reason }
   })
 }
 
@@ -481,15 +418,8 @@ test "a4_hz applies to every file in its form, and is 440 if it's missing or emp
 test "any other text field is ignored, even one that's named for a tuning" with scenarios {
   with_server(() => {
     ann = sign_up("ann")
-    part = "--b\r\ncontent-disposition: form-data; name="
-    body = concat([
-      "{part}\"violin\"; filename=\"a.raw\"\r\n\r\n",
-      sounds.pluck(442.0).sound().file(),
-      "\r\n{part}\"a4\"\r\n\r\n442\r\n{part}\"cello\"\r\n\r\nhello\r\n--b--\r\n",
-    ])
-
-    reply = ann.with_header("content-type", "multipart/form-data; boundary=b")
-      .call_with_bytes("POST", "/recordings", body)
+    file = File { bytes: sounds.pluck(442.0).sound().file() }
+    reply = post_form(ann, [file.form_part(), text_part("a4", "442"), text_part("cello", "hello")])
     expect reply.status() == 202 and reply.int_at("recordings.size") == 1
     expect answers(ann) == ["A4 440.0000 7.9"]
   })
@@ -525,10 +455,7 @@ test "the nearest note, the range and the shortest recording all follow a4_hz" w
 
 test "an a4_hz that isn't even text is a bad one" with scenarios {
   with_server(() => {
-    part = "--b\r\ncontent-disposition: form-data; name=\"a4_hz\"\r\n\r\n442"
-    reply = sign_up("ann")
-      .with_header("content-type", "multipart/form-data; boundary=b")
-      .call_with_bytes("POST", "/recordings", concat([part, [0xa0], "\r\n--b--\r\n"]))
+    reply = post_form(sign_up("ann"), [text_part("a4_hz", concat(["442", [0xa0]]))])
     expect reply.status() == 400 and reply.text_at("error") == "bad_a4"
   })
 }
@@ -546,19 +473,6 @@ test "a form with a bad a4_hz, or two, is refused whole" with scenarios {
       expect upload(ann, "", [File {}], a4: [sent]).json_at("recordings.0.a4_hz") == shown
     }
   })
-}
-
-// `spelled` has the notes, with spaces between them.
-fn save_tuning(client: TestClient, name: Str, spelled: Str) -> Reply {
-  strings = spelled.words().map(note => json.object().put("note", note).finish())
-  client.put("/tunings/{name}", "\{\"strings\":[{strings.join(",")}]}")
-}
-
-const built_in_names = "violin viola cello bass guitar guitar_drop_d"
-
-fn tuning_names(client: TestClient) -> Text {
-  listed = client.get("/tunings")
-  List.filled_by(listed.int_at("tunings.size"), i => listed.text_at("tunings.{i}.name")).join(" ")
 }
 
 const pure_body = `{"strings":[{"note":"G3","offset":-3.9},{"note":"D4","offset":-2},{"note":"A4"},{"note":"E5","offset":2}]}`
@@ -820,10 +734,6 @@ test "a sheet marks a tuning's name only if a spreadsheet would convert it" with
   })
 }
 
-fn thumped(field: Str, hertz: F64) -> File {
-  File { field, bytes: sounds.after_thump(hertz).file() }
-}
-
 test "skip_ms leaves out a thump, and is 0 if it's missing or empty" with scenarios {
   with_server(() => {
     (ann, files) = (sign_up("ann"), [thumped("guitar", 110.0)])
@@ -893,10 +803,7 @@ test "a form with a bad skip_ms, or two, is refused whole" with scenarios {
 
 test "a skip_ms that isn't even text is a bad one" with scenarios {
   with_server(() => {
-    part = "--b\r\ncontent-disposition: form-data; name=\"skip_ms\"\r\n\r\n300"
-    reply = sign_up("ann")
-      .with_header("content-type", "multipart/form-data; boundary=b")
-      .call_with_bytes("POST", "/recordings", concat([part, [0xa0], "\r\n--b--\r\n"]))
+    reply = post_form(sign_up("ann"), [text_part("skip_ms", concat(["300", [0xa0]]))])
     expect reply.status() == 400 and reply.text_at("error") == "bad_skip"
   })
 }
