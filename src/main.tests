@@ -1,24 +1,27 @@
 // These tests run the real server on a simulated network, disk and clock.
 import csv
-import json
 import tasks
-import server/access_test { Customer }
 import server/request_search
 import server/scenarios {
   Reply, TestClient, anonymous, as_user, becomes_true, checkpoint, consistently,
   count_files_containing, count_writes_containing, day, kill, run_command, set_disk_fault, start,
   stored_rows, wait,
 }
-import server/two_worlds
 import server/verbs { Verbs }
 import ./scenes/client {
   File, SheetRow, answers, count_with, faint_lower_octave, log_in, post_form, save_tuning,
-  sheet_rows, short_tone, sign_up, sine_file, text_part, thumped, upload, built_in_names,
-  tuning_names,
+  set_up_customer, sheet_rows, short_tone, sign_up, sine_file, text_part, thumped, upload,
+  built_in_names, tuning_names,
 }
 import ./sounds { Tone, silence, sine }
 
-fn with_server(scenario: fn()) { scenarios.run(main, settings: ["WORKERS=2"], scenario) }
+pub fn with_settings(variables: [Str], scene: fn()) {
+  scenarios.run(main, settings: variables, scene)
+}
+
+pub fn with_server(scene: fn()) { with_settings(["WORKERS=2"], scene) }
+
+pub fn with_stopped_server(scene: fn()) { scenarios.run(main, autostart: false, scene) }
 
 test "an upload is saved once for each idempotency key, and survives a crash" with scenarios {
   with_server(() => {
@@ -116,7 +119,7 @@ test "an upload returns before its readings appear" with scenarios {
 }
 
 test "AMBIGUITY_RATIO sets the ratio" with scenarios {
-  scenarios.run(main, settings: ["AMBIGUITY_RATIO=0.98"], () => {
+  with_settings(["AMBIGUITY_RATIO=0.98"], () => {
     ann = sign_up("ann")
     _ = upload(ann, "", [File { bytes: faint_lower_octave() }])
     expect becomes_true(1s, () => count_with(ann, "measured") == 1)
@@ -239,23 +242,6 @@ test "when two requests delete a recording during its analysis, one succeeds and
     wait(1s)
     expect ann.get("/recordings").int_at("recordings.size") == 5
       and count_with(ann, "measured") == 5
-  })
-}
-
-test "an account that leaves with a backlog takes its recordings with it" with scenarios {
-  with_server(() => {
-    school = sign_up("school")
-    set_disk_fault(:slow(100ms))
-    file = File { name: "a pupil's name", bytes: concat([short_tone(440.0), "her sounds"]) }
-    _ = upload(school, "", List.filled(50, file))
-    traces = ["a pupil's name", "her sounds"]
-    expect traces.all(text => count_files_containing(text) > 0)
-
-    // The store erases removed rows from its files within a day.
-    expect school.delete("/me").status() == 204
-    set_disk_fault(:ok)
-    wait(day * 2)
-    expect traces.all(text => count_files_containing(text) == 0)
   })
 }
 
@@ -583,30 +569,6 @@ test "of several that would be the 100th tuning, one is saved, and replacing sti
   })
 }
 
-test "my tunings need sign-in, are mine alone, and go with my account" with scenarios {
-  with_server(() => {
-    (school, shop) = (sign_up("school"), sign_up("shop"))
-    saved = save_tuning(school, "half_down", "Eb2 Ab2 Db3 Gb3 Bb3 Eb4").body
-    expect anonymous().get("/tunings").status() == 401
-    expect save_tuning(anonymous(), "half_down", "A4").status() == 401
-    expect anonymous().delete("/tunings/half_down").status() == 401
-
-    expect tuning_names(shop) == built_in_names
-    deleted = shop.delete("/tunings/half_down")
-    expect deleted.status() == 404 and deleted.body == shop.delete("/tunings/nobodys").body
-    expect save_tuning(shop, "half_down", "Eb2").status() == 200
-    expect school.get("/tunings").json_at("tunings.6") == saved
-
-    _ = save_tuning(school, "the_heads_own", "A4")
-    expect count_files_containing("the_heads_own") > 0
-    expect school.delete("/me").status() == 204
-    expect tuning_names(sign_up("school")) == built_in_names
-    expect tuning_names(shop) == "{built_in_names} half_down"
-    wait(day * 2)
-    expect count_files_containing("the_heads_own") == 0
-  })
-}
-
 test "a file is measured against the tuning of mine that its field names" with scenarios {
   with_server(() => {
     ann = sign_up("ann")
@@ -705,20 +667,6 @@ test "a form that races a change to its tuning gets one version of it, for all o
       expect found == ["A3 220.0000 0.0", "A3 220.0000 0.0"]
         or found == ["B3 246.9417 -200.0", "B3 246.9417 -200.0"]
     }
-  })
-}
-
-test "someone else's tuning is as unknown to an upload as one that nobody has" with scenarios {
-  with_server(() => {
-    (school, shop) = (sign_up("school"), sign_up("shop"))
-    _ = save_tuning(school, "half_down", "Eb2 Ab2 Db3 Gb3 Bb3 Eb4")
-    refused = upload(shop, "", [File {}, File { field: "half_down" }])
-    expect refused.status() == 400 and refused.text_at("error") == "unknown_tuning"
-    expect refused.body == upload(shop, "", [File { field: "nobodys" }]).body
-
-    _ = save_tuning(shop, "half_down", "D#2")
-    for client in [school, shop] { _ = upload(client, "", [sine_file("half_down", 77.7817)]) }
-    expect answers(school) == ["Eb2 77.7817 0.0"] and answers(shop) == ["D#2 77.7817 0.0"]
   })
 }
 
@@ -848,148 +796,8 @@ test "a tuning may still be named skip_ms, and its files can be skipped" with sc
   })
 }
 
-// The next four tests find each route by themselves.
-fn set_up_customer(name: Str) -> Customer {
-  (owner, spare) = (sign_up(name), log_in(name))
-  expect upload(owner, "{name}-strings", [File { name: "{name}.raw" }]).status() == 202
-  expect save_tuning(owner, "{name}_tuning", "G3 A4").status() == 200
-  Customer { people: [owner], leavers: [(spare, spare.new_request("POST", "/logout", ""))] }
-}
-
-test "each route keeps customers apart" with scenarios {
-  set_time_limit(5m)
-  access_test.run(with_server, set_up_customer)
-}
-
 // This sends thousands of generated requests, and fails if one breaks a rule in state.stet, causes
 // a panic or gets a 500.
 test "no sequence of requests breaks a rule" (seed: request_search.Seed) with scenarios {
   request_search.run(with_server, seed, set_up_customer)
-}
-
-// This runs in two worlds, and Ann uploads in only one. Then Bo and a guest try every route, and
-// the test fails if they're sent anything different.
-test "nobody else can tell that Ann has uploaded a recording" with scenarios {
-  two_worlds.run(with_server, worlds => {
-    (ann, bo) = (set_up_customer("ann").people[0], set_up_customer("bo").people[0])
-    _ = worlds.secretly(owner: ann, outsiders: [bo, anonymous()], () => upload(ann, "bo-strings", [
-      File {},
-    ]))
-  })
-}
-
-test "nobody else can tell that Ann has saved a tuning" with scenarios {
-  two_worlds.run(with_server, worlds => {
-    (ann, bo) = (set_up_customer("ann").people[0], set_up_customer("bo").people[0])
-    _ = worlds.secretly(
-      owner: ann,
-      outsiders: [bo, anonymous()],
-      () => save_tuning(ann, "bo_tuning", "D4"),
-    )
-  })
-}
-
-test "an old session needs the password to delete the account" with scenarios {
-  with_server(() => {
-    ann = sign_up("ann")
-    wait(day)
-    expect ann.delete("/me").status() == 403
-    expect ann.call("DELETE", "/me", `{"password":"ann password"}`).status() == 204
-  })
-}
-
-const join_code = "rosin-and-horsehair"
-
-fn join_with(name: Str, code: Str) -> Reply {
-  body = json.object().put("name", name).put("password", "{name} password").put("code", code)
-  anonymous().post("/join", body.finish())
-}
-
-fn is_bad_code(reply: Reply) -> Bool {
-  reply.status() == 403 and reply.text_at("error") == "bad_code"
-}
-
-fn can_log_in(name: Str) -> Bool {
-  anonymous().post("/login", "name={name}&password={name}+password", :form).status() == 200
-}
-
-test "once a join code is set, a new account needs it, and an old one doesn't" with scenarios {
-  with_server(() => {
-    since = checkpoint()
-    _ = sign_up("school")
-    start(["JOIN_CODE={join_code}"])
-    expect upload(log_in("school"), "", [File {}]).status() == 202
-
-    refused = [
-      anonymous().post("/join", `{"name":"shop","password":"shop password"}`),
-      join_with("shop", ""),
-      join_with("shop", "Rosin-and-horsehair"),
-      join_with("school", "Rosin-and-horsehair"),
-    ]
-    expect refused.all(reply => is_bad_code(reply) and reply.body == refused[0].body)
-    expect not can_log_in("shop")
-
-    (joined, taken) = (join_with("shop", join_code), join_with("school", join_code))
-    expect taken.status() == 409 and taken.text_at("error") == "taken"
-    shop = as_user("shop").with_login(joined)
-
-    start(["JOIN_CODE=sixteen-letters!"])
-    expect is_bad_code(join_with("bench", join_code))
-    expect upload(shop, "", [File {}]).status() == 202 and can_log_in("shop")
-    expect anonymous()
-        .post("/join", "name=bench&password=bench+password&code=sixteen-letters%21", :form)
-        .status()
-      == 200
-
-    expect [refused[0], joined, taken].all(reply => not reply.contains(join_code))
-    expect since.was_logged("POST /join") and since.places_reached(join_code).is_empty()
-    expect not since.output().contains(join_code) and count_writes_containing(join_code) == 0
-  })
-}
-
-test "nothing but the exact code gets an account, whatever else is wrong with the body"
-    with scenarios {
-  scenarios.run(main, settings: ["JOIN_CODE={join_code}"], () => {
-    since = checkpoint()
-    for code in [join_code[1..], join_code[..16], "{join_code} ", " {join_code}", "{join_code}\0"] {
-      expect is_bad_code(join_with("shop", code))
-    }
-
-    for value in ["null", "true", "7", "[\"{join_code}\"]", join_code] {
-      body = "\{\"name\":\"shop\",\"password\":\"shop password\",\"code\":{value}}"
-      expect is_bad_code(anonymous().post("/join", body))
-    }
-
-    login = "name=shop&password=shop+password"
-    expect is_bad_code(anonymous().post("/join?code={join_code}", login, :form))
-    expect is_bad_code(anonymous().post("/join", login, :text))
-    expect is_bad_code(anonymous().post("/join", "\{}"))
-    expect not can_log_in("shop") and since.places_reached(join_code).is_empty()
-  })
-}
-
-test "with no join code set, one that's sent is ignored" with scenarios {
-  with_server(() => expect join_with("shop", "anything").status() == 200 and can_log_in("shop"))
-}
-
-test "when several join under one name at once, only one who has the code gets it" with scenarios {
-  scenarios.run(main, settings: ["JOIN_CODE={join_code}"], () => {
-    codes = ["wrong", join_code, "", join_code]
-    statuses =
-      simulate(only: [], () => tasks.map_index(4, i => join_with("shop", codes[i]).status()))
-    expect statuses == [403, 200, 403, 409] or statuses == [403, 409, 403, 200]
-  })
-}
-
-test "a join code of under 16 bytes stops the server, and isn't shown" with scenarios {
-  scenarios.run(main, autostart: false, () => {
-    code = each("", "fifteen-letters")
-    ended = run_command("JOIN_CODE={code}")
-    expect ended.exit_code == 2 and ended.stderr.contains("JOIN_CODE")
-    expect not (ended.stdout + ended.stderr).contains("fifteen")
-
-    // It's counted in bytes, and not in letters.
-    start(["JOIN_CODE=éééééééé"])
-    expect join_with("shop", "éééééééé").status() == 200
-  })
 }

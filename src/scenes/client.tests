@@ -1,6 +1,7 @@
 // What the scenes share: signing in, files to send, uploading them, and reading the answers.
 import csv
 import json
+import server/access_test { Customer }
 import server/scenarios { Reply, TestClient, anonymous, as_user, becomes_true }
 import /src/sounds { Tone, sine }
 
@@ -107,4 +108,12 @@ pub const built_in_names = "violin viola cello bass guitar guitar_drop_d"
 pub fn tuning_names(client: TestClient) -> Text {
   listed = client.get("/tunings")
   List.filled_by(listed.int_at("tunings.size"), i => listed.text_at("tunings.{i}.name")).join(" ")
+}
+
+// An account with one of everything, for the tests that find each route by themselves.
+pub fn set_up_customer(name: Str) -> Customer {
+  (owner, spare) = (sign_up(name), log_in(name))
+  expect upload(owner, "{name}-strings", [File { name: "{name}.raw" }]).status() == 202
+  expect save_tuning(owner, "{name}_tuning", "G3 A4").status() == 200
+  Customer { people: [owner], leavers: [(spare, spare.new_request("POST", "/logout", ""))] }
 }
