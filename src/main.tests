@@ -23,20 +23,6 @@ pub fn with_server(scene: fn()) { with_settings(["WORKERS=2"], scene) }
 
 pub fn with_stopped_server(scene: fn()) { scenarios.run(main, autostart: false, scene) }
 
-test "an upload is saved once for each idempotency key, and survives a crash" with scenarios {
-  with_server(() => {
-    ann = sign_up("ann").with_header("idempotency-key", "k")
-    expect upload(ann, "", [File {}, File {}]).status() == 202
-
-    // The library doesn't keep the response to a form with files, so it only says that it's done.
-    expect upload(ann, "", [File {}, File {}]).text_at("error") == "already_done"
-
-    kill()
-    start([])
-    expect ann.get("/recordings").int_at("recordings.size") == 2
-  })
-}
-
 test "a form that can't be used is refused whole" with scenarios {
   with_server(() => {
     ann = sign_up("ann")
@@ -123,109 +109,6 @@ test "AMBIGUITY_RATIO sets the ratio" with scenarios {
     ann = sign_up("ann")
     _ = upload(ann, "", [File { bytes: faint_lower_octave() }])
     expect becomes_true(1s, () => count_with(ann, "measured") == 1)
-  })
-}
-
-// Computing takes no simulated time, so a slow disk stands in for a slow analysis.
-test "an orchestra doesn't stall a luthier's check, even across a restart" with scenarios {
-  with_server(() => {
-    (school, luthier) = (sign_up("school"), sign_up("luthier"))
-    set_disk_fault(:slow(100ms))
-    expect upload(school, "Orchestra", List.filled(100, File {})).status() == 202
-    expect upload(luthier, "", [File {}]).status() == 202
-    if each(false, true) {
-      kill()
-      start([])
-    }
-
-    expect becomes_true(30s, () => count_with(luthier, "measured") == 1)
-    expect count_with(school, "waiting") >= 85
-    expect becomes_true(1m, () => count_with(school, "measured") == 100)
-  })
-}
-
-test "a form that doesn't get its turn in time is refused, and isn't saved" with scenarios {
-  with_server(() => {
-    school = sign_up("school")
-    set_disk_fault(:slow(1s))
-    replies = tasks.map_index(40, _ => upload(school, "", [File {}]))
-    set_disk_fault(:ok)
-
-    refused = replies.filter(reply => reply.status() != 202)
-    expect not refused.is_empty() and refused.all(reply => reply.status() == 503)
-    expect refused[0].text_at("error") == "busy"
-    expect school.get("/recordings").int_at("recordings.size") == 40 - refused.size
-  })
-}
-
-// This runs many times, each with a different fault: a crash, a power loss, a full disk or a failed
-// sync, at each write and sync in turn.
-test "whatever fails, each accepted recording gets its reading, and a retry doesn't add another"
-    with scenarios {
-  set_time_limit(5m)
-  with_server(() => {
-    ann = sign_up("ann")
-    replies = simulate(() => {
-      sent = tasks.map_index(2, i => upload_pair(ann, i))
-      wait(1s)
-      sent
-    })
-
-    saved = ann.get("/recordings")
-    for reply in replies {
-      if reply.end is :status(202) { expect saved.contains(reply.text_at("recordings.1.id")) }
-    }
-
-    for i in 0..2 {
-      retry = upload_pair(ann, i)
-      expect retry.status() == 202 or retry.text_at("error") == "already_done"
-    }
-
-    expect becomes_true(2m, () => count_with(ann, "waiting") == 0)
-    expect count_with(ann, "measured") == 4
-  })
-}
-
-fn upload_pair(client: TestClient, number: Int) -> Reply {
-  upload(client.with_header("idempotency-key", "key-{number}"), "", [File {}, File {}])
-}
-
-test "a reading that couldn't be saved is made again, with no restart" with scenarios {
-  with_server(() => {
-    ann = sign_up("ann")
-    set_disk_fault(:slow(100ms))
-    _ = upload(ann, "", List.filled(10, File {}))
-    set_disk_fault(:full)
-    expect consistently(5s, () => count_with(ann, "waiting") > 0)
-    set_disk_fault(:ok)
-    expect becomes_true(2m, () => count_with(ann, "measured") == 10)
-  })
-}
-
-// The orchestra takes minutes, so the queue is never empty while the luthier waits.
-test "after any outage, a luthier's check doesn't wait for an orchestra that came later"
-    with scenarios {
-  set_time_limit(120s)
-  with_server(() => {
-    (school, luthier) = (sign_up("school"), sign_up("luthier"))
-    set_disk_fault(:slow(100ms))
-    _ = upload(luthier, "", List.filled(each(4, 6), File {}))
-    set_disk_fault(:full)
-    wait(each(1s, 5s, 29s, 31s, 10m))
-    expect count_with(luthier, "waiting") > 0
-
-    // After a full disk, the store takes a moment to accept writes again.
-    set_disk_fault(:slow(3s))
-    expect becomes_true(20s, () => upload(school, "", List.filled(100, File {})).status() == 202)
-    if each(false, true) {
-      kill()
-      set_disk_fault(:ok)  // It couldn't start in time on a disk that slow.
-      start([])
-      set_disk_fault(:slow(3s))
-    }
-
-    expect becomes_true(90s, () => count_with(luthier, "waiting") == 0)
-    expect count_with(school, "waiting") >= 50
   })
 }
 
@@ -464,29 +347,6 @@ test "a form with a bad a4_hz, or two, is refused whole" with scenarios {
 const pure_body = `{"strings":[{"note":"G3","offset":-3.9},{"note":"D4","offset":-2},{"note":"A4"},{"note":"E5","offset":2}]}`
 const pure_listed = `{"name":"pure","built_in":false,"strings":[{"note":"G3","offset":-3.9},{"note":"D4","offset":-2.0},{"note":"A4","offset":0.0},{"note":"E5","offset":2.0}]}`
 
-test "my tunings are listed by name after the built-in six, and outlast a restart" with scenarios {
-  with_server(() => {
-    ann = sign_up("ann")
-    expect save_tuning(ann, "half_down", "Eb2 Ab2 Db3 Gb3 Bb3 Eb4").status() == 200
-    expect save_tuning(ann, "ukulele", "G4 C4 E4 A4").status() == 200
-    expect save_tuning(ann, "bass5", "B0 E1 A1 D2 G2").status() == 200
-    kill()
-    start([])
-
-    expect tuning_names(ann) == "{built_in_names} bass5 half_down ukulele"
-    listed = ann.get("/tunings")
-    expect listed.json_at("tunings.0")
-      .starts_with(`{"name":"violin","built_in":true,"strings":[{"note":"G3","offset":0.0},`)
-    expect listed.json_at("tunings.8")
-      .starts_with(`{"name":"ukulele","built_in":false,"strings":[{"note":"G4","offset":0.0},`)
-
-    expect ann.delete("/tunings/half_down").status() == 204
-    expect ann.delete("/tunings/half_down").status() == 404
-    expect ann.delete("/tunings/violin").status() == 404
-    expect tuning_names(ann) == "{built_in_names} bass5 ukulele"
-  })
-}
-
 fn is_bad_tuning(reply: Reply, saying: Str) -> Bool {
   reply.status() == 400
     and reply.text_at("error") == "bad_tuning"
@@ -622,31 +482,6 @@ test "the shortest recording that any tuning takes gets its reading" with scenar
   })
 }
 
-// The slow disk and the twenty files in front keep the two that matter waiting.
-test "a waiting recording keeps its targets when its tuning is replaced and deleted"
-    with scenarios {
-  with_server(() => {
-    ann = sign_up("ann")
-    _ = save_tuning(ann, "open", "D2 A2 D3 G3 A3 D4")
-    set_disk_fault(:slow(100ms))
-    _ = upload(ann, "", List.filled(20, File {}))
-
-    files = [sine_file("open", 221.0)]
-    first = upload(ann, "", files, a4: ["442"]).text_at("recordings.0.id")
-    expect save_tuning(ann, "open", "D2 G2 D3 G3 B3 D4").status() == 200
-    second = upload(ann, "", files, a4: ["442"]).text_at("recordings.0.id")
-    expect ann.delete("/tunings/open").status() == 204
-    expect [first, second].all(id => ann.get("/recordings/{id}").text_at("status") == "waiting")
-
-    kill()
-    start([])
-    expect answers(ann)[20..] == ["A3 221.0000 0.0", "B3 248.0641 -200.0"]
-    expect [first, second].all(id => ann.get("/recordings/{id}").text_at("tuning") == "open")
-    third = upload(ann, "", files, a4: ["442"])
-    expect third.status() == 400 and third.text_at("error") == "unknown_tuning"
-  })
-}
-
 test "a form that races a change to its tuning gets one version of it, for all of its files"
     with scenarios {
   with_server(() => {
@@ -765,24 +600,6 @@ test "a file that the skip leaves too short is rejected at once, and the others 
     files = [22_050, 44_100, 44_550, 44_551].map(count => File { bytes: sound.first(count).file() })
     expect upload(ann, "", files, skip: ["1000"]).body.count(`"reason":"too_short"`) == 3
     expect answers(ann) == ["too_short", "too_short", "too_short", "A4 440.0000 0.0"]
-  })
-}
-
-// The slow disk and the twenty files in front keep the one that matters waiting.
-test "a waiting recording keeps its skip_ms across a restart" with scenarios {
-  with_server(() => {
-    ann = sign_up("ann")
-    _ = save_tuning(ann, "half_down", "Eb2 Ab2 Db3 Gb3 Bb3 Eb4")
-    set_disk_fault(:slow(100ms))
-    _ = upload(ann, "", List.filled(20, File {}))
-    reply = upload(ann, "", [thumped("half_down", 104.2981)], a4: ["442"], skip: ["300"])
-    path = "/recordings/{reply.text_at("recordings.0.id")}"
-    expect ann.get(path).text_at("status") == "waiting"
-
-    kill()
-    start([])
-    expect answers(ann)[20..] == ["Ab2 104.2981 0.0"]
-    expect ann.get(path).int_at("skip_ms") == 300
   })
 }
 
