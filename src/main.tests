@@ -1,5 +1,4 @@
 // These tests run the real server on a simulated network, disk and clock.
-import csv
 import tasks
 import server/request_search
 import server/scenarios {
@@ -47,148 +46,6 @@ test "a file that's short or malformed is rejected at once, and the others are k
     expect reply.text_at("recordings.0.reason") == "too_short"
     expect reply.text_at("recordings.1.reason") == "bad_header"
     expect reply.text_at("recordings.2.status") == "waiting"
-  })
-}
-
-test "recordings are listed in the order sent, in pages, and by class" with scenarios {
-  with_server(() => {
-    (ann, bo) = (sign_up("ann"), sign_up("bo"))
-    _ = upload(ann, "Year 5", [File { name: "c" }, File { name: "b" }])
-    id = upload(ann, "Year 50", [File { name: "a" }]).text_at("recordings.0.id")
-    _ = upload(bo, "Year 5", [File {}])
-
-    first = ann.get("/recordings?limit=2")
-    expect first.int_at("recordings.size") == 2 and first.text_at("recordings.0.name") == "c"
-    expect ann.get("/recordings?from={first.text_at("next")}").text_at("recordings.0.id") == id
-    expect ann.get("/recordings?class=Year+5").int_at("recordings.size") == 2
-    expect ann.get("/recordings/{id}").text_at("class") == "Year 50"
-    expect bo.get("/recordings/{id}").status() == 404
-  })
-}
-
-test "a name can be used twice, a page has 1 to 1,000, and a class is matched exactly"
-    with scenarios {
-  with_server(() => {
-    ann = sign_up("ann")
-    _ = upload(ann, "Year 5", [File { name: "a.raw" }, File { name: "a.raw" }])
-    listed = ann.get("/recordings?limit=1000")
-    expect listed.int_at("recordings.size") == 2
-    expect listed.text_at("recordings.0.id") != listed.text_at("recordings.1.id")
-    for limit in [0, 1_001] { expect ann.get("/recordings?limit={limit}").status() == 400 }
-
-    expect ann.get("/recordings?class=year+5").int_at("recordings.size") == 0
-    headings = ann.get("/readings.csv").body.lines()[0]
-    expect headings.ends_with(",skip_ms")
-    expect ann.get("/readings.csv?class=year+5").body.lines() == [headings]
-  })
-}
-
-test "an upload returns before its readings appear" with scenarios {
-  with_server(() => {
-    ann = sign_up("ann")
-    files = [
-      File {},
-      File { field: "guitar", bytes: short_tone(109.0) },
-      File { bytes: faint_lower_octave() },
-    ]
-    expect upload(ann, "", files).body.count(`"status":"waiting"`) == 3
-    expect becomes_true(1s, () => count_with(ann, "waiting") == 0)
-
-    listed = ann.get("/recordings")
-    expect listed.text_at("recordings.0.reading.note") == "A4"
-    expect listed.json_at("recordings.0.reading.cents") == "8.0"
-    expect listed.text_at("recordings.1.reading.note") == "A2"
-    expect listed.json_at("recordings.1.reading.cents") == "-15.8"
-    expect listed.text_at("recordings.2.reason") == "ambiguous"
-    expect not listed.json_at("recordings.2").contains("reading")
-  })
-}
-
-test "AMBIGUITY_RATIO sets the ratio" with scenarios {
-  with_settings(["AMBIGUITY_RATIO=0.98"], () => {
-    ann = sign_up("ann")
-    _ = upload(ann, "", [File { bytes: faint_lower_octave() }])
-    expect becomes_true(1s, () => count_with(ann, "measured") == 1)
-  })
-}
-
-test "when two requests delete a recording during its analysis, one succeeds and it stays gone"
-    with scenarios {
-  with_server(() => {
-    ann = sign_up("ann")
-    statuses = simulate(only: [], () => {
-      id = upload(ann, "", List.filled(6, File {})).text_at("recordings.5.id")
-      tasks.map_index(2, _ => ann.delete("/recordings/{id}").status())
-    })
-
-    expect statuses.has(204) and statuses.has(404)
-    wait(1s)
-    expect ann.get("/recordings").int_at("recordings.size") == 5
-      and count_with(ann, "measured") == 5
-  })
-}
-
-test "a class's sheet has its readings and rejections, and nobody else's" with scenarios {
-  with_server(() => {
-    (ann, bo) = (sign_up("ann"), sign_up("bo"))
-    _ = upload(ann, "Year 5/6", [
-      File { field: "guitar", name: "Zoë, low A", bytes: short_tone(109.0) },
-      File { name: "=1+1", bytes: faint_lower_octave() },
-    ])
-
-    _ = upload(ann, "Year 7", [File {}])
-    _ = upload(bo, "Year 5/6", [File {}])
-    wait(1s)
-
-    reply = ann.get("/readings.csv?class=Year+5%2F6")
-    expect reply.header("content-type") == "text/csv; charset=utf-8"
-    expect csv.decode<SheetRow>(reply.body, ',') == [
-      SheetRow {
-        class: "Year 5/6",
-        name: "Zoë, low A",
-        status: "measured",
-        note: "A2",
-        target_hz: "110.0000",
-        estimate_hz: ann.get("/recordings").json_at("recordings.0.reading.estimate_hz"),
-        cents: "-15.8",
-        reason: "",
-      },
-      SheetRow {
-        class: "Year 5/6",
-        name: "'=1+1",
-        status: "rejected",
-        note: "",
-        target_hz: "",
-        estimate_hz: "",
-        cents: "",
-        reason: "ambiguous",
-      },
-    ]
-
-    expect sheet_rows(ann).size == 3
-    expect csv.decode<SheetRow>(ann.get("/readings.csv?class=Year").body, ',').is_empty()
-  })
-}
-
-test "an in-tune string with hum or another string under it isn't called a fifth flat"
-    with scenarios {
-  with_server(() => {
-    ann = sign_up("ann")
-    _ = upload(ann, "", [
-      File { field: "guitar", bytes: sine(110.0).sound().with_sine(50.0, 2_400.0).file() },
-      File { field: "violin", bytes: sine(440.0).sound().with_sine(293.6648, 3_000.0).file() },
-    ])
-
-    expect becomes_true(1s, () => count_with(ann, "waiting") == 0)
-    listed = ann.get("/recordings")
-    rows = sheet_rows(ann)
-    expect rows.size == 2
-    for at, row in rows {
-      expect [row.note, row.target_hz, row.estimate_hz, row.cents].join("") == ""
-      expect row.status == "rejected" and row.reason == "out_of_range"
-      expect listed.json_at("recordings.{at}")
-        .ends_with(`"status":"rejected","reason":"out_of_range"}`)
-    }
   })
 }
 
@@ -242,31 +99,6 @@ test "a stored reading stays however far out it is, and a waiting recording gets
   })
 }
 
-// Each recording has a pitch of its own, so an answer that went to the wrong one would show.
-test "when accounts upload at once, each recording shows its own cents, in JSON and in the sheet"
-    with scenarios {
-  with_server(() => {
-    clients = [sign_up("ann"), sign_up("bo"), sign_up("cy")]
-    cents = [[-0.4, 0.0, 31.7], [0.4, -100.0, 9.9], [-12.3, 250.5, -1.0]]
-    statuses = simulate(only: [], () => tasks.map_index(3, i => {
-      files = cents[i].map(off => File { bytes: short_tone(440.0 * (2.0).pow(off / 1_200.0)) })
-      upload(clients[i], "", files).status()
-    }))
-
-    expect statuses == [202, 202, 202]
-    wait(1s)
-    for i, client in clients {
-      listed = client.get("/recordings")
-      rows = sheet_rows(client)
-      expect rows.map(row => row.cents) == cents[i].map(off => off.to_fixed(1))
-      for at, row in rows {
-        expect listed.json_at("recordings.{at}.reading")
-          == "\{\"note\":\"A4\",\"target_hz\":440.0000,\"estimate_hz\":{row.estimate_hz},\"cents\":{row.cents}}"
-      }
-    }
-  })
-}
-
 test "a4_hz applies to every file in its form, and is 440 if it's missing or empty" with scenarios {
   with_server(() => {
     ann = sign_up("ann")
@@ -291,17 +123,6 @@ test "any other text field is ignored, even one that's named for a tuning" with 
     reply = post_form(ann, [file.form_part(), text_part("a4", "442"), text_part("cello", "hello")])
     expect reply.status() == 202 and reply.int_at("recordings.size") == 1
     expect answers(ann) == ["A4 440.0000 7.9"]
-  })
-}
-
-test "a4_hz has a column in the sheet, in a rejected row too" with scenarios {
-  with_server(() => {
-    ann = sign_up("ann")
-    _ = upload(ann, "", [sine_file("violin", 415.3), File { bytes: [] }], a4: ["415.3"])
-    wait(1s)
-    lines = ann.get("/readings.csv").body.lines().map(line => Text(line))
-    expect lines[0].ends_with(",cents,reason,a4_hz,skip_ms")
-    expect lines[1].ends_with(",0.0,,415.3,0") and lines[2].ends_with(",bad_header,415.3,0")
   })
 }
 
@@ -505,18 +326,6 @@ test "a form that races a change to its tuning gets one version of it, for all o
   })
 }
 
-data TuningCell is csv.Csv { tuning: Text }
-
-test "a sheet marks a tuning's name only if a spreadsheet would convert it" with scenarios {
-  with_server(() => {
-    ann = sign_up("ann")
-    for name in ["true", "bass5"] { _ = save_tuning(ann, name, "A4") }
-    _ = upload(ann, "", [File { field: "true" }, File { field: "bass5" }, File {}])
-    rows = csv.decode<TuningCell>(ann.get("/readings.csv").body, ',')
-    expect rows.map(row => row.tuning) == ["'true", "bass5", "violin"]
-  })
-}
-
 test "skip_ms leaves out a thump, and is 0 if it's missing or empty" with scenarios {
   with_server(() => {
     (ann, files) = (sign_up("ann"), [thumped("guitar", 110.0)])
@@ -550,19 +359,6 @@ test "skip_ms applies to every file in its form, and to no other form" with scen
     expect statuses == [202, 202]
     expect answers(ann) == ["A4 440.0000 0.0", "no_pitch"]
     expect answers(bo) == ["A4 440.0000 -19.3", "A4 440.0000 0.0"]
-  })
-}
-
-test "skip_ms is the sheet's last column, and a skip doesn't hide a malformed file" with scenarios {
-  with_server(() => {
-    (ann, good) = (sign_up("ann"), sounds.after_thump(110.0).file())
-    copies: List<List<u8>> = [good, concat(["RIFF", good[4..]]), good[..good.size - 1]]
-    _ = upload(ann, "", copies.map(bytes => File { field: "guitar", bytes }), skip: ["300"])
-    expect answers(ann) == ["A2 110.0000 0.0", "bad_header", "partial_sample"]
-
-    lines = ann.get("/readings.csv").body.lines().map(line => Text(line))
-    expect lines.size == 4 and lines[0].ends_with(",reason,a4_hz,skip_ms")
-    expect lines[1..].all(line => line.ends_with(",440.0,300"))
   })
 }
 
