@@ -1,18 +1,16 @@
 import math { tau }
 import random
 import ./checks {
-  cents_above, is_in_tune, measured_hertz, outcome_against, outcome_of, reads_as, shown, shows,
+  answer_for, cents_above, is_in_tune, measured_hertz, outcome_against, outcome_of, reads_as, shown,
+  shows,
 }
-import ./notes { Hertz }
-import ./sounds { Sound, Tone, at_440, hertz_of, hiss, of_samples, silence, sine }
+import ./notes
+import ./sounds {
+  Sound, Tone, at_440, hertz_of, highest_target, hiss, lowest_target, of_samples, silence, sine,
+}
 import ./tunings { BuiltIn }
-
-fn answer_for(sound: Sound, tuning: BuiltIn) -> Text {
-  match outcome_of(sound, tuning) {
-    :measured(reading) => "{reading.estimate.to_int(:half_even)} Hz"
-    :rejected(reason) => reason.name
-  }
-}
+import ./analysis_tests/drawn { drawn_string, evened }
+import ./analysis_tests/range { range_of }
 
 test "each string of each tuning is named, and its cents are right" {
   (tuning, rate, cents) = (each(BuiltIn.all), each(8_000, 44_100), each(-70, 0, 13))
@@ -20,76 +18,6 @@ test "each string of each tuning is named, and its cents are right" {
     outcome = outcome_of(Tone { hertz: hertz_of(note, cents), rate, seconds: 0.2 }.sound(), tuning)
     expect shown(outcome) == "{note} {cents}.0"
   }
-}
-
-type Cents = Int where -1_150 <= it <= 3_600
-
-// The lowest string to the highest. Each note is a whole number of semitones from A4.
-table cents_spanned(tuning: BuiltIn) -> Int {
-  :violin or :viola or :cello => 2_100
-  :bass                       => 1_500
-  :guitar                     => 2_400
-  :guitar_drop_d              => 2_600
-}
-
-test "a clean tone is measured to 250 cents outside the strings, and is out of range beyond that" (
-  tuning: BuiltIn,
-  cents: Cents,
-  seed: u8,
-) {
-  tone = Tone { hertz: hertz_of(tuning.notes[0], cents), seconds: 0.3, seed }
-  if -250 <= cents <= cents_spanned(tuning) + 250 {
-    expect reads_as(outcome_of(tone.sound(), tuning), tone.hertz, 0.2)
-  } else {
-    expect outcome_of(tone.sound(), tuning) == :rejected(:out_of_range)
-  }
-}
-
-// These are the last estimates whose cents round to 250.0. Another program worked them out.
-table range_of(tuning: BuiltIn) -> (Hertz, Hertz) {
-  :violin        => (169.6383, 761.6941)
-  :viola         => (113.2200, 508.3698)
-  :cello         => (56.6100, 254.1849)
-  :bass          => (35.6621, 113.2265)
-  :guitar        => (71.3242, 380.8471)
-  :guitar_drop_d => (63.5426, 380.8471)
-}
-
-test "exactly 250.0 cents either way is measured, and the next estimate is out of range" {
-  tuning = each(BuiltIn.all)
-  (low, high) = range_of(tuning)
-  expect pitch.match_to_target(low, at_440(tuning)) is :measured(flat)
-    and flat.report().cents == -250
-  expect pitch.match_to_target(high, at_440(tuning)) is :measured(sharp)
-    and sharp.report().cents == 250
-  expect pitch.match_to_target(low - 0.0001, at_440(tuning)) == :rejected(:out_of_range)
-  expect pitch.match_to_target(high + 0.0001, at_440(tuning)) == :rejected(:out_of_range)
-}
-
-test "a violin is measured to just outside its G and its E, and anywhere between two strings" {
-  expect shows(outcome_of(sine(169.8).sound(), :violin), "G3", -248.4, within: 0.2)
-  expect outcome_of(sine(169.5).sound(), :violin) == :rejected(:out_of_range)
-  expect shows(outcome_of(sine(761.0).sound(), :violin), "E5", 248.5, within: 0.2)
-  expect outcome_of(sine(762.5).sound(), :violin) == :rejected(:out_of_range)
-  expect shows(outcome_of(sine(355.0).sound(), :violin), "D4", 328.4, within: 0.2)
-
-  // These are over 250 cents from the outer strings too, but on the inside.
-  expect shows(outcome_of(sine(235.0).sound(), :violin), "G3", 314.2, within: 0.2)
-  expect shows(outcome_of(sine(550.0).sound(), :violin), "E5", -313.7, within: 0.2)
-}
-
-test "each tuning has its own range" {
-  expect outcome_of(sine(60.0).sound(), :guitar) == :rejected(:out_of_range)
-  expect outcome_of(sine(60.0).sound(), :guitar_drop_d) == :rejected(:out_of_range)
-  expect shows(outcome_of(sine(60.0).sound(), :cello), "C2", -149.4, within: 0.2)
-  expect outcome_of(sine(659.2551).sound(), :cello) == :rejected(:out_of_range)
-  expect shows(outcome_of(sine(73.4162).sound(), :guitar), "E2", -200.0, within: 0.2)
-}
-
-test "any other reason comes before being out of range" {
-  expect outcome_of(sine(90.0).sound(), :violin) == :rejected(:no_pitch)
-  expect outcome_of(sine(320.0).sound().with_sine(160.0, 900.0), :violin) == :rejected(:ambiguous)
-  expect outcome_of(sine(1_600.0).sound().with_sine(800.0, 900.0), :violin) == :rejected(:ambiguous)
 }
 
 test "a string that dies away in hiss is measured to half a cent" {
@@ -123,21 +51,6 @@ test "as the fundamental fades under a harmonic, there's doubt between the two a
 
   answers.dedup()
   expect answers == ["110 Hz", "ambiguous", if number == 3 { "330 Hz" } else { "out_of_range" }]
-}
-
-// Scales harmonics so that together they're as loud as one of 4,000.
-fn evened(levels: [F64]) -> List<F64> {
-  loudness = math.dot(levels, levels).sqrt()
-  levels.map(level => 4_000.0 * level / loudness)
-}
-
-// A string within a quarter tone of one of the tuning's notes. It has twelve harmonics, the kth at
-// 1/k with a spread of 8 dB.
-fn drawn_string(tuning: BuiltIn, seed: Int) -> Tone {
-  var rng = random.new(seed)
-  hertz = hertz_of(tuning.notes[rng.below(tuning.notes.size)], rng.between(-50, 50))
-  levels = List.filled_by(12, k => (10.0).pow(8.0 * rng.normal() / 20.0) / F64(k + 1))
-  Tone { hertz, rate: 22_050, harmonics: evened(levels), seed }
 }
 
 // How alike the tone is to itself after this share of its period. It's worked out from the
@@ -255,24 +168,6 @@ test "of 1,500 strings in a rumble, none is read under its pitch, and half are s
   expect out_of_range <= 5
 }
 
-// This goes by hertz, so that it doesn't depend on the cents that are shown, or on their note.
-test "a string with hum or another string under it is never read far outside its tuning" {
-  set_time_limit(120s)
-  tuning = each(BuiltIn.all)
-  strings = tuning.notes.map(note => hertz_of(note))
-  margin = (2.0).pow(250.05 / 1_200.0)
-  for hertz in strings {
-    string = Tone { hertz, harmonics: [4_000.0], seconds: 0.3 }.sound()
-    for other in strings + [50.0, 60.0] {
-      for amplitude in [1_600.0, 4_000.0] {
-        outcome = outcome_of(string.with_sine(other, amplitude), tuning)
-        estimate = measured_hertz(outcome) else continue
-        expect strings[0] / margin <= estimate <= strings[strings.size - 1] * margin
-      }
-    }
-  }
-}
-
 // README.md gives the limits in the next two tests.
 test "a quiet neighbor makes 13 of 17 strings ambiguous, and the rest are read rightly" {
   set_time_limit(120s)
@@ -339,18 +234,6 @@ test "an ambiguous tone is ambiguous however short its recording is" {
   }
 }
 
-// The search has to go past four periods of the lowest note to tell these two apart.
-test "a string that's nearly an octave flat is out of range in hiss, unless it has a lower octave" {
-  tuning = each(BuiltIn.all)
-  hertz = hertz_of(tuning.notes[0], -1_190)
-  expect outcome_of(Tone { hertz, seconds: 1.0, hiss: 800.0 }.sound(), tuning)
-    == :rejected(:out_of_range)
-  expect outcome_of(
-    Tone { hertz: hertz / 2.0, seconds: 1.0, harmonics: [600.0, 4_000.0] }.sound(),
-    tuning,
-  ) == :rejected(:ambiguous)
-}
-
 test "a hissy recording is measured only if it's long enough to rule out the lower octave" {
   sound = Tone { hertz: 196.0, rate: 44_100, seconds: 0.03, hiss: 800.0 }.sound()
   expect outcome_of(sound.first(486), :violin) == :rejected(:ambiguous)
@@ -398,14 +281,6 @@ test "two clicks that are just over an octave under the lowest string have no pi
   expect outcome_of(of_samples(samples, 8_000), :violin) == :rejected(:no_pitch)
 }
 
-test "out of range turns to no pitch exactly an octave under the lowest string" {
-  (tuning, rate) = (each(BuiltIn.all), each(8_000, 44_100))
-  tone = Tone { hertz: hertz_of(tuning.notes[0], -1_199), rate, seconds: 0.5 }
-  expect outcome_of(tone.sound(), tuning) == :rejected(:out_of_range)
-  expect outcome_of(Tone { ..tone, hertz: hertz_of(tuning.notes[0], -1_201) }.sound(), tuning)
-    == :rejected(:no_pitch)
-}
-
 test "a click has no pitch, wherever it is" {
   var samples = List<i16>.filled(100, 0)
   samples[each(0..100)] = 32_767
@@ -437,57 +312,6 @@ test "any samples get an answer" (pattern: List<i16>, repeats: u8, padding: u8) 
     expect 169.6 <= reading.report().estimate_hz <= 761.7
   }
 }
-
-test "a thump hides a string's pitch, unless it's skipped" {
-  sound = sounds.after_thump(110.0)
-  expect outcome_of(sound, :guitar) == :rejected(:no_pitch)
-  expect shown(outcome_of(sound, :guitar, skip_ms: 300)) == "A2 0.0"
-}
-
-fn full_scale_noise(count: Size, seed: Int, rate: Int) -> Sound {
-  var rng = random.new(seed)
-  Sound { rate, levels: List.filled_by(count, _ => F64(rng.between(-32_768, 32_767))) }
-}
-
-test "silence, noise or another note in the skipped part makes no difference, to the last place" {
-  starts = [
-    silence(2_756, 11_025),
-    full_scale_noise(2_756, 1, 11_025),
-    Tone { ..sine(220.0), rate: 11_025 }.sound().first(2_756),
-  ]
-  string = Tone { ..sine(442.0), rate: 11_025 }.sound()
-  outcomes = starts.map(start => outcome_of(start.then(string), :violin, skip_ms: 250))
-  expect shown(outcomes[0]) == "A4 7.9"
-  expect outcomes.all(outcome => outcome == outcomes[0])
-}
-
-type KeptCount = Int where 0 <= it <= 600
-
-// What's kept may be too short, oversampled, or too short for a whole search.
-test "skipping gives the answer that trimming the file by hand does" (
-  skip_ms: SkipMs,
-  kept: KeptCount,
-  seed: u8,
-) {
-  rate = 8_000 + Int(seed)
-  trimmed = Tone { hertz: 950.0, rate, hiss: 80.0, seed }.sound().first(kept)
-  whole = full_scale_noise(rate * skip_ms / 1_000, seed, rate).then(trimmed)
-  expect outcome_against(whole, [highest_target], skip_ms)
-    == outcome_against(trimmed, [highest_target])
-}
-
-// Two periods of a violin's G are 113 samples. The skips are 2,756.25 samples, and 2,877.525.
-test "a skip is rounded down to a sample, and has to leave two periods" {
-  (skip_ms, skipped) = each((250, 2_756), (261, 2_877))
-  sound = Tone { ..sine(442.0), rate: 11_025 }.sound()
-  expect outcome_of(sound.first(skipped + 113), :violin, skip_ms: skip_ms) is :measured(_)
-  for count in [skipped + 112, skipped + 1, skipped, skipped - 1, 0] {
-    expect outcome_of(sound.first(count), :violin, skip_ms: skip_ms) == :rejected(:too_short)
-  }
-}
-
-const lowest_target = 26.89
-const highest_target = 956.4309
 
 // One of `count` + 1 pitches, at equal intervals from `low` to `high`.
 fn pitch_between(low: F64, high: F64, step: Int, count: Int) -> F64 {

@@ -54,3 +54,11 @@ pub fn shown(outcome: Outcome) -> Text {
     :rejected(reason) => reason.name
   }
 }
+
+// The estimate to the nearest hertz, or the reason.
+pub fn answer_for(sound: Sound, tuning: BuiltIn) -> Text {
+  match outcome_of(sound, tuning) {
+    :measured(reading) => "{reading.estimate.to_int(:half_even)} Hz"
+    :rejected(reason) => reason.name
+  }
+}

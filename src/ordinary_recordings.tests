@@ -4,6 +4,7 @@ import random
 import ./checks { is_in_tune, measured_hertz, outcome_of, reads_as, shown, shows }
 import ./sounds { Bend, Sound, Tone, hertz_of, hiss, pluck, silence, sine }
 import ./tunings { BuiltIn }
+import ./analysis_tests/drawn { between, drawn_pluck }
 
 test "a stop button's click doesn't get a violin's string read as a lower one" {
   (hertz, note) = each((440.0, "A4"), (659.2551, "E5"))
@@ -18,21 +19,6 @@ test "a burst of noise at the end doesn't get a guitar's high E read as a lower 
   for seed in 0..100 {
     outcome = outcome_of(string.plus(hiss(12_000.0, 441, seed)), :guitar)
     expect outcome is :rejected(_) or is_in_tune(outcome, "E4", 1)
-  }
-}
-
-fn between(edit rng: random.Rng, low: F64, high: F64) -> F64 { low + (high - low) * rng.float() }
-
-// One of the tuning's strings, up to 30 cents out. Its kth harmonic is at 1/k, give or take 4 dB.
-fn drawn_pluck(edit rng: random.Rng, tuning: BuiltIn, rate: Int) -> Tone {
-  note = rng.choice(tuning.notes) else panic("a tuning has strings")
-  Tone {
-    ..pluck(hertz_of(note) * (between(edit rng, -30.0, 30.0) / 1_200.0).exp2()),
-    rate,
-    seconds: between(edit rng, 0.7, 1.5),
-    harmonics: List.filled_by(6, k => 2_000.0 * (10.0).pow(rng.normal() / 5.0) / F64(k + 1)),
-    phase: rng.float(),
-    decay: between(edit rng, 0.0, 6.0),
   }
 }
 
@@ -304,17 +290,6 @@ test "a string that dies away and is plucked again is measured from the louder p
   (first, second) = (pluck(440.0).sound(), pluck(442.0).sound())
   expect shown(outcome_of(first.times(0.5).then(second), :violin)) == "A4 7.9"
   expect shown(outcome_of(first.then(second.times(0.5)), :violin)) == "A4 0.0"
-}
-
-// README.md gives this limit.
-test "a ringing thump that's much louder than the string is read as one, unless it's skipped" {
-  thump = Tone { ..pluck(80.0), seconds: 0.3, harmonics: [30_000.0], decay: 20.0 }.sound()
-  string = pluck(329.6276).sound()
-  expect shown(outcome_of(thump.then(string), :guitar)) == "ambiguous"
-
-  faint = thump.then(string.times(0.5))
-  expect shown(outcome_of(faint, :guitar)) == "E2 -51.3"
-  expect shown(outcome_of(faint, :guitar, skip_ms: 300)) == "E4 0.0"
 }
 
 test "a low string is in tune between two waits, though the recorder adds an offset" {

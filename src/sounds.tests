@@ -8,6 +8,10 @@ import ./tunings { BuiltIn }
 
 pub fn at_440(tuning: BuiltIn) -> Targets { tuning.tuning().targets(notes.standard_a4) }
 
+// The lowest and highest that any tuning can have, at any A4.
+pub const lowest_target = 26.89
+pub const highest_target = 956.4309
+
 pub fn targets_at(pitches: [F64]) -> Targets {
   Targets {
     all: pitches.map(hertz => Target {
