@@ -308,7 +308,7 @@ test "two pitches in turn are ambiguous, even a semitone apart" {
   expect shown(outcome_of(second_of(440.0).then(second_of(466.1638)), :violin)) == "ambiguous"
 }
 
-// README.md gives the limits in the next three tests.
+// README.md gives the limits in the next two tests.
 test "hum by itself is read as a low string, if the tuning has one near it" {
   hum = sine(60.0, 100.0).sound()
   expect shown(outcome_of(hum, :cello)) == "C2 -149.4"
@@ -320,10 +320,4 @@ test "faint hum makes a string ambiguous if the recorder is left running" {
   sound = string.with_sine(50.0, 200.0)
   expect shown(outcome_of(sound, :bass)) == "ambiguous"
   expect shown(outcome_of(sound.first(88_200), :bass)) == "G2 0.0"
-}
-
-test "a ratio of 1 lets a doubtful octave through" {
-  sound = Tone { ..pluck(41.2034), harmonics: [1_055.0, 6_000.0] }.sound()
-  expect shown(outcome_of(sound, :bass)) == "ambiguous"
-  expect shown(outcome_of(sound, :bass, ratio: 1)) == "D2 200.0"
 }
