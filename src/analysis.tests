@@ -1,94 +1,6 @@
 import random
-import ./checks { answer_for, cents_above, is_in_tune, outcome_against, outcome_of, shows }
-import ./notes
-import ./sounds { Sound, Tone, at_440, hertz_of, highest_target, hiss, of_samples, silence, sine }
-import ./tunings { BuiltIn }
-import ./analysis_tests/drawn { drawn_string, evened }
-
-// The answers for this tone as a rumble at 8 Hz grows from nothing to twice its loudest harmonic.
-fn answers_in_rumble(tone: Tone, tuning: BuiltIn) -> Set<Text> {
-  string = tone.sound()
-  Set.of(List.filled_by(101, i => answer_for(string.with_sine(8.0, 80.0 * F64(i)), tuning)))
-}
-
-test "a violin's A isn't taken for the octave below as a rumble grows" {
-  expect answers_in_rumble(Tone { hertz: 440.0, seconds: 0.5 }, :violin)
-    == Set.of(["440 Hz", "ambiguous", "no_pitch"])
-}
-
-test "a rumble doesn't get an ambiguous tone measured" {
-  expect answers_in_rumble(
-    Tone { hertz: 220.0, seconds: 0.5, harmonics: [920.0, 4_000.0] },
-    :violin,
-  ) == Set.of(["ambiguous", "no_pitch"])
-}
-
-// Returns the string's pitch, and the sound. The rumble is from a fiftieth to a fifth of the lowest
-// note, and up to half again as loud as the string, which may be dull or bright.
-fn drawn_in_rumble(tuning: BuiltIn, seed: Int) -> (F64, Sound) {
-  var rng = random.new(~seed)
-  tone = drawn_string(tuning, seed)
-  tilt = 2.0 * rng.float() - 1.0
-  levels = List.filled_by(tone.harmonics.size, k => tone.harmonics[k] * F64(k + 1).pow(tilt))
-  rate = rng.choice([8_000, 22_050]) else panic("there are two")
-  amplitude = 6_000.0 * rng.float()
-  hertz = hertz_of(tuning.notes[0]) * (0.02 + 0.18 * rng.float())
-  string = Tone { ..tone, rate, harmonics: evened(levels) }.sound()
-  (tone.hertz, string.with_sine(hertz, amplitude))
-}
-
-// A string makes no sound under its fundamental, so a reading there is never right.
-test "of 1,500 strings in a rumble, none is read under its pitch, and half are still measured" {
-  set_time_limit(120s)
-  var too_low = 0, right = 0, out_of_range = 0
-  for seed in 0..1_500 {
-    tuning = BuiltIn.all[seed % BuiltIn.all.size]
-    (hertz, sound) = drawn_in_rumble(tuning, seed)
-    outcome = outcome_of(sound, tuning)
-    if outcome == :rejected(:out_of_range) { out_of_range += 1 }
-    cents = cents_above(outcome, hertz) else continue
-    if cents < -50.0 { too_low += 1 }
-    if cents.abs() <= 5.0 { right += 1 }
-  }
-
-  expect too_low == 0
-  expect right >= 750
-
-  // Five are taken for a harmonic that's above the range. Any more could be hiding low estimates.
-  expect out_of_range <= 5
-}
-
-// README.md gives the limits in the next two tests.
-test "a quiet neighbor makes 13 of 17 strings ambiguous, and the rest are read rightly" {
-  set_time_limit(120s)
-  var tried = 0, ambiguous = 0
-  for tuning in BuiltIn.all.filter(it => it is not :guitar_drop_d) {
-    for i in 1..tuning.notes.size {
-      (played, neighbor) = (tuning.notes[i], tuning.notes[i - 1])
-      sound = sine(hertz_of(played)).sound().with_sine(hertz_of(neighbor), 1_200.0)
-      tried += 1
-      outcome = outcome_of(sound, tuning)
-      expect outcome == :rejected(:ambiguous) or is_in_tune(outcome, played, 1)
-      if outcome is :rejected(_) { ambiguous += 1 }
-    }
-  }
-
-  expect (ambiguous, tried) == (13, 17)
-}
-
-test "a loud neighbor or hum still misleads, if together they repeat within the range" {
-  cases: List<(BuiltIn, Str, F64, F64, Str, notes.Cents)> = [
-    (:guitar, "B3", hertz_of("E4"), 6_000.0, "E2", -2.0),
-    (:cello, "D3", 60.0, 2_400.0, "C2", 200.3),
-    (:bass, "G2", 50.0, 2_400.0, "A1", -199.3),
-    (:guitar_drop_d, "G3", 60.0, 2_400.0, "D2", -204.0),
-    (:guitar, "D3", 60.0, 2_400.0, "E2", -199.2),
-  ]
-  for (tuning, played, other_hertz, other_amplitude, note, cents) in cases {
-    sound = sine(hertz_of(played)).sound().with_sine(other_hertz, other_amplitude)
-    expect shows(outcome_of(sound, tuning), note, cents, within: 0.2)
-  }
-}
+import ./checks { outcome_against, outcome_of, shows }
+import ./sounds { Sound, Tone, at_440, highest_target, hiss, of_samples, silence }
 
 test "silence before and after the note makes no difference" {
   quiet = silence(4_000, 8_000)

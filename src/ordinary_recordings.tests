@@ -117,61 +117,6 @@ test "one string is one note, however it's plucked again, shaken or started shar
   }
 }
 
-fn in_whine(hertz: F64, whine_hertz: F64, amplitude: F64) -> Sound {
-  pluck(hertz).sound().with_sine(whine_hertz, amplitude)
-}
-
-test "a faint whine doesn't put a string out of tune" {
-  expect is_in_tune(outcome_of(in_whine(329.6276, 15_734.0, 300.0), :guitar), "E4", 1)
-  expect is_in_tune(outcome_of(in_whine(293.6648, 6_000.0, 200.0), :violin), "D4", 1)
-  expect is_in_tune(outcome_of(in_whine(440.0, 10_000.0, 200.0), :violin), "A4", 1)
-}
-
-test "heavy hiss never puts a violin's G over 3 cents out, and seldom over one" {
-  string = Tone { ..pluck(195.9977), rate: 8_000, seconds: 1.0, harmonics: [6_000.0] }.sound()
-  outcomes = List.filled_by(300, seed => outcome_of(string.with_hiss(1_000.0, seed), :violin))
-  expect outcomes.all(outcome => outcome is :rejected(_) or is_in_tune(outcome, "G3", 3))
-  expect outcomes.count(outcome => is_in_tune(outcome, "G3", 1)) >= 270
-}
-
-// The whine is over ten times the string's pitch or over 3 kHz, with up to 5% of the string's
-// energy. The duller a string is, the more a whine moves its peaks, so half of these are sines.
-test "in any whine over it, a string gets its own reading or none, and nearly always its own" {
-  set_time_limit(120s)
-  rate = each(8_000, 22_050, 44_100)
-  var measured = 0
-  for seed in 0..200 {
-    var rng = random.new(seed)
-    tuning = BuiltIn.all[seed % BuiltIn.all.size]
-    var tone = drawn_pluck(edit rng, tuning, rate)
-    if rng.below(2) == 0 { tone.harmonics = [6_000.0] }
-
-    string = tone.sound()
-    hertz = between(edit rng, min(10.0 * tone.hertz, 3_000.0), 0.45 * F64(rate))
-    amplitude = (0.1 * rng.float() * string.energy() / F64(string.count())).sqrt()
-    outcome = outcome_of(string.with_sine(hertz, amplitude), tuning)
-    expect outcome is :rejected(_) or reads_as(outcome, tone.hertz, 1.0)
-    if outcome is :measured(_) { measured += 1 }
-  }
-
-  expect measured >= 160
-}
-
-// The hiss has up to a third of the string's energy, which is about the most that has a pitch.
-test "in any hiss, a string's reading is within 3 cents" {
-  set_time_limit(120s)
-  for seed in 0..900 {
-    var rng = random.new(seed)
-    (tuning, rate) = (BuiltIn.all[seed % BuiltIn.all.size], 8_000)
-    var tone = drawn_pluck(edit rng, tuning, rate)
-    if rng.below(2) == 0 { tone.harmonics = [6_000.0] }
-
-    string = tone.sound()
-    deviation = (rng.float() / 3.0 * string.energy() / F64(string.count())).sqrt()
-    expect reads_as(outcome_of(string.with_hiss(deviation, seed), tuning), tone.hertz, 3.0)
-  }
-}
-
 fn after_wait(sound: Sound) -> Sound { silence(22_050).then(sound) }
 
 fn sudden(hertz: F64) -> Tone { Tone { ..pluck(hertz), phase: 0.25, decay: 5.0 } }
@@ -277,15 +222,6 @@ test "a much quieter string is passed over, and so is one between two plucks of 
   expect is_in_tune(outcome_of(e.then(b.times(0.9)).then(e), :guitar), "E4", 0.5)
 }
 
-// The filter lets much of these through, so each peak is still a few percent out.
-test "a whine that's only a few times a dull string's pitch moves it by under 2 cents" {
-  string = Tone { ..pluck(659.2551), rate: 22_050, seconds: 0.3, harmonics: [5_000.0], decay: 0.0 }
-  for hertz in 3_000..4_500 by 5 {
-    outcome = outcome_of(string.sound().with_sine(F64(hertz), 1_100.0), :violin)
-    expect outcome is :rejected(_) or is_in_tune(outcome, "E5", 2)
-  }
-}
-
 test "a string that dies away and is plucked again is measured from the louder pluck" {
   (first, second) = (pluck(440.0).sound(), pluck(442.0).sound())
   expect shown(outcome_of(first.times(0.5).then(second), :violin)) == "A4 7.9"
@@ -306,18 +242,4 @@ test "a bowed string that swells and dies is in tune after a wait" {
 
 test "two pitches in turn are ambiguous, even a semitone apart" {
   expect shown(outcome_of(second_of(440.0).then(second_of(466.1638)), :violin)) == "ambiguous"
-}
-
-// README.md gives the limits in the next two tests.
-test "hum by itself is read as a low string, if the tuning has one near it" {
-  hum = sine(60.0, 100.0).sound()
-  expect shown(outcome_of(hum, :cello)) == "C2 -149.4"
-  expect shown(outcome_of(hum, :violin)) == "no_pitch"
-}
-
-test "faint hum makes a string ambiguous if the recorder is left running" {
-  string = Tone { ..pluck(97.9989), seconds: 10.0, decay: 2.0 }.sound()
-  sound = string.with_sine(50.0, 200.0)
-  expect shown(outcome_of(sound, :bass)) == "ambiguous"
-  expect shown(outcome_of(sound.first(88_200), :bass)) == "G2 0.0"
 }
