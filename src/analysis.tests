@@ -1,3 +1,5 @@
+// Any file gets an answer. Which answer a sound gets is tested in analysis_tests/, which has a file
+// for each subject.
 import ./checks { outcome_against, outcome_of }
 import ./sounds { Tone, at_440, highest_target, of_samples }
 
