@@ -21,8 +21,8 @@ test "no sequence of requests breaks a rule" (seed: request_search.Seed) with sc
 }
 
 // Stands in for a release from before `out_of_range`. It has no queue, so a recording waits until
-// the test has it measured at 150 Hz.
-fn earlier_release() {
+// the test has it measured at 150 Hz. test/upgrade.py opens the data of real releases.
+fn release_before_out_of_range() {
   with slots.Slots = slots.SlotTable.new(), saved_state.Store = saved_state_disk.open(database) {
     http.serve("127.0.0.1", scenarios.port, http.Config {}, sign_in, http.coded_errors, router => {
       accounts.add_routes(edit router, :open)
@@ -44,14 +44,14 @@ fn measure_at_150_hz(caller: http.SignedIn<Text>, request: http.Request, id: Str
 }
 
 fn either_release() -> u8 {
-  if Env.get("RELEASE") != "earlier" { return main() }
-  earlier_release() catch e { panic("the earlier release failed: {e}") }
+  if Env.get("RELEASE") != "before_out_of_range" { return main() }
+  release_before_out_of_range() catch e { panic("the stand-in failed: {e}") }
   0
 }
 
 test "a stored reading stays however far out it is, and a waiting recording gets today's range"
     with scenarios {
-  scenarios.run(either_release, settings: ["RELEASE=earlier"], () => {
+  scenarios.run(either_release, settings: ["RELEASE=before_out_of_range"], () => {
     ann = sign_up("ann")
     file = File { bytes: sine(150.0).sound().file() }
     id = upload(ann, "", [file, file]).text_at("recordings.0.id")

@@ -2,6 +2,7 @@
 
 It writes the raw format and works out the cents by itself, as a check on the server's own.
 """
+import contextlib
 import csv
 import http.client
 import io
@@ -16,11 +17,17 @@ MAX_FILE_BYTES = 4_000_000
 FORM_TYPE = "multipart/form-data; boundary=cut-here"
 
 
-def start(**settings):
+@contextlib.contextmanager
+def running_server(**settings):
+    """Runs the built server for the length of a `with` block, and then kills it."""
     server = subprocess.Popen([os.environ["PROGRAM"]], stdout=subprocess.PIPE,
                               env={**os.environ, "WORKERS": "1", "STET_MEMORY": "2G", **settings})
-    assert server.stdout.readline(), "the server didn't start"
-    return server
+    try:
+        assert server.stdout.readline(), "the server didn't start"
+        yield
+    finally:
+        server.kill()
+        server.wait()
 
 
 def connect():
@@ -39,9 +46,17 @@ def call(token, method, path, body=None, content_type="application/json"):
     return text
 
 
-def join(name):
+def token_from(path, name):
     login = json.dumps({"name": name, "password": "a long password"})
-    return json.loads(call(None, "POST", "/join", login))["token"]
+    return json.loads(call(None, "POST", path, login))["token"]
+
+
+def join(name):
+    return token_from("/join", name)
+
+
+def log_in(name):
+    return token_from("/login", name)
 
 
 def recording(hertz, rate, size):
@@ -51,6 +66,11 @@ def recording(hertz, rate, size):
 
     second = struct.pack(f"<{rate}h", *(round(15_000 * level(i)) for i in range(rate)))
     return (b"STRG" + struct.pack("<I", rate) + second * (size // len(second) + 1))[:size]
+
+
+def text_field(name, value):
+    """Returns a part to put in front of a form."""
+    return f'--cut-here\r\ncontent-disposition: form-data; name="{name}"\r\n\r\n{value}\r\n'.encode()
 
 
 def form(tuning, files):

@@ -3,7 +3,7 @@
 import tempfile
 from concurrent.futures import ThreadPoolExecutor, as_completed
 
-from client import check, finished_sheet, join, largest_form, single_check, start, upload
+from client import check, finished_sheet, join, largest_form, running_server, single_check, upload
 
 
 def check_in_crowd(school_count):
@@ -12,8 +12,7 @@ def check_in_crowd(school_count):
     Each wait is counted in the forms that went ahead, since its time depends on the machine.
     """
     with tempfile.TemporaryDirectory(dir=".") as data, ThreadPoolExecutor(12) as pool:
-        server = start(DATA=data)
-        try:
+        with running_server(DATA=data):
             schools, luthier = [join(f"school{i}") for i in range(school_count)], join("luthier")
             sent = [pool.submit(upload, schools[i % school_count], largest_form) for i in range(12)]
             next(as_completed(sent))
@@ -36,9 +35,6 @@ def check_in_crowd(school_count):
                     f"the upload waited for {to_upload} forms, and its reading for {to_read}")
 
             assert accepted() == 12, [each.exception() for each in sent]
-        finally:
-            server.kill()
-            server.wait()
 
 
 check_in_crowd(1)

@@ -3,16 +3,15 @@
 import json
 import struct
 
-from client import (MAX_FILE_BYTES, call, check, finished_sheet, form, join, recording, single_check,
-                    start, upload, waiting)
+from client import (MAX_FILE_BYTES, call, check, finished_sheet, form, join, recording,
+                    running_server, single_check, text_field, upload, waiting)
 
 # The lowest target has the longest search, and a whistle at half of the rate fills it with peaks.
 lowest = recording(27, 192_000, MAX_FILE_BYTES)
 whistle = (lowest[:8] + struct.pack("<2h", 9_000, -9_000) * 1_000_000)[:MAX_FILE_BYTES]
-at_390 = b'--cut-here\r\ncontent-disposition: form-data; name="a4_hz"\r\n\r\n390\r\n'
+at_390 = text_field("a4_hz", 390)
 
-server = start()
-try:
+with running_server():
     school, luthier = join("school"), join("luthier")
     call(school, "PUT", "/tunings/low", json.dumps({"strings": [{"note": "B0", "offset": -30}]}))
     upload(school, at_390 + form("low", [whistle] * 8 + [lowest] * 7 + [lowest[:3_990_000]]))
@@ -26,6 +25,3 @@ try:
     assert [row["reason"] for row in rows[:8]] == ["out_of_range"] * 8, rows
     check(rows[8:], 8, "B0", 27)
     assert rows[8]["target_hz"] == "26.8900", rows[8]
-finally:
-    server.kill()
-    server.wait()

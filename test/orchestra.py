@@ -3,10 +3,9 @@
 import contextlib
 
 from client import (FORM_TYPE, check, connect, finished_sheet, form, join, largest_form, recording,
-                    single_check, start, upload, waiting)
+                    running_server, single_check, text_field, upload, waiting)
 
-server = start()
-try:
+with running_server():
     school, luthier = join("school"), join("luthier")
 
     # A form that's still arriving doesn't hold the account's turn.
@@ -23,10 +22,8 @@ try:
     check(finished_sheet(luthier), 1, "A2", 111)
     assert waiting(school) >= max(before - 6, 1), "the luthier waited for the orchestra"
 
-    # The backlog is really on the disk.
-    server.kill()
-    server.wait()
-    server = start()
+# The backlog is really on the disk, so it outlasts the kill.
+with running_server():
     check(finished_sheet(school), 16, "E1", 41)
 
     # Nearly 64 MB again, in as many files as a form may have.
@@ -34,11 +31,7 @@ try:
     check(finished_sheet(school)[16:], 1_000, "A4", 442)
 
     # The largest form with the longest skip, which leaves 0.4 s of each file.
-    skip = b'--cut-here\r\ncontent-disposition: form-data; name="skip_ms"\r\n\r\n10000\r\n'
-    upload(school, skip + largest_form)
+    upload(school, text_field("skip_ms", 10_000) + largest_form)
     skipped = finished_sheet(school)[1_016:]
     check(skipped, 16, "E1", 41)
     assert {row["skip_ms"] for row in skipped} == {"10000"}, skipped
-finally:
-    server.kill()
-    server.wait()

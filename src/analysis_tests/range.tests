@@ -3,7 +3,7 @@ import /src/checks { measured_hertz, outcome_of, reads_as, shows }
 import /src/notes { Hertz }
 import /src/sounds { Tone, at_440, hertz_of, sine }
 import /src/tunings { BuiltIn }
-import ../pitch
+import /src/pitch
 
 type Cents = Int where -1_150 <= it <= 3_600
 
