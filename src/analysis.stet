@@ -83,8 +83,6 @@ pub proof fn skipped_sound_is_ignored(
     if analyze(b, targets, ratio, skip_ms) returns of_b { of_a == of_b }
   }
 
-  prove raw.is_well_formed(a) == raw.is_well_formed(b)
-
   if raw.is_well_formed(a) {
     skipped = raw.skipped_count(a, skip_ms)
     prove raw.read_samples(a, skipped) == raw.read_samples(b, skipped)
